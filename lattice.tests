@@ -1,0 +1,63 @@
+const the: Word = 1
+const cat: Word = 2
+const cap: Word = 3
+
+fn small_lattice() -> Lattice { Lattice(max_links: 64, max_candidates: 16) }
+
+test "a candidate has the words and the total cost of its route" {
+  var lattice = small_lattice()
+  first = lattice.extend(lattice.start, the, 5)
+  pause = lattice.extend(first, none, -7)
+  with_cat = lattice.extend(pause, cat, 4)
+  with_cap = lattice.extend(pause, cap, 1)
+  expect lattice.pending_words(with_cat) == [the, cat] and lattice.score(with_cat) == 2
+  expect lattice.pending_words(with_cap) == [the, cap] and lattice.score(with_cap) == -1
+  expect lattice.best() == pause
+}
+
+test "the oldest of the cheapest candidates is the best" {
+  var lattice = small_lattice()
+  older = lattice.extend(lattice.start, the, 1)
+  lattice.retire(lattice.start)
+  _ = lattice.extend(older, cat, 0)
+  expect lattice.best() == older
+}
+
+test "a retired candidate isn't mistaken for the one that takes its slot" {
+  var lattice = Lattice(max_links: 8, max_candidates: 2)
+  gone = lattice.extend(lattice.start, cat, 1)
+  lattice.retire(gone)
+  current = lattice.extend(lattice.start, cap, 2)
+  expect lattice.has(current) and not lattice.has(gone)
+  expect lattice.score(gone) fails :retired
+  expect lattice.pending_words(gone) fails :retired
+  expect lattice.extend(gone, the, 0) fails :retired
+  expect lattice.retire(gone) fails :retired
+}
+
+test "the last candidate stays" {
+  var lattice = small_lattice()
+  expect lattice.retire(lattice.start) fails :last_candidate
+  expect lattice.has(lattice.start)
+}
+
+test "both capacities can be reached, and not passed" {
+  var lattice = Lattice(max_links: 2, max_candidates: 2)
+  first = lattice.extend(lattice.start, the, 0)
+  expect lattice.extend(first, cat, 0) fails :too_many_candidates
+  lattice.retire(lattice.start)
+  second = lattice.extend(first, cat, 0)
+  lattice.retire(first)
+  expect lattice.extend(second, cat, 0) fails :pool_full
+  expect lattice.link_count() == 2 and lattice.candidate_count() == 1
+}
+
+test "a score is exact to the end of its range, and refused past it" {
+  var lattice = small_lattice()
+  sign = each(1, -1)
+  far = lattice.extend(lattice.start, the, sign * pool.max_score)
+  expect lattice.extend(far, cat, sign) fails :score_out_of_range
+  expect lattice.extend(far, cat, each(Int.min_value(), Int.max_value())) fails :score_out_of_range
+  back = lattice.extend(far, cat, -2 * sign * pool.max_score)
+  expect lattice.score(back) == -sign * pool.max_score
+}
