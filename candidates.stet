@@ -11,7 +11,7 @@ Candidate is Equal
 
 // No two candidates have the same serial number. It takes 64 bits, since a busy slot could be
 // reused 2^32 times in a few hours.
-pub type Slot { serial: Int, pub node: NodeId }
+pub type Slot { serial: Int, pub readonly node: NodeId, pub readonly is_extended: Bool = false }
 
 const vacant_serial = 0
 
@@ -34,8 +34,8 @@ pub fn Candidates.count(self) -> Int { @used - @vacant_count }
 
 pub fn Candidates.is_full(self) -> Bool { @count() == @slots.size }
 
-pub fn Candidates.get(self, candidate: Candidate) -> edit Slot? {
-  edit slot = try @slots.get(candidate.slot)
+pub fn Candidates.get(self, candidate: Candidate) -> Slot? {
+  slot = try @slots.get(candidate.slot)
   if slot.serial == candidate.serial { slot } else { none }
 }
 
@@ -53,6 +53,12 @@ pub fn Candidates.add(edit self, node: NodeId) -> Candidate {
   @last_serial += 1
   @slots[slot] = Slot { serial: @last_serial, node }
   Candidate { slot, serial: @last_serial }
+}
+
+pub fn Candidates.mark_extended(edit self, candidate: Candidate) {
+  require @get(candidate) is not none
+
+  @slots[candidate.slot].is_extended = true
 }
 
 pub fn Candidates.remove(edit self, candidate: Candidate) {

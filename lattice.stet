@@ -15,7 +15,13 @@ pub type Word = pool.Word
 pub type Capacity = Int where 1 <= it < 0xffff_ffff
 
 // Why a call was refused. The lattice is then as it was before the call.
-pub type Refusal = pool_full | too_many_candidates | retired | last_candidate | score_out_of_range
+pub type Refusal =
+  | pool_full
+  | too_many_candidates
+  | retired
+  | last_candidate
+  | already_extended
+  | score_out_of_range
 
 Refusal is Shown {
   fn text(self) -> Text {
@@ -24,10 +30,14 @@ Refusal is Shown {
       :too_many_candidates => "there are already max_candidates candidates"
       :retired => "the candidate has been retired"
       :last_candidate => "the last candidate can't be retired"
+      :already_extended => "a link can't join a candidate that it or another link leaves"
       :score_out_of_range => "the score would be more than 2^60 from zero"
     }
   }
 }
+
+// A link as `links` reports it. Every route begins at node 0.
+pub data Link { from: Int, to: Int, word: Word?, cost: Int }
 
 pub type Lattice {
   pool: Pool,
@@ -53,7 +63,24 @@ pub fn Lattice.extend(edit self, from: Candidate, word: Word?, cost: Int) -> Can
   if @pool.is_full() { fail :pool_full }
   if @candidates.is_full() { fail :too_many_candidates }
 
+  @candidates.mark_extended(from)
   @candidates.add(@pool.add_node(node, word, score))
+}
+
+// Adds a link between two candidates, so that routes rejoin. Make all the links into a candidate
+// before any link out of it.
+pub fn Lattice.join(edit self, from: Candidate, to: Candidate, word: Word?, cost: Int)
+    fails Refusal {
+  source = @node(from)
+  target = @candidates.get(to) else fail :retired
+
+  // A late link could close a loop, or leave the scores that were built on `to` too high.
+  if target.is_extended or from == to { fail :already_extended }
+  score = add_cost(@pool.score(source), cost)
+  if @pool.is_full() { fail :pool_full }
+
+  @pool.add_link(pool.Link { from: source, to: target.node, word, score })
+  @candidates.mark_extended(from)
 }
 
 // Gives up a candidate. Its routes live on in the candidates that they were extended to.
@@ -82,6 +109,20 @@ pub fn Lattice.pending_words(self, candidate: Candidate) -> List<Word> fails Ref
 pub fn Lattice.best(self) -> Candidate {
   @candidates.min_by(node => @pool.score(node)) else panic("the last candidate is never retired")
 }
+
+// Copies out the links, for rescoring or for showing alternatives. Every link into a node is listed
+// before every link out of it.
+pub fn Lattice.links(self) -> List<Link> {
+  @pool.links().map(link => Link {
+    from: link.from,
+    to: link.to,
+    word: link.word,
+    cost: link.score - @pool.score(link.from),
+  })
+}
+
+// The node in `links` where a candidate's routes end.
+pub fn Lattice.node_of(self, candidate: Candidate) -> Int fails Refusal { @node(candidate) }
 
 pub fn Lattice.link_count(self) -> Int { @pool.link_count }
 

@@ -61,3 +61,34 @@ test "a score is exact to the end of its range, and refused past it" {
   back = lattice.extend(far, cat, -2 * sign * pool.max_score)
   expect lattice.score(back) == -sign * pool.max_score
 }
+
+test "where routes rejoin the cheapest wins, and on a tie the oldest" {
+  var lattice = small_lattice()
+  end = lattice.extend(lattice.start, the, 5)
+  lattice.join(lattice.start, end, cat, 3)
+  lattice.join(lattice.start, end, cap, each(3, 4))
+  expect lattice.pending_words(end) == [cat] and lattice.score(end) == 3
+}
+
+test "a newer candidate can join an older one" {
+  var lattice = small_lattice()
+  older = lattice.extend(lattice.start, cap, 5)
+  newer = lattice.extend(lattice.start, the, 1)
+  lattice.join(newer, older, cat, 2)
+  expect lattice.pending_words(older) == [the, cat] and lattice.node_of(older) == 1
+  expect lattice.links() == [
+    Link { from: 0, to: 1, word: cap, cost: 5 },
+    Link { from: 0, to: 2, word: the, cost: 1 },
+    Link { from: 2, to: 1, word: cat, cost: 2 },
+  ]
+}
+
+test "a link can't close a loop, or join a candidate that's been built on" {
+  var lattice = small_lattice()
+  first = lattice.extend(lattice.start, the, 5)
+  expect lattice.join(first, first, cat, 0) fails :already_extended
+  second = lattice.extend(first, cat, 5)
+  expect lattice.join(second, first, cap, 0) fails :already_extended
+  expect lattice.join(lattice.start, first, cap, 0) fails :already_extended
+  expect lattice.link_count() == 2
+}

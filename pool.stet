@@ -51,9 +51,25 @@ pub fn Pool.add_node(edit self, from: NodeId, word: Word?, score: Score) -> Node
   to = u32(@node_count)
   @node_slots[to] = Node { score, best_link: u32(@link_count) }
   @node_count += 1
-  @link_slots[@link_count] = Link { from, to, word, score }
-  @link_count += 1
+  @push(Link { from, to, word, score })
   to
+}
+
+// Adds another link into a node that no link leaves yet. On a tie, the older link stays the best.
+pub fn Pool.add_link(edit self, link: Link) {
+  require not @is_full()
+
+  edit node = @node_slots[link.to]
+  if link.score < node.score {
+    node = Node { score: link.score, best_link: u32(@link_count) }
+  }
+
+  @push(link)
+}
+
+fn Pool.push(edit self, link: Link) {
+  @link_slots[@link_count] = link
+  @link_count += 1
 }
 
 // The words on the cheapest route to a node.

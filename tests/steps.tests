@@ -1,0 +1,160 @@
+// Takes the same steps in a Lattice and in the model, and compares them.
+
+import lattice { Candidate, Lattice, Word }
+import random
+import ./model { Model }
+
+// There are few words and costs, so that routes often agree and often tie. A `fresh` word is one
+// that no other link has, which lets the comparison tell that link from the others.
+type Label = silent | yes | no | fresh
+type Cost = Int where -2 <= it <= 4
+
+// A u8 picks one of the current candidates.
+type Step = extend(u8, Label, Cost) | join(u8, u8, Label, Cost) | retire(u8)
+
+// The model's routes can double with each step.
+type Steps = List<Step> where it.size <= 30
+
+type Pair { lattice: Lattice, max_links: Int, candidates: List<Candidate>, model: Model }
+
+const max_candidates = 5
+
+fn Pair.new(max_links: lattice.Capacity) -> Pair {
+  real = Lattice(max_links, max_candidates)
+  Pair { candidates: [real.start], lattice: real, max_links, model: Model {} }
+}
+
+fn Pair.pick(self, number: u8) -> Int { Int(number) % @candidates.size }
+
+fn Pair.word(self, label: Label) -> Word? {
+  match label {
+    :silent => none
+    :yes => 0
+    :no => 0xffff_ffff
+    :fresh => u32(@model.links_made + 1)
+  }
+}
+
+fn Pair.extend(edit self, from: Int, word: Word?, cost: Cost) {
+  if @lattice.link_count() == @max_links {
+    expect @lattice.extend(@candidates[from], word, cost) fails :pool_full
+  } else if @candidates.size == max_candidates {
+    expect @lattice.extend(@candidates[from], word, cost) fails :too_many_candidates
+  } else {
+    @candidates.push(@lattice.extend(@candidates[from], word, cost))
+    @model.extend(from, word, cost)
+  }
+}
+
+fn Pair.join(edit self, from: Int, to: Int, word: Word?, cost: Cost) {
+  if from == to or @model.endings[to].is_extended {
+    expect @lattice.join(@candidates[from], @candidates[to], word, cost) fails :already_extended
+  } else if @lattice.link_count() == @max_links {
+    expect @lattice.join(@candidates[from], @candidates[to], word, cost) fails :pool_full
+  } else {
+    @lattice.join(@candidates[from], @candidates[to], word, cost)
+    @model.join(from, to, word, cost)
+  }
+}
+
+fn Pair.retire(edit self, at: Int) {
+  if @candidates.size == 1 {
+    expect @lattice.retire(@candidates[at]) fails :last_candidate
+  } else {
+    @lattice.retire(@candidates.remove(at))
+    @model.endings.remove(at)
+  }
+}
+
+// The lowest score of each different wording.
+fn cheapest_wordings(routes: [(List<Word>, Int)]) -> Map<List<Word>, Int> {
+  var lowest = Map<List<Word>, Int>()
+  for (words, score) in routes { lowest[words] = min(score, lowest.get(words) else score) }
+  lowest
+}
+
+// Follows the lattice's links, as a caller would, to spell out every route to each node.
+fn routes_by_node(real: Lattice) -> Map<Int, List<(List<Word>, Int)>> {
+  var routes = Map<Int, List<(List<Word>, Int)>>()
+  routes[0] = [([], 0)]
+  for link in real.links() {
+    before = routes.get(link.from) else panic("a link leaves a node that nothing leads to")
+    after = before.map(((words, score)) => {
+      (if link.word is some(word) { words + [word] } else { words }, score + link.cost)
+    })
+
+    routes.get_or_insert(link.to, []).append(after)
+  }
+
+  routes
+}
+
+fn Pair.expect_same_routes(self) {
+  routes = routes_by_node(@lattice)
+  for at, candidate in @candidates {
+    found = routes.get(@lattice.node_of(candidate)) else panic("a candidate has no route")
+    expected = @model.endings[at].routes.map(route => (route.words, route.score))
+    expect cheapest_wordings(found) == cheapest_wordings(expected)
+  }
+}
+
+fn Pair.expect_same_cheapest(self) {
+  expect @lattice.candidate_count() == @candidates.size
+  for at, candidate in @candidates {
+    cheapest = @model.endings[at].cheapest()
+    expect @lattice.score(candidate) == cheapest.score
+    expect @lattice.pending_words(candidate) == cheapest.words
+  }
+
+  best = @model.endings.find_min_by(ending => ending.cheapest().score) else panic("no candidates")
+  expect @lattice.best() == @candidates[best]
+}
+
+fn Pair.run(edit self, steps: [Step]) {
+  for step in steps {
+    match step {
+      :extend(from, label, cost) => @extend(@pick(from), @word(label), cost)
+      :join(from, to, label, cost) => @join(@pick(from), @pick(to), @word(label), cost)
+      :retire(at) => @retire(@pick(at))
+    }
+
+    @expect_same_cheapest()
+  }
+
+  @expect_same_routes()
+}
+
+test "it agrees with the model on any steps" (steps: Steps) {
+  var pair = Pair(max_links: each(4, 30))
+  pair.run(steps)
+}
+
+// Generated steps seldom go deep, so these move forward as a search does. Each frame makes a few
+// candidates, joins more links to them and retires the ones before.
+fn search_steps(edit rng: random.Rng, frames: Int) -> List<Step> {
+  labels = List.filled_by(rng.between(1, 4), _ => Label.all[rng.below(Label.all.size)])
+  var steps = List<Step>(), width = 1
+  for _ in 0..frames {
+    next_width = rng.between(1, min(3, max_candidates - width))
+    for to in width..width + next_width {
+      steps.push(:extend(u8(rng.below(width)), labels[rng.below(labels.size)], rng.between(-2, 4)))
+      if rng.chance(0.5) {
+        label = labels[rng.below(labels.size)]
+        steps.push(:join(u8(rng.below(to)), u8(to), label, rng.between(-2, 4)))
+      }
+    }
+
+    for _ in 0..width { steps.push(:retire(0)) }
+    width = next_width
+  }
+
+  steps
+}
+
+test "it agrees with the model on searches that split and rejoin" (seed: u32) {
+  var rng = random.new(seed)
+  for _ in 0..10 {
+    var pair = Pair(max_links: 100)
+    pair.run(search_steps(edit rng, frames: 10))
+  }
+}
