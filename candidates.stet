@@ -83,3 +83,15 @@ pub fn Candidates.min_by(self, key: fn(NodeId) -> Int) -> Candidate? {
 
   best
 }
+
+pub fn Candidates.each_node(self, visit: fn(NodeId)) {
+  for slot in @slots[..@used] {
+    if slot.serial != vacant_serial { visit(slot.node) }
+  }
+}
+
+pub fn Candidates.renumber_nodes(edit self, new_ids: [NodeId]) {
+  for edit slot in @slots[..@used] {
+    if slot.serial != vacant_serial { slot.node = new_ids[slot.node] }
+  }
+}

@@ -5,9 +5,11 @@
 pub module
 
 import ./candidates { Candidates }
+import ./collector { Collector }
 import ./pool { NodeId, Pool }
 
 pub type Candidate = candidates.Candidate
+pub type Margin = collector.Margin
 pub type Score = pool.Score
 pub type Word = pool.Word
 
@@ -42,16 +44,26 @@ pub data Link { from: Int, to: Int, word: Word?, cost: Int }
 pub type Lattice {
   pool: Pool,
   candidates: Candidates,
+  collector: Collector,
+
+  // A route may cost this much more than the best one to the same candidate, and be kept.
+  pub readonly margin: Margin,
 
   // The first candidate, which has no words and a score of 0. Retire it like any other.
   pub readonly start: Candidate,
 }
 
 // Allocates all the memory that the lattice will use.
-pub fn Lattice.new(max_links: Capacity, max_candidates: Capacity) -> Lattice {
+pub fn Lattice.new(max_links: Capacity, max_candidates: Capacity, margin: Margin) -> Lattice {
   var table = Candidates(max_candidates)
   start = table.add(pool.origin)
-  Lattice { pool: Pool(max_links), candidates: table, start }
+  Lattice {
+    pool: Pool(max_links),
+    candidates: table,
+    collector: Collector(max_links),
+    margin,
+    start,
+  }
 }
 
 // Returns a new candidate, whose routes are those of `from` with one more link. A link may have no
@@ -77,9 +89,13 @@ pub fn Lattice.join(edit self, from: Candidate, to: Candidate, word: Word?, cost
   // A late link could close a loop, or leave the scores that were built on `to` too high.
   if target.is_extended or from == to { fail :already_extended }
   score = add_cost(@pool.score(source), cost)
-  if @pool.is_full() { fail :pool_full }
 
-  @pool.add_link(pool.Link { from: source, to: target.node, word, score })
+  // A link that's already beyond the margin would go at the next sweep, so it takes no room.
+  if score - @pool.score(target.node) <= @margin {
+    if @pool.is_full() { fail :pool_full }
+    @pool.add_link(pool.Link { from: source, to: target.node, word, score })
+  }
+
   @candidates.mark_extended(from)
 }
 
@@ -91,6 +107,9 @@ pub fn Lattice.retire(edit self, candidate: Candidate) fails Refusal {
   if @candidates.count() == 1 { fail :last_candidate }
   @candidates.remove(candidate)
 }
+
+// Frees each link that has no route within the margin of the best route to the same candidate.
+pub fn Lattice.sweep(edit self) { @collector.prune(edit @pool, edit @candidates, @margin) }
 
 // Whether a candidate is current, which it is until it's retired.
 pub fn Lattice.has(self, candidate: Candidate) -> Bool { @candidates.get(candidate) is not none }

@@ -2,7 +2,7 @@ const the: Word = 1
 const cat: Word = 2
 const cap: Word = 3
 
-fn small_lattice() -> Lattice { Lattice(max_links: 64, max_candidates: 16) }
+fn small_lattice() -> Lattice { Lattice(max_links: 64, max_candidates: 16, margin: 10) }
 
 test "a candidate has the words and the total cost of its route" {
   var lattice = small_lattice()
@@ -24,7 +24,7 @@ test "the oldest of the cheapest candidates is the best" {
 }
 
 test "a retired candidate isn't mistaken for the one that takes its slot" {
-  var lattice = Lattice(max_links: 8, max_candidates: 2)
+  var lattice = Lattice(max_links: 8, max_candidates: 2, margin: 10)
   gone = lattice.extend(lattice.start, cat, 1)
   lattice.retire(gone)
   current = lattice.extend(lattice.start, cap, 2)
@@ -42,7 +42,7 @@ test "the last candidate stays" {
 }
 
 test "both capacities can be reached, and not passed" {
-  var lattice = Lattice(max_links: 2, max_candidates: 2)
+  var lattice = Lattice(max_links: 2, max_candidates: 2, margin: 10)
   first = lattice.extend(lattice.start, the, 0)
   expect lattice.extend(first, cat, 0) fails :too_many_candidates
   lattice.retire(lattice.start)
@@ -91,4 +91,60 @@ test "a link can't close a loop, or join a candidate that's been built on" {
   expect lattice.join(second, first, cap, 0) fails :already_extended
   expect lattice.join(lattice.start, first, cap, 0) fails :already_extended
   expect lattice.link_count() == 2
+}
+
+fn linked_words(lattice: Lattice) -> List<Word> { lattice.links().filter_map(link => link.word) }
+
+test "a sweep frees a branch that leads to no candidate" {
+  var lattice = small_lattice()
+  first = lattice.extend(lattice.start, the, 0)
+  lattice.retire(lattice.extend(first, cap, 0))
+  end = lattice.extend(first, cat, 7)
+  lattice.retire(first)
+  lattice.sweep()
+  expect linked_words(lattice) == [the, cat]
+  expect lattice.pending_words(end) == [the, cat] and lattice.score(end) == 7
+}
+
+test "a link exactly at the margin stays, and one just past it goes" {
+  var lattice = small_lattice()
+  end = lattice.extend(lattice.start, the, 11)
+  lattice.join(lattice.start, end, cap, 10)
+  lattice.join(lattice.start, end, cat, 0)
+  lattice.sweep()
+  expect linked_words(lattice) == [cap, cat]
+}
+
+test "the margin is measured for each candidate, and not from the best of them" {
+  var lattice = small_lattice()
+  _ = lattice.extend(lattice.start, the, 0)
+  behind = lattice.extend(lattice.start, cat, 1_000_000)
+  lattice.join(lattice.start, behind, cap, 1_000_010)
+  lattice.sweep()
+  expect linked_words(lattice) == [the, cat, cap]
+}
+
+test "detours add up along a route" {
+  var lattice = small_lattice()
+  middle = lattice.extend(lattice.start, cat, 0)
+  lattice.join(lattice.start, middle, cap, 6)
+  end = lattice.extend(lattice.start, the, 0)
+  lattice.join(middle, end, none, 6)
+  lattice.sweep()
+  expect linked_words(lattice) == [cat, cap, the]
+
+  // Now "cap" only leads to `end`, by a route that's 12 worse than the best.
+  lattice.retire(middle)
+  lattice.sweep()
+  expect linked_words(lattice) == [cat, the]
+}
+
+test "the widest margin works on the widest gap in scores" {
+  var lattice = Lattice(max_links: 8, max_candidates: 8, margin: pool.max_score)
+  end = lattice.extend(lattice.start, the, pool.max_score)
+  lattice.join(lattice.start, end, cap, 0)
+  lattice.join(lattice.start, end, cat, -pool.max_score)
+  lattice.retire(lattice.extend(end, the, 0))
+  lattice.sweep()
+  expect linked_words(lattice) == [cap, cat]
 }

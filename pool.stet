@@ -72,6 +72,25 @@ fn Pool.push(edit self, link: Link) {
   @link_count += 1
 }
 
+// Frees every link but those in `kept`, which is in rising order, and writes each node's new id.
+// The kept links are added again from the front of the pool, so they never overtake one that's
+// still to be read.
+pub fn Pool.compact(edit self, kept: [LinkId], edit new_ids: [NodeId]) {
+  new_ids[..@node_count].fill(origin)
+  @link_count = 0
+  @node_count = 1
+  for id in kept {
+    link = @link_slots[id]
+    from = new_ids[link.from]
+    to = new_ids[link.to]
+    if to == origin {
+      new_ids[link.to] = @add_node(from, link.word, link.score)
+    } else {
+      @add_link(Link { ..link, from, to })
+    }
+  }
+}
+
 // The words on the cheapest route to a node.
 pub fn Pool.best_words(self, end: NodeId) -> List<Word> {
   var words = List<Word>(), node = end

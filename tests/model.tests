@@ -8,6 +8,7 @@ pub data Route { links: List<Int>, words: List<u32>, score: Int }
 pub data Ending { routes: List<Route>, is_extended: Bool = false }
 
 pub data Model {
+  margin: Int,
   endings: List<Ending> = [Ending { routes: [Route { links: [], words: [], score: 0 }] }],
   links_made: Int = 0,
 }
@@ -33,4 +34,25 @@ pub fn Model.join(edit self, from: Int, to: Int, word: u32?, cost: Int) {
       score: route.score + cost,
     })
   }
+}
+
+// A link stays if some route through it is within the margin of the best route to the same
+// candidate, and a route remains if all its links do.
+pub fn Model.sweep(edit self) {
+  var kept = Set<Int>()
+  for ending in @endings {
+    limit = ending.cheapest().score + @margin
+    for route in ending.routes {
+      if route.score <= limit { kept.extend(route.links) }
+    }
+  }
+
+  for edit ending in @endings {
+    ending.routes.retain(route => route.links.all(id => kept.has(id)))
+  }
+}
+
+// How many links the routes use.
+pub fn Model.link_count(self) -> Int {
+  Set.of(@endings.flat_map(ending => ending.routes.flat_map(route => route.links))).size
 }

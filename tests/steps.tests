@@ -8,9 +8,10 @@ import ./model { Model }
 // that no other link has, which lets the comparison tell that link from the others.
 type Label = silent | yes | no | fresh
 type Cost = Int where -2 <= it <= 4
+type Margin = Int where 0 <= it <= 6
 
 // A u8 picks one of the current candidates.
-type Step = extend(u8, Label, Cost) | join(u8, u8, Label, Cost) | retire(u8)
+type Step = extend(u8, Label, Cost) | join(u8, u8, Label, Cost) | retire(u8) | sweep
 
 // The model's routes can double with each step.
 type Steps = List<Step> where it.size <= 30
@@ -19,9 +20,9 @@ type Pair { lattice: Lattice, max_links: Int, candidates: List<Candidate>, model
 
 const max_candidates = 5
 
-fn Pair.new(max_links: lattice.Capacity) -> Pair {
-  real = Lattice(max_links, max_candidates)
-  Pair { candidates: [real.start], lattice: real, max_links, model: Model {} }
+fn Pair.new(max_links: lattice.Capacity, margin: Margin) -> Pair {
+  real = Lattice(max_links, max_candidates, margin)
+  Pair { candidates: [real.start], lattice: real, max_links, model: Model { margin } }
 }
 
 fn Pair.pick(self, number: u8) -> Int { Int(number) % @candidates.size }
@@ -47,9 +48,10 @@ fn Pair.extend(edit self, from: Int, word: Word?, cost: Cost) {
 }
 
 fn Pair.join(edit self, from: Int, to: Int, word: Word?, cost: Cost) {
+  gap = @model.endings[from].cheapest().score + cost - @model.endings[to].cheapest().score
   if from == to or @model.endings[to].is_extended {
     expect @lattice.join(@candidates[from], @candidates[to], word, cost) fails :already_extended
-  } else if @lattice.link_count() == @max_links {
+  } else if @lattice.link_count() == @max_links and gap <= @model.margin {
     expect @lattice.join(@candidates[from], @candidates[to], word, cost) fails :pool_full
   } else {
     @lattice.join(@candidates[from], @candidates[to], word, cost)
@@ -64,6 +66,13 @@ fn Pair.retire(edit self, at: Int) {
     @lattice.retire(@candidates.remove(at))
     @model.endings.remove(at)
   }
+}
+
+fn Pair.sweep(edit self) {
+  @lattice.sweep()
+  @model.sweep()
+  @expect_same_routes()
+  expect @lattice.link_count() == @model.link_count()
 }
 
 // The lowest score of each different wording.
@@ -116,16 +125,17 @@ fn Pair.run(edit self, steps: [Step]) {
       :extend(from, label, cost) => @extend(@pick(from), @word(label), cost)
       :join(from, to, label, cost) => @join(@pick(from), @pick(to), @word(label), cost)
       :retire(at) => @retire(@pick(at))
+      :sweep => @sweep()
     }
 
     @expect_same_cheapest()
   }
 
-  @expect_same_routes()
+  @sweep()
 }
 
-test "it agrees with the model on any steps" (steps: Steps) {
-  var pair = Pair(max_links: each(4, 30))
+test "it agrees with the model on any steps" (steps: Steps, margin: Margin) {
+  var pair = Pair(max_links: each(4, 30), margin: margin)
   pair.run(steps)
 }
 
@@ -145,6 +155,7 @@ fn search_steps(edit rng: random.Rng, frames: Int) -> List<Step> {
     }
 
     for _ in 0..width { steps.push(:retire(0)) }
+    if rng.chance(0.4) { steps.push(:sweep) }
     width = next_width
   }
 
@@ -154,7 +165,7 @@ fn search_steps(edit rng: random.Rng, frames: Int) -> List<Step> {
 test "it agrees with the model on searches that split and rejoin" (seed: u32) {
   var rng = random.new(seed)
   for _ in 0..10 {
-    var pair = Pair(max_links: 100)
+    var pair = Pair(max_links: 100, margin: rng.between(0, 6))
     pair.run(search_steps(edit rng, frames: 10))
   }
 }
