@@ -1,7 +1,8 @@
 // Decides which links to free, and frees them.
 
+import ./agreement { Agreement, Surveyor }
 import ./candidates { Candidates }
-import ./pool { LinkId, NodeId, Pool, max_score, origin }
+import ./pool { LinkId, NodeId, Pool, Word, max_score, origin }
 
 pub type Margin = Int where 0 <= it <= max_score
 
@@ -11,13 +12,21 @@ pub type Margin = Int where 0 <= it <= max_score
 type Slack = Int where 0 <= it <= max_score + 1
 
 // Scratch space, with an item for each link or each node.
-pub type Collector { kept: List<LinkId>, node_slack: List<Slack>, new_ids: List<NodeId> }
+pub type Collector {
+  kept: List<LinkId>,
+  node_slack: List<Slack>,
+  new_ids: List<NodeId>,
+  is_needed: List<Bool>,
+  surveyor: Surveyor,
+}
 
 pub fn Collector.new(max_links: Size) -> Collector {
   Collector {
     kept: List.filled(max_links, LinkId(0)),
     node_slack: List.filled(max_links + 1, Slack(0)),
     new_ids: List.filled(max_links + 1, origin),
+    is_needed: List.filled(max_links + 1, false),
+    surveyor: Surveyor(max_links),
   }
 }
 
@@ -41,3 +50,31 @@ pub fn Collector.prune(edit self, edit graph: Pool, edit ends: Candidates, margi
   graph.compact(@kept[first_kept..graph.link_count], edit @new_ids)
   ends.renumber_nodes(@new_ids)
 }
+
+// Finds the opening words that all the routes of a pruned pool share, and erases the aligned ones.
+// A node with no words left before it is then freed, unless it's a candidate's, and the links out
+// of it start from the origin instead. Their scores already include all that came before.
+pub fn Collector.reclaim(edit self, edit graph: Pool, edit ends: Candidates) -> Agreement {
+  agreement = @surveyor.survey(graph, ends)
+  counts = @surveyor.counts[..graph.node_count]
+  for node, count in counts { @is_needed[node] = count.most > agreement.aligned }
+  ends.each_node(node => { @is_needed[node] = true })
+
+  var kept_count = 0
+  for id in 0..graph.link_count {
+    link = graph.links()[id]
+    if counts[link.from].most < agreement.aligned { graph.erase_word(u32(id)) }
+    @kept[kept_count] = u32(id)
+    kept_count += Int(@is_needed[link.to])
+  }
+
+  if kept_count < graph.link_count {
+    graph.compact(@kept[..kept_count], edit @new_ids)
+    ends.renumber_nodes(@new_ids)
+  }
+
+  agreement
+}
+
+// Begins with the shared words that the last `reclaim` found.
+pub fn Collector.words(self) -> edit [Word] { @surveyor.words[..] }

@@ -38,7 +38,8 @@ Refusal is Shown {
   }
 }
 
-// A link as `links` reports it. Every route begins at node 0.
+// A link as `links` reports it. Every route begins at node 0, and the cost of a link from there
+// includes what has been released before it.
 pub data Link { from: Int, to: Int, word: Word?, cost: Int }
 
 pub type Lattice {
@@ -51,6 +52,11 @@ pub type Lattice {
 
   // The first candidate, which has no words and a score of 0. Retire it like any other.
   pub readonly start: Candidate,
+
+  // Every route in `links` begins with this many words that have been released already. It's 0
+  // unless routes of different lengths have rejoined, and the word after that repeats one of
+  // theirs.
+  pub readonly repeated_words: Size = 0,
 }
 
 // Allocates all the memory that the lattice will use.
@@ -109,7 +115,15 @@ pub fn Lattice.retire(edit self, candidate: Candidate) fails Refusal {
 }
 
 // Frees each link that has no route within the margin of the best route to the same candidate.
-pub fn Lattice.sweep(edit self) { @collector.prune(edit @pool, edit @candidates, @margin) }
+// Then releases the opening words that all the remaining routes share, and frees their links too.
+// Each word is returned once, in a buffer that the next call reuses.
+pub fn Lattice.sweep(edit self) -> edit [Word] {
+  @collector.prune(edit @pool, edit @candidates, @margin)
+  agreement = @collector.reclaim(edit @pool, edit @candidates)
+  first_new = @repeated_words
+  @repeated_words = agreement.shared - agreement.aligned
+  @collector.words()[first_new..agreement.shared]
+}
 
 // Whether a candidate is current, which it is until it's retired.
 pub fn Lattice.has(self, candidate: Candidate) -> Bool { @candidates.get(candidate) is not none }
@@ -119,9 +133,11 @@ pub fn Lattice.score(self, candidate: Candidate) -> Score fails Refusal {
   @pool.score(@node(candidate))
 }
 
-// The words on the cheapest route to a candidate.
+// The words on the cheapest route to a candidate that haven't been released. They may yet change.
 pub fn Lattice.pending_words(self, candidate: Candidate) -> List<Word> fails Refusal {
-  @pool.best_words(@node(candidate))
+  var words = @pool.best_words(@node(candidate))
+  words.remove_range(0, @repeated_words)
+  words
 }
 
 // The candidate with the lowest score, or the oldest of them if there's a tie.

@@ -101,7 +101,7 @@ test "a sweep frees a branch that leads to no candidate" {
   lattice.retire(lattice.extend(first, cap, 0))
   end = lattice.extend(first, cat, 7)
   lattice.retire(first)
-  lattice.sweep()
+  expect lattice.sweep().is_empty()
   expect linked_words(lattice) == [the, cat]
   expect lattice.pending_words(end) == [the, cat] and lattice.score(end) == 7
 }
@@ -111,7 +111,7 @@ test "a link exactly at the margin stays, and one just past it goes" {
   end = lattice.extend(lattice.start, the, 11)
   lattice.join(lattice.start, end, cap, 10)
   lattice.join(lattice.start, end, cat, 0)
-  lattice.sweep()
+  expect lattice.sweep().is_empty()
   expect linked_words(lattice) == [cap, cat]
 }
 
@@ -120,7 +120,7 @@ test "the margin is measured for each candidate, and not from the best of them" 
   _ = lattice.extend(lattice.start, the, 0)
   behind = lattice.extend(lattice.start, cat, 1_000_000)
   lattice.join(lattice.start, behind, cap, 1_000_010)
-  lattice.sweep()
+  expect lattice.sweep().is_empty()
   expect linked_words(lattice) == [the, cat, cap]
 }
 
@@ -130,12 +130,12 @@ test "detours add up along a route" {
   lattice.join(lattice.start, middle, cap, 6)
   end = lattice.extend(lattice.start, the, 0)
   lattice.join(middle, end, none, 6)
-  lattice.sweep()
+  expect lattice.sweep().is_empty()
   expect linked_words(lattice) == [cat, cap, the]
 
   // Now "cap" only leads to `end`, by a route that's 12 worse than the best.
   lattice.retire(middle)
-  lattice.sweep()
+  expect lattice.sweep().is_empty()
   expect linked_words(lattice) == [cat, the]
 }
 
@@ -145,6 +145,79 @@ test "the widest margin works on the widest gap in scores" {
   lattice.join(lattice.start, end, cap, 0)
   lattice.join(lattice.start, end, cat, -pool.max_score)
   lattice.retire(lattice.extend(end, the, 0))
-  lattice.sweep()
+  expect lattice.sweep().is_empty()
   expect linked_words(lattice) == [cap, cat]
+}
+
+// Moves a candidate along a chain of links that cost 1 each.
+fn Lattice.say(edit self, from: Candidate, words: [Word?]) -> Candidate {
+  var end = from
+  for word in words {
+    next = @extend(end, word, 1)
+    @retire(end)
+    end = next
+  }
+
+  end
+}
+
+// Retires the start, and returns a candidate for each of two ways to begin.
+fn Lattice.fork(edit self, a: Word?, b: Word?) -> (Candidate, Candidate) {
+  ends = (@extend(@start, a, 1), @extend(@start, b, 1))
+  @retire(@start)
+  ends
+}
+
+test "words are released once, when the last rival has gone, and their links are freed" {
+  var lattice = small_lattice()
+  (first, rival) = lattice.fork(the, cap)
+  end = lattice.say(first, [cat, none, the])
+  expect lattice.sweep().is_empty()
+  lattice.retire(rival)
+  expect lattice.sweep() == [the, cat, the]
+  expect lattice.sweep().is_empty()
+  expect lattice.score(end) == 4 and lattice.pending_words(end).is_empty()
+  expect lattice.links() == [Link { from: 0, to: 1, word: none, cost: 4 }]
+}
+
+test "routes that never meet agree if they say the same words" {
+  var lattice = small_lattice()
+  (early, late) = lattice.fork(the, none)
+  with_cat = lattice.say(early, [none, cat, cat])
+  with_cap = lattice.say(late, [the, cat, cap])
+  expect lattice.sweep() == [the, cat]
+  expect lattice.pending_words(with_cat) == [cat] and lattice.pending_words(with_cap) == [cap]
+  expect lattice.link_count() == 2
+}
+
+test "a candidate that hasn't said a word yet holds it back" {
+  var lattice = small_lattice()
+  first = lattice.say(lattice.start, [the])
+  _ = lattice.extend(first, cat, 0)
+  expect lattice.sweep() == [the]
+}
+
+test "a long silence takes no more room than a short one" {
+  var lattice = small_lattice()
+  var (a, b) = lattice.fork(none, none)
+  for _ in 0..500 {
+    a = lattice.say(a, [none])
+    b = lattice.say(b, [none])
+    expect lattice.sweep().is_empty() and lattice.link_count() == 2
+  }
+
+  expect lattice.score(a) == 501
+}
+
+test "a word is released even if it's on a different link for routes that have rejoined" {
+  var lattice = small_lattice()
+  middle = lattice.extend(lattice.start, the, 0)
+  lattice.join(lattice.start, middle, none, 1)
+  lattice.retire(lattice.start)
+
+  // The routes are "the the the cat" and "the the cat".
+  end = lattice.say(middle, [the, the, cat])
+  expect lattice.sweep() == [the, the] and lattice.repeated_words == 2
+  expect lattice.sweep().is_empty()
+  expect lattice.pending_words(end) == [the, cat]
 }

@@ -72,9 +72,11 @@ fn Pool.push(edit self, link: Link) {
   @link_count += 1
 }
 
+pub fn Pool.erase_word(edit self, link: LinkId) { @link_slots[link].word = none }
+
 // Frees every link but those in `kept`, which is in rising order, and writes each node's new id.
 // The kept links are added again from the front of the pool, so they never overtake one that's
-// still to be read.
+// still to be read. A node that's left with no link into it becomes the origin.
 pub fn Pool.compact(edit self, kept: [LinkId], edit new_ids: [NodeId]) {
   new_ids[..@node_count].fill(origin)
   @link_count = 0

@@ -1,15 +1,18 @@
 // A slow model, written from SPEC.md. It spells out every route in full, and shares no code with
 // the package.
 
-// Links are numbered in the order they were made.
-pub data Route { links: List<Int>, words: List<u32>, score: Int }
+// A link on a route, with the node that it leads to and how many words the route has by then.
+pub data Hop { link: Int, node: Int, word_count: Int }
+
+// A route keeps all its words, even those that have been released.
+pub data Route { hops: List<Hop>, words: List<u32>, score: Int }
 
 // The routes to one candidate, oldest link first.
-pub data Ending { routes: List<Route>, is_extended: Bool = false }
+pub data Ending { node: Int, routes: List<Route>, is_extended: Bool = false }
 
 pub data Model {
   margin: Int,
-  endings: List<Ending> = [Ending { routes: [Route { links: [], words: [], score: 0 }] }],
+  endings: List<Ending> = [Ending { node: -1, routes: [Route { hops: [], words: [], score: 0 }] }],
   links_made: Int = 0,
 }
 
@@ -18,7 +21,7 @@ pub fn Ending.cheapest(self) -> Route {
 }
 
 pub fn Model.extend(edit self, from: Int, word: u32?, cost: Int) {
-  @endings.push(Ending { routes: [] })
+  @endings.push(Ending { node: @links_made, routes: [] })
   @join(from, @endings.size - 1, word, cost)
 }
 
@@ -28,11 +31,8 @@ pub fn Model.join(edit self, from: Int, to: Int, word: u32?, cost: Int) {
   @endings[from].is_extended = true
   for route in copy @endings[from].routes {
     words = if word is some(said) { route.words + [said] } else { route.words }
-    @endings[to].routes.push(Route {
-      links: route.links + [link],
-      words,
-      score: route.score + cost,
-    })
+    hop = Hop { link, node: @endings[to].node, word_count: words.size }
+    @endings[to].routes.push(Route { hops: route.hops + [hop], words, score: route.score + cost })
   }
 }
 
@@ -43,16 +43,37 @@ pub fn Model.sweep(edit self) {
   for ending in @endings {
     limit = ending.cheapest().score + @margin
     for route in ending.routes {
-      if route.score <= limit { kept.extend(route.links) }
+      if route.score <= limit { kept.extend(route.hops.map(hop => hop.link)) }
     }
   }
 
   for edit ending in @endings {
-    ending.routes.retain(route => route.links.all(id => kept.has(id)))
+    ending.routes.retain(route => route.hops.all(hop => kept.has(hop.link)))
   }
 }
 
-// How many links the routes use.
-pub fn Model.link_count(self) -> Int {
-  Set.of(@endings.flat_map(ending => ending.routes.flat_map(route => route.links))).size
+pub fn Model.routes(self) -> List<Route> { @endings.flat_map(ending => ending.routes) }
+
+pub fn Model.shared_words(self) -> List<u32> {
+  var shared = @endings[0].cheapest().words
+  for route in @routes() {
+    while not route.words.starts_with(shared) { shared.pop() }
+  }
+
+  shared
+}
+
+// How many links lead to a candidate, or to a node that some route reaches after more words than
+// those that have been reclaimed.
+pub fn Model.links_needed(self, reclaimed_words: Int) -> Int {
+  hops = @routes().flat_map(route => route.hops)
+  var nodes = Set.of(@endings.map(ending => ending.node))
+  nodes.extend(hops.filter(hop => hop.word_count > reclaimed_words).map(hop => hop.node))
+  Set.of(hops.filter(hop => nodes.has(hop.node)).map(hop => hop.link)).size
+}
+
+// Whether routes with different numbers of words meet anywhere.
+pub fn Model.has_uneven_join(self) -> Bool {
+  hops = @routes().flat_map(route => route.hops)
+  Set.of(hops.map(hop => (hop.node, hop.word_count))).size > Set.of(hops.map(hop => hop.node)).size
 }

@@ -16,7 +16,13 @@ type Step = extend(u8, Label, Cost) | join(u8, u8, Label, Cost) | retire(u8) | s
 // The model's routes can double with each step.
 type Steps = List<Step> where it.size <= 30
 
-type Pair { lattice: Lattice, max_links: Int, candidates: List<Candidate>, model: Model }
+type Pair {
+  lattice: Lattice,
+  max_links: Int,
+  candidates: List<Candidate>,
+  model: Model,
+  released: List<Word> = [],
+}
 
 const max_candidates = 5
 
@@ -69,11 +75,16 @@ fn Pair.retire(edit self, at: Int) {
 }
 
 fn Pair.sweep(edit self) {
-  @lattice.sweep()
+  @released.extend(@lattice.sweep())
   @model.sweep()
+  expect @released == @model.shared_words()
   @expect_same_routes()
-  expect @lattice.link_count() == @model.link_count()
+  expect @lattice.link_count() == @model.links_needed(@reclaimed().size)
+  expect @lattice.repeated_words == 0 or @model.has_uneven_join()
 }
+
+// The released words that are no longer on any link.
+fn Pair.reclaimed(self) -> List<Word> { @released[..@released.size - @lattice.repeated_words] }
 
 // The lowest score of each different wording.
 fn cheapest_wordings(routes: [(List<Word>, Int)]) -> Map<List<Word>, Int> {
@@ -83,9 +94,9 @@ fn cheapest_wordings(routes: [(List<Word>, Int)]) -> Map<List<Word>, Int> {
 }
 
 // Follows the lattice's links, as a caller would, to spell out every route to each node.
-fn routes_by_node(real: Lattice) -> Map<Int, List<(List<Word>, Int)>> {
+fn routes_by_node(real: Lattice, reclaimed: List<Word>) -> Map<Int, List<(List<Word>, Int)>> {
   var routes = Map<Int, List<(List<Word>, Int)>>()
-  routes[0] = [([], 0)]
+  routes[0] = [(reclaimed, 0)]
   for link in real.links() {
     before = routes.get(link.from) else panic("a link leaves a node that nothing leads to")
     after = before.map(((words, score)) => {
@@ -99,7 +110,7 @@ fn routes_by_node(real: Lattice) -> Map<Int, List<(List<Word>, Int)>> {
 }
 
 fn Pair.expect_same_routes(self) {
-  routes = routes_by_node(@lattice)
+  routes = routes_by_node(@lattice, @reclaimed())
   for at, candidate in @candidates {
     found = routes.get(@lattice.node_of(candidate)) else panic("a candidate has no route")
     expected = @model.endings[at].routes.map(route => (route.words, route.score))
@@ -112,7 +123,7 @@ fn Pair.expect_same_cheapest(self) {
   for at, candidate in @candidates {
     cheapest = @model.endings[at].cheapest()
     expect @lattice.score(candidate) == cheapest.score
-    expect @lattice.pending_words(candidate) == cheapest.words
+    expect @released + @lattice.pending_words(candidate) == cheapest.words
   }
 
   best = @model.endings.find_min_by(ending => ending.cheapest().score) else panic("no candidates")

@@ -1,0 +1,112 @@
+// Finds the opening words that all routes share. It compares words and not links, since routes that
+// only differ in their timing never meet, yet say the same thing.
+//
+// The pool must have just been pruned, so that each link is on a route to a candidate.
+
+import ./candidates { Candidates }
+import ./pool { Link, LinkId, NodeId, Pool, Word, origin }
+
+// More words than any route has.
+const unbounded: u32 = 0xffff_ffff
+
+// How many words the routes to a node have.
+pub data WordCount { fewest: u32, most: u32 }
+
+// The words that all the routes from a node begin with. The first is on the link `first`, and the
+// rest are those that follow the node where that link ends.
+type Sequel { first: LinkId, size: u32 }
+
+// Every route begins with the same `shared` words. The first `aligned` of them can be erased from
+// their links, because each such link is at the same position on every route through it.
+//
+// The two rarely differ. But if "no" and a pause rejoin and are followed by "no way", both routes
+// begin with "no", and the link that holds the first word of one holds the second word of the
+// other.
+pub data Agreement { shared: Size, aligned: Size }
+
+// Scratch space, which describes the pool as it was at the last `survey`.
+pub type Surveyor {
+  pub words: List<Word>,  // It begins with the shared words.
+  pub readonly counts: List<WordCount>,
+  sequels: List<Sequel>,
+}
+
+pub fn Surveyor.new(max_links: Size) -> Surveyor {
+  Surveyor {
+    words: List.filled(max_links, Word(0)),
+    counts: List.filled(max_links + 1, WordCount { fewest: 0, most: 0 }),
+    sequels: List.filled(max_links + 1, Sequel { first: 0, size: 0 }),
+  }
+}
+
+// One pass forward counts the words before each link, and compares the link's word with the first
+// that was seen at that position.
+pub fn Surveyor.survey(edit self, graph: Pool, ends: Candidates) -> Agreement {
+  edit counts = @counts[..graph.node_count]
+  counts.fill(WordCount { fewest: unbounded, most: 0 })
+  counts[origin] = WordCount { fewest: 0, most: 0 }
+
+  var shared = unbounded, aligned = unbounded, words_seen: u32 = 0
+  for link in graph.links() {
+    before = counts[link.from]
+    if before.fewest < shared and link.word is some(word) {
+      if before.fewest < before.most { aligned = min(aligned, before.fewest) }
+      if before.fewest == words_seen {
+        @words[words_seen] = word
+        words_seen += 1
+      } else if word != @words[before.fewest] {
+        shared = before.fewest
+      }
+    }
+
+    added = u32(link.word is not none)
+    edit after = counts[link.to]
+    after.fewest = min(after.fewest, before.fewest + added)
+    after.most = max(after.most, before.most + added)
+  }
+
+  ends.each_node(node => { shared = min(shared, counts[node].fewest) })
+
+  // A link with several positions was only compared at its first, so it may disagree at a later
+  // one.
+  if shared > aligned { shared = @count_shared_backward(graph, ends) }
+  Agreement { shared, aligned: min(shared, aligned) }
+}
+
+// Counts the shared words with no need for positions, by working out each node's Sequel from those
+// after it. It's kept for the rare case, since it may compare a long run of words many times.
+fn Surveyor.count_shared_backward(edit self, graph: Pool, ends: Candidates) -> u32 {
+  links = graph.links()
+  edit sequels = @sequels[..graph.node_count]
+  sequels.fill(Sequel { first: 0, size: unbounded })
+  ends.each_node(node => { sequels[node].size = 0 })
+
+  for id, link in reverse links {
+    after = sequels[link.to]
+    sequel = if link.word is none { after } else { Sequel { first: u32(id), size: after.size + 1 } }
+    known = sequels[link.from]
+    size = if known.size == unbounded {
+      sequel.size
+    } else {
+      common_size(known, sequel, links, sequels)
+    }
+
+    sequels[link.from] = Sequel { first: sequel.first, size }
+  }
+
+  sequels[origin].size
+}
+
+// How many words two sequels begin with in common.
+fn common_size(a: Sequel, b: Sequel, links: [Link], sequels: [Sequel]) -> u32 {
+  limit = min(a.size, b.size)
+  var left = a.first, right = b.first
+  for size in 0..limit {
+    if left == right { break }  // They've met, so the rest is the same.
+    if links[left].word != links[right].word { return size }
+    left = sequels[links[left].to].first
+    right = sequels[links[right].to].first
+  }
+
+  limit
+}
