@@ -69,6 +69,13 @@ pub fn Candidates.remove(edit self, candidate: Candidate) {
   @vacant_count += 1
 }
 
+pub fn Candidates.remove_all_but(edit self, kept: Candidate) {
+  for index in 0..@used {
+    other = Candidate { slot: u32(index), serial: @slots[index].serial }
+    if other.serial != vacant_serial and other != kept { @remove(other) }
+  }
+}
+
 // The candidate whose node has the lowest key, or the oldest of them if there's a tie.
 pub fn Candidates.min_by(self, key: fn(NodeId) -> Int) -> Candidate? {
   var best: Candidate? = none, lowest = (0, 0)

@@ -47,8 +47,18 @@ pub fn Collector.prune(edit self, edit graph: Pool, edit ends: Candidates, margi
     first_kept -= Int(slack <= margin)
   }
 
-  graph.compact(@kept[first_kept..graph.link_count], edit @new_ids)
-  ends.renumber_nodes(@new_ids)
+  @keep_only(first_kept, graph.link_count, edit graph, edit ends)
+}
+
+// Frees every link into a node but the best, which leaves one route to each candidate.
+pub fn Collector.drop_rivals(edit self, edit graph: Pool, edit ends: Candidates) {
+  var kept_count = 0
+  for id, link in graph.links() {
+    @kept[kept_count] = u32(id)
+    kept_count += Int(graph.best_link(link.to) == id)
+  }
+
+  @keep_only(0, kept_count, edit graph, edit ends)
 }
 
 // Finds the opening words that all the routes of a pruned pool share, and erases the aligned ones.
@@ -68,13 +78,16 @@ pub fn Collector.reclaim(edit self, edit graph: Pool, edit ends: Candidates) -> 
     kept_count += Int(@is_needed[link.to])
   }
 
-  if kept_count < graph.link_count {
-    graph.compact(@kept[..kept_count], edit @new_ids)
-    ends.renumber_nodes(@new_ids)
-  }
-
+  @keep_only(0, kept_count, edit graph, edit ends)
   agreement
 }
 
 // Begins with the shared words that the last `reclaim` found.
 pub fn Collector.words(self) -> edit [Word] { @surveyor.words[..] }
+
+// Frees every link that isn't listed in kept[first..end].
+fn Collector.keep_only(edit self, first: Int, end: Int, edit graph: Pool, edit ends: Candidates) {
+  if end - first == graph.link_count { return }
+  graph.compact(@kept[first..end], edit @new_ids)
+  ends.renumber_nodes(@new_ids)
+}

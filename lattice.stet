@@ -125,6 +125,24 @@ pub fn Lattice.sweep(edit self) -> edit [Word] {
   @collector.words()[first_new..agreement.shared]
 }
 
+// Keeps only the cheapest route to each candidate, whatever the margin, and then sweeps.
+//
+// Once routes with different words have rejoined, more speech can't change the gap between them. If
+// it's within the margin, `sweep` keeps both, and every later word waits. Call this when words have
+// waited too long or the pool is full. It changes no candidate's score or cheapest words.
+pub fn Lattice.settle(edit self) -> edit [Word] {
+  @collector.drop_rivals(edit @pool, edit @candidates)
+  @sweep()
+}
+
+// Retires every other candidate, and releases all the pending words of this one, as at the end of
+// a speech. The search can go on from it, with at most one link of the pool in use.
+pub fn Lattice.commit(edit self, candidate: Candidate) -> edit [Word] fails Refusal {
+  if not @has(candidate) { fail :retired }
+  @candidates.remove_all_but(candidate)
+  @settle()
+}
+
 // Whether a candidate is current, which it is until it's retired.
 pub fn Lattice.has(self, candidate: Candidate) -> Bool { @candidates.get(candidate) is not none }
 

@@ -32,7 +32,11 @@ test "a retired candidate isn't mistaken for the one that takes its slot" {
   expect lattice.score(gone) fails :retired
   expect lattice.pending_words(gone) fails :retired
   expect lattice.extend(gone, the, 0) fails :retired
+  expect lattice.join(gone, current, the, 0) fails :retired
+  expect lattice.join(current, gone, the, 0) fails :retired
   expect lattice.retire(gone) fails :retired
+  expect lattice.commit(gone) fails :retired
+  expect lattice.candidate_count() == 2
 }
 
 test "the last candidate stays" {
@@ -220,4 +224,33 @@ test "a word is released even if it's on a different link for routes that have r
   expect lattice.sweep() == [the, the] and lattice.repeated_words == 2
   expect lattice.sweep().is_empty()
   expect lattice.pending_words(end) == [the, cat]
+}
+
+test "a rejoined dispute holds back every word until it's settled, even if it's a tie" {
+  var lattice = small_lattice()
+  middle = lattice.extend(lattice.start, cat, 0)
+  lattice.join(lattice.start, middle, cap, each(0, 10))
+  lattice.retire(lattice.start)
+  end = lattice.say(middle, [the])
+  ahead = lattice.extend(end, cap, 5)
+  expect lattice.sweep().is_empty()
+  expect lattice.settle() == [cat, the]
+  expect lattice.pending_words(ahead) == [cap] and lattice.score(ahead) == 6
+}
+
+test "a commit empties a full pool, and the search goes on" {
+  var lattice = Lattice(max_links: 3, max_candidates: 4, margin: 10)
+  (first, rival) = lattice.fork(the, cap)
+  end = lattice.say(first, [cat])
+  expect lattice.settle().is_empty()
+  expect lattice.extend(end, the, 1) fails :pool_full
+  expect lattice.commit(end) == [the, cat] and not lattice.has(rival)
+  expect lattice.score(lattice.say(end, [cap, cap])) == 4
+  expect lattice.sweep() == [cap, cap]
+}
+
+test "a lattice with no links has nothing to release" {
+  var lattice = Lattice(max_links: 1, max_candidates: 1, margin: 0)
+  expect lattice.sweep().is_empty() and lattice.commit(lattice.start).is_empty()
+  expect lattice.score(lattice.start) == 0
 }

@@ -42,6 +42,8 @@ pub fn Pool.links(self) -> [Link] { @link_slots[..@link_count] }
 
 pub fn Pool.score(self, node: NodeId) -> Score { @node_slots[node].score }
 
+pub fn Pool.best_link(self, node: NodeId) -> LinkId { @node_slots[node].best_link }
+
 pub fn Pool.is_full(self) -> Bool { @link_count == @link_slots.size }
 
 // Adds a link to a new node, and returns that node.
@@ -97,7 +99,7 @@ pub fn Pool.compact(edit self, kept: [LinkId], edit new_ids: [NodeId]) {
 pub fn Pool.best_words(self, end: NodeId) -> List<Word> {
   var words = List<Word>(), node = end
   while node != origin {
-    link = @link_slots[@node_slots[node].best_link]
+    link = @link_slots[@best_link(node)]
     if link.word is some(word) { words.push(word) }
     node = link.from
   }

@@ -52,6 +52,10 @@ pub fn Model.sweep(edit self) {
   }
 }
 
+pub fn Model.keep_only_cheapest(edit self) {
+  for edit ending in @endings { ending.routes = [ending.cheapest()] }
+}
+
 pub fn Model.routes(self) -> List<Route> { @endings.flat_map(ending => ending.routes) }
 
 pub fn Model.shared_words(self) -> List<u32> {

@@ -11,7 +11,13 @@ type Cost = Int where -2 <= it <= 4
 type Margin = Int where 0 <= it <= 6
 
 // A u8 picks one of the current candidates.
-type Step = extend(u8, Label, Cost) | join(u8, u8, Label, Cost) | retire(u8) | sweep
+type Step =
+  | extend(u8, Label, Cost)
+  | join(u8, u8, Label, Cost)
+  | retire(u8)
+  | sweep
+  | settle
+  | commit(u8)
 
 // The model's routes can double with each step.
 type Steps = List<Step> where it.size <= 30
@@ -77,6 +83,25 @@ fn Pair.retire(edit self, at: Int) {
 fn Pair.sweep(edit self) {
   @released.extend(@lattice.sweep())
   @model.sweep()
+  @expect_same_after_sweep()
+}
+
+fn Pair.settle(edit self) {
+  @released.extend(@lattice.settle())
+  @model.keep_only_cheapest()
+  @expect_same_after_sweep()
+}
+
+fn Pair.commit(edit self, at: Int) {
+  @released.extend(@lattice.commit(@candidates[at]))
+  @candidates = [@candidates[at]]
+  @model.endings = [@model.endings[at]]
+  @model.keep_only_cheapest()
+  @expect_same_after_sweep()
+  expect @lattice.link_count() <= 1
+}
+
+fn Pair.expect_same_after_sweep(self) {
   expect @released == @model.shared_words()
   @expect_same_routes()
   expect @lattice.link_count() == @model.links_needed(@reclaimed().size)
@@ -137,6 +162,8 @@ fn Pair.run(edit self, steps: [Step]) {
       :join(from, to, label, cost) => @join(@pick(from), @pick(to), @word(label), cost)
       :retire(at) => @retire(@pick(at))
       :sweep => @sweep()
+      :settle => @settle()
+      :commit(at) => @commit(@pick(at))
     }
 
     @expect_same_cheapest()
@@ -167,6 +194,7 @@ fn search_steps(edit rng: random.Rng, frames: Int) -> List<Step> {
 
     for _ in 0..width { steps.push(:retire(0)) }
     if rng.chance(0.4) { steps.push(:sweep) }
+    if rng.chance(0.1) { steps.push(:settle) }
     width = next_width
   }
 
