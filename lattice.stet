@@ -97,9 +97,10 @@ pub fn Lattice.join(edit self, from: Candidate, to: Candidate, word: Word?, cost
   score = add_cost(@pool.score(source), cost)
 
   // A link that's already beyond the margin would go at the next sweep, so it takes no room.
-  if score - @pool.score(target.node) <= @margin {
-    if @pool.is_full() { fail :pool_full }
-    @pool.add_link(pool.Link { from: source, to: target.node, word, score })
+  if not @pool.is_full() {
+    @pool.add_link(pool.Link { from: source, to: target.node, word, score }, @margin)
+  } else if score - @pool.score(target.node) <= @margin {
+    fail :pool_full
   }
 
   @candidates.mark_extended(from)

@@ -53,25 +53,25 @@ pub fn Pool.add_node(edit self, from: NodeId, word: Word?, score: Score) -> Node
   to = u32(@node_count)
   @node_slots[to] = Node { score, best_link: u32(@link_count) }
   @node_count += 1
-  @push(Link { from, to, word, score })
+  @link_slots[@link_count] = Link { from, to, word, score }
+  @link_count += 1
   to
 }
 
 // Adds another link into a node that no link leaves yet. On a tie, the older link stays the best.
-pub fn Pool.add_link(edit self, link: Link) {
+//
+// A link that's more than `margin` worse than the node's best is left out. Neither that nor which
+// link is best can be predicted, so there's no branch on them.
+pub fn Pool.add_link(edit self, link: Link, margin: Int) {
   require not @is_full()
 
+  id = u32(@link_count)
   edit node = @node_slots[link.to]
-  if link.score < node.score {
-    node = Node { score: link.score, best_link: u32(@link_count) }
-  }
-
-  @push(link)
-}
-
-fn Pool.push(edit self, link: Link) {
-  @link_slots[@link_count] = link
-  @link_count += 1
+  excess = link.score - node.score
+  node.best_link = max(node.best_link, id * u32(excess < 0))
+  node.score = min(node.score, link.score)
+  @link_slots[id] = link
+  @link_count += Int(excess <= margin)
 }
 
 pub fn Pool.erase_word(edit self, link: LinkId) { @link_slots[link].word = none }
@@ -90,7 +90,7 @@ pub fn Pool.compact(edit self, kept: [LinkId], edit new_ids: [NodeId]) {
     if to == origin {
       new_ids[link.to] = @add_node(from, link.word, link.score)
     } else {
-      @add_link(Link { ..link, from, to })
+      @add_link(Link { ..link, from, to }, margin: max_score)
     }
   }
 }
