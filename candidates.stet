@@ -3,9 +3,11 @@
 
 import ./pool { NodeId }
 
+type Serial = Int where it >= 1
+
 // Stands for every route that ends at one point of the search. Use it only with the lattice that
 // it came from.
-pub type Candidate { slot: u32, serial: Int }
+pub type Candidate { slot: u32, serial: Serial }
 
 Candidate is Equal
 
@@ -20,7 +22,7 @@ pub type Candidates {
   used: Size = 0,  // The slots from here on have never held a candidate.
   vacant: List<u32>,
   vacant_count: Size = 0,
-  last_serial: Size = 0,
+  last_serial: Int = 0,
 }
 
 pub fn Candidates.new(capacity: Size) -> Candidates {
@@ -71,8 +73,10 @@ pub fn Candidates.remove(edit self, candidate: Candidate) {
 
 pub fn Candidates.remove_all_but(edit self, kept: Candidate) {
   for index in 0..@used {
-    other = Candidate { slot: u32(index), serial: @slots[index].serial }
-    if other.serial != vacant_serial and other != kept { @remove(other) }
+    serial = @slots[index].serial
+    if serial != vacant_serial and serial != kept.serial {
+      @remove(Candidate { slot: u32(index), serial })
+    }
   }
 }
 

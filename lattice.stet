@@ -76,6 +76,13 @@ pub fn Lattice.new(max_links: Capacity, max_candidates: Capacity, margin: Margin
 // word, as for a pause. `from` stays a candidate until it's retired.
 pub fn Lattice.extend(edit self, from: Candidate, word: Word?, cost: Int) -> Candidate
     fails Refusal {
+  claim never allocates
+  claim if fails { identical(self, old self) }
+  claim succeeds == (old self).can_extend(from, cost)
+  claim if succeeds {
+    @has(result) and @score(result) == (old self).score(from) + cost
+  }
+
   node = @node(from)
   score = add_cost(@pool.score(node), cost)
   if @pool.is_full() { fail :pool_full }
@@ -89,6 +96,13 @@ pub fn Lattice.extend(edit self, from: Candidate, word: Word?, cost: Int) -> Can
 // before any link out of it.
 pub fn Lattice.join(edit self, from: Candidate, to: Candidate, word: Word?, cost: Int)
     fails Refusal {
+  claim never allocates
+  claim if fails { identical(self, old self) }
+  claim if (old self).can_join(from, to, cost) { succeeds }
+  claim if succeeds {
+    @score(to) == min((old self).score(to), (old self).score(from) + cost)
+  }
+
   source = @node(from)
   target = @candidates.get(to) else fail :retired
 
@@ -108,6 +122,10 @@ pub fn Lattice.join(edit self, from: Candidate, to: Candidate, word: Word?, cost
 
 // Gives up a candidate. Its routes live on in the candidates that they were extended to.
 pub fn Lattice.retire(edit self, candidate: Candidate) fails Refusal {
+  claim never allocates
+  claim succeeds == ((old self).has(candidate) and (old self).candidate_count() != 1)
+  claim if fails { identical(self, old self) } else { not @has(candidate) }
+
   if not @has(candidate) { fail :retired }
 
   // With no candidate there would be nothing to extend, and the waiting words would be lost.
@@ -189,4 +207,23 @@ fn Lattice.node(self, candidate: Candidate) -> NodeId fails Refusal {
 fn add_cost(score: Score, cost: Int) -> Score fails Refusal {
   if cost < -pool.max_score - score or cost > pool.max_score - score { fail :score_out_of_range }
   score + cost
+}
+
+// The claims above use these to say which calls have to be accepted.
+
+spec fn Lattice.can_link_from(self, from: Candidate, cost: Int) -> Bool {
+  not @pool.is_full()
+    and @candidates.get(from) is some(slot)
+    and -(1 << 60) <= @pool.score(slot.node) + cost <= 1 << 60
+}
+
+spec fn Lattice.can_extend(self, from: Candidate, cost: Int) -> Bool {
+  @can_link_from(from, cost) and not @candidates.is_full()
+}
+
+spec fn Lattice.can_join(self, from: Candidate, to: Candidate, cost: Int) -> Bool {
+  @can_link_from(from, cost)
+    and from != to
+    and @candidates.get(to) is some(slot)
+    and not slot.is_extended
 }
