@@ -69,13 +69,26 @@ pub fn Surveyor.survey(edit self, graph: Pool, ends: Candidates) -> Agreement {
 
   // A link with several positions was only compared at its first, so it may disagree at a later
   // one.
-  if shared > aligned { shared = @count_shared_backward(graph, ends) }
+  if shared > aligned { shared = @count_shared_exactly(graph, ends, at_most: shared) }
   Agreement { shared, aligned: min(shared, aligned) }
 }
 
-// Counts the shared words with no need for positions, by working out each node's Sequel from those
-// after it. It's kept for the rare case, since it may compare a long run of words many times.
-fn Surveyor.count_shared_backward(edit self, graph: Pool, ends: Candidates) -> u32 {
+// The routes may agree for a long stretch after they first disagree, and comparing all of that
+// could take quadratic time. So this looks at a few words, and doubles that until it's enough.
+fn Surveyor.count_shared_exactly(edit self, graph: Pool, ends: Candidates, at_most: u32) -> u32 {
+  var limit = min(at_most, 2)
+  loop {
+    decreases at_most - limit
+
+    shared = @count_shared_backward(graph, ends, limit)
+    if shared < limit or limit == at_most { return shared }
+    limit += min(limit, at_most - limit)
+  }
+}
+
+// Counts the shared words, up to a limit, by working out each node's Sequel from those after it.
+// That needs no positions, but it may compare the same words many times.
+fn Surveyor.count_shared_backward(edit self, graph: Pool, ends: Candidates, limit: u32) -> u32 {
   links = graph.links()
   edit sequels = @sequels[..graph.node_count]
   sequels.fill(Sequel { first: 0, size: unbounded })
@@ -83,7 +96,12 @@ fn Surveyor.count_shared_backward(edit self, graph: Pool, ends: Candidates) -> u
 
   for id, link in reverse links {
     after = sequels[link.to]
-    sequel = if link.word is none { after } else { Sequel { first: u32(id), size: after.size + 1 } }
+    sequel = if link.word is none {
+      after
+    } else {
+      Sequel { first: u32(id), size: min(after.size + 1, limit) }
+    }
+
     known = sequels[link.from]
     size = if known.size == unbounded {
       sequel.size

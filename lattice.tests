@@ -254,3 +254,17 @@ test "a lattice with no links has nothing to release" {
   expect lattice.sweep().is_empty() and lattice.commit(lattice.start).is_empty()
   expect lattice.score(lattice.start) == 0
 }
+
+test "a route of middling length can be the one that disagrees" {
+  var lattice = small_lattice()
+  first = lattice.extend(lattice.start, the, 0)
+  middle = lattice.extend(first, cat, 0)
+  lattice.join(first, middle, the, 0)
+  lattice.retire(first)
+  lattice.join(lattice.start, middle, none, 0)
+  lattice.retire(lattice.start)
+
+  // The routes are "the cat the cat", "the the the cat" and "the cat".
+  _ = lattice.say(middle, [the, cat])
+  expect lattice.sweep() == [the]
+}

@@ -20,10 +20,9 @@ fn check_words(shape: Str, released: [Word], expected: fn(Int) -> Word) {
 }
 
 // Two chains say the same words, and one crosses over to the other at every step.
-fn ladder(is_crossing_first: Bool) {
-  var routes = new_lattice()
-  var left = routes.extend(routes.start, none, 0), right = routes.extend(routes.start, none, 0)
-  routes.retire(routes.start)
+fn add_ladder(edit routes: Lattice, from: Candidate, is_crossing_first: Bool) {
+  var left = routes.extend(from, none, 0), right = routes.extend(from, none, 0)
+  routes.retire(from)
   for word in 0..length {
     var next_right = right
     if is_crossing_first {
@@ -41,9 +40,26 @@ fn ladder(is_crossing_first: Bool) {
     routes.retire(right)
     right = next_right
   }
+}
 
+fn ladder(is_crossing_first: Bool) {
+  var routes = new_lattice()
+  add_ladder(edit routes, routes.start, is_crossing_first)
   check_words("ladder", routes.sweep(), at => Word(at))
-  if routes.link_count() != 3 or routes.score(right) != length { panic("ladder: wrong links") }
+  if routes.link_count() != 3 or routes.score(routes.best()) != length {
+    panic("ladder: wrong links")
+  }
+}
+
+// The routes begin "7 7" and "7", so the ladder waits behind a word that needs the slower
+// comparison.
+fn ladder_behind_stutter(is_crossing_first: Bool) {
+  var routes = new_lattice()
+  middle = routes.extend(routes.start, 7, 0)
+  routes.join(routes.start, middle, none, 1)
+  routes.retire(routes.start)
+  add_ladder(edit routes, advance(edit routes, middle, 7), is_crossing_first)
+  if routes.sweep() != [7] { panic("ladder behind stutter: the released words are wrong") }
 }
 
 // Each word has a rival that rejoins at once, which makes 2^length routes.
@@ -76,8 +92,11 @@ fn stutter() {
 }
 
 fn main() {
-  ladder(is_crossing_first: true)
-  ladder(is_crossing_first: false)
+  for is_crossing_first in [true, false] {
+    ladder(is_crossing_first)
+    ladder_behind_stutter(is_crossing_first)
+  }
+
   disputes()
   stutter()
 }
