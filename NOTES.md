@@ -16,3 +16,16 @@ the margin. Should the package settle by itself after some delay?
 4. A released word is never retracted or handed out twice.
 5. Memory is fixed when the lattice is made, and what's dropped or released can be used again.
 6. A call that's refused changes nothing, and a retired candidate is never mistaken for a new one.
+
+## Other rules
+- Routes agree if their words do, even on different links. A link with no word doesn't count.
+- A route remains if each of its links does, even if its detours add up to more than the margin.
+- Of equally cheap links into a candidate, the first that was added is the best. Of equally cheap
+  candidates, the oldest is.
+- A `join` that's already beyond the margin succeeds and stores nothing, even if the pool is full. Its
+  source still counts as extended.
+- Nothing sweeps by itself, so a full pool refuses a link even if a sweep would make room.
+- A released word stays in the pool while its link is also a later word of another route.
+  `repeated_words` counts those, and `settle` frees them.
+- Links with no word are reclaimed once no unreleased word comes before them.
+- A candidate from another lattice may not be noticed.
