@@ -39,6 +39,18 @@ test "a retired candidate isn't mistaken for the one that takes its slot" {
   expect lattice.candidate_count() == 2
 }
 
+test "a retired candidate stays retired, however often its slot is reused" {
+  var lattice = Lattice(max_links: 1, max_candidates: 2, margin: 10)
+  gone = lattice.extend(lattice.start, cat, 1)
+  lattice.retire(gone)
+  for _ in 0..70_000 {
+    _ = lattice.sweep()
+    current = lattice.extend(lattice.start, cap, 2)
+    expect not lattice.has(gone)
+    lattice.retire(current)
+  }
+}
+
 test "the last candidate stays" {
   var lattice = small_lattice()
   expect lattice.retire(lattice.start) fails :last_candidate
@@ -151,6 +163,17 @@ test "the widest margin works on the widest gap in scores" {
   lattice.retire(lattice.extend(end, the, 0))
   expect lattice.sweep().is_empty()
   expect linked_words(lattice) == [cap, cat]
+}
+
+test "a rival within a wide margin outlasts a sweep that frees something else" {
+  margin = each(5_000, 1 << 32, pool.max_score)
+  var lattice = Lattice(max_links: 8, max_candidates: 8, margin: margin)
+  lattice.retire(lattice.extend(lattice.start, the, 0))
+  end = lattice.extend(lattice.start, cat, 0)
+  lattice.join(lattice.start, end, cap, each(2_000, margin))
+  lattice.retire(lattice.start)
+  expect lattice.sweep().is_empty()
+  expect linked_words(lattice) == [cat, cap]
 }
 
 // Moves a candidate along a chain of links that cost 1 each.

@@ -10,6 +10,10 @@ type Label = silent | yes | no | fresh
 type Cost = Int where -2 <= it <= 4
 type Margin = Int where 0 <= it <= 6
 
+// Costs and the margin are multiplied by 2 to this power, so that ties happen at every size. The
+// longest route then still has a score in range.
+type Scale = Int where 0 <= it <= 53
+
 // A u8 picks one of the current candidates.
 type Step =
   | extend(u8, Label, Cost)
@@ -25,6 +29,7 @@ type Steps = List<Step> where it.size <= 30
 type Pair {
   lattice: Lattice,
   max_links: Int,
+  unit: Int,
   candidates: List<Candidate>,
   model: Model,
   released: List<Word> = [],
@@ -32,9 +37,11 @@ type Pair {
 
 const max_candidates = 5
 
-fn Pair.new(max_links: lattice.Capacity, margin: Margin) -> Pair {
-  real = Lattice(max_links, max_candidates, margin)
-  Pair { candidates: [real.start], lattice: real, max_links, model: Model { margin } }
+fn Pair.new(max_links: lattice.Capacity, margin: Margin, scale: Scale) -> Pair {
+  unit = 1 << scale
+  real = Lattice(max_links, max_candidates, margin * unit)
+  model = Model { margin: margin * unit }
+  Pair { candidates: [real.start], lattice: real, max_links, unit, model }
 }
 
 fn Pair.pick(self, number: u8) -> Int { Int(number) % @candidates.size }
@@ -48,7 +55,7 @@ fn Pair.word(self, label: Label) -> Word? {
   }
 }
 
-fn Pair.extend(edit self, from: Int, word: Word?, cost: Cost) {
+fn Pair.extend(edit self, from: Int, word: Word?, cost: Int) {
   if @lattice.link_count() == @max_links {
     expect @lattice.extend(@candidates[from], word, cost) fails :pool_full
   } else if @candidates.size == max_candidates {
@@ -59,7 +66,7 @@ fn Pair.extend(edit self, from: Int, word: Word?, cost: Cost) {
   }
 }
 
-fn Pair.join(edit self, from: Int, to: Int, word: Word?, cost: Cost) {
+fn Pair.join(edit self, from: Int, to: Int, word: Word?, cost: Int) {
   gap = @model.endings[from].cheapest().score + cost - @model.endings[to].cheapest().score
   if from == to or @model.endings[to].is_extended {
     expect @lattice.join(@candidates[from], @candidates[to], word, cost) fails :already_extended
@@ -158,8 +165,8 @@ fn Pair.expect_same_cheapest(self) {
 fn Pair.run(edit self, steps: [Step]) {
   for step in steps {
     match step {
-      :extend(from, label, cost) => @extend(@pick(from), @word(label), cost)
-      :join(from, to, label, cost) => @join(@pick(from), @pick(to), @word(label), cost)
+      :extend(from, label, cost) => @extend(@pick(from), @word(label), cost * @unit)
+      :join(from, to, label, cost) => @join(@pick(from), @pick(to), @word(label), cost * @unit)
       :retire(at) => @retire(@pick(at))
       :sweep => @sweep()
       :settle => @settle()
@@ -172,8 +179,8 @@ fn Pair.run(edit self, steps: [Step]) {
   @sweep()
 }
 
-test "it agrees with the model on any steps" (steps: Steps, margin: Margin) {
-  var pair = Pair(max_links: each(4, 30), margin: margin)
+test "it agrees with the model on any steps" (steps: Steps, margin: Margin, scale: Scale) {
+  var pair = Pair(max_links: each(4, 30), margin: margin, scale: each(0, scale))
   pair.run(steps)
 }
 
@@ -204,7 +211,11 @@ fn search_steps(edit rng: random.Rng, frames: Int) -> List<Step> {
 test "it agrees with the model on searches that split and rejoin" (seed: u32) {
   var rng = random.new(seed)
   for _ in 0..10 {
-    var pair = Pair(max_links: 100, margin: rng.between(0, 6))
-    pair.run(search_steps(edit rng, frames: 10))
+    margin = rng.between(0, 6)
+    steps = search_steps(edit rng, frames: 10)
+    for scale in [0, rng.between(1, 53)] {
+      var pair = Pair(max_links: 100, margin: margin, scale: scale)
+      pair.run(steps)
+    }
   }
 }
