@@ -18,12 +18,27 @@ pub type Slot { serial: Int, pub readonly node: NodeId, pub readonly is_extended
 const vacant_serial = 0
 
 pub type Candidates {
-  slots: List<Slot>,
+  pub readonly slots: List<Slot>,
   used: Size = 0,  // The slots from here on have never held a candidate.
   vacant: List<u32>,
   vacant_count: Size = 0,
   last_serial: Int = 0,
 }
+  claim @vacant_count <= @used <= @slots.size, @vacant.size == @slots.size, @last_serial >= 0
+  claim every index, slot in @slots {
+    0 <= slot.serial <= @last_serial and (index < @used or not slot.is_current())
+  }
+  claim every j, slot in @slots {
+    every i in 0..j { not slot.is_current() or @slots[i].serial != slot.serial }
+  }
+  // The vacant list has only slots that are free, and has none twice.
+  claim every at in 0..@vacant_count {
+    @vacant[at] < @used and not @slots[@vacant[at]].is_current()
+  }
+  claim every j in 0..@vacant_count {
+    every i in 0..j { @vacant[i] != @vacant[j] }
+  }
+  claim @used - @vacant_count == @slots.count(slot => slot.is_current())
 
 pub fn Candidates.new(capacity: Size) -> Candidates {
   Candidates {
@@ -72,7 +87,14 @@ pub fn Candidates.remove(edit self, candidate: Candidate) {
 }
 
 pub fn Candidates.remove_all_but(edit self, kept: Candidate) {
+  proved require @get(kept) is not none
+  claim @is_part_of(old self) and @get(kept) == (old self).get(kept)
+  claim every other: Candidate { other == kept or @get(other) is none }
+
   for index in 0..@used {
+    invariant @is_part_of(old self) and @get(kept) == (old self).get(kept)
+    invariant every i in 0..index { i == kept.slot or not @slots[i].is_current() }
+
     serial = @slots[index].serial
     if serial != vacant_serial and serial != kept.serial {
       @remove(Candidate { slot: u32(index), serial })
@@ -102,7 +124,36 @@ pub fn Candidates.each_node(self, visit: fn(NodeId)) {
 }
 
 pub fn Candidates.renumber_nodes(edit self, new_ids: [NodeId]) {
+  claim @is_renumbered(old self, new_ids)
+
   for edit slot in @slots[..@used] {
     if slot.serial != vacant_serial { slot.node = new_ids[slot.node] }
   }
+}
+
+pub spec fn Slot.is_current(self) -> Bool { @serial != vacant_serial }
+
+// Whether a candidate's serial number has been used, so that `add` can never return it again.
+pub spec fn Candidates.has_issued(self, candidate: Candidate) -> Bool {
+  candidate.serial <= @last_serial
+}
+
+// Nothing has changed, except that some candidates may have been removed.
+pub spec fn Candidates.is_part_of(self, before: Candidates) -> Bool {
+  @last_serial == before.last_serial
+    and @slots.size == before.slots.size
+    and every index, slot in @slots { not slot.is_current() or slot == before.slots[index] }
+}
+
+// Nothing has changed, except that each candidate's node has its new id.
+pub spec fn Candidates.is_renumbered(self, before: Candidates, new_ids: [NodeId]) -> Bool {
+  @last_serial == before.last_serial
+    and @slots.size == before.slots.size
+    and every index in 0..@slots.size { @slots[index].is_renumbered(before.slots[index], new_ids) }
+}
+
+spec fn Slot.is_renumbered(self, before: Slot, new_ids: [NodeId]) -> Bool {
+  @serial == before.serial
+    and @is_extended == before.is_extended
+    and (not @is_current() or (before.node < new_ids.size and @node == new_ids[before.node]))
 }

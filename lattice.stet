@@ -83,6 +83,10 @@ pub fn Lattice.extend(edit self, from: Candidate, word: Word?, cost: Int) -> Can
     @has(result) and @score(result) == (old self).score(from) + cost
   }
 
+  claim if succeeds {
+    not (old self).has(result) and not (old self).has_retired(result)
+  }
+
   node = @node(from)
   score = add_cost(@pool.score(node), cost)
   if @pool.is_full() { fail :pool_full }
@@ -124,7 +128,7 @@ pub fn Lattice.join(edit self, from: Candidate, to: Candidate, word: Word?, cost
 pub fn Lattice.retire(edit self, candidate: Candidate) fails Refusal {
   claim never allocates
   claim succeeds == ((old self).has(candidate) and (old self).candidate_count() != 1)
-  claim if fails { identical(self, old self) } else { not @has(candidate) }
+  claim if fails { identical(self, old self) } else { @has_retired(candidate) }
 
   if not @has(candidate) { fail :retired }
 
@@ -209,7 +213,11 @@ fn add_cost(score: Score, cost: Int) -> Score fails Refusal {
   score + cost
 }
 
-// The claims above use these to say which calls have to be accepted.
+// The claims are written in terms of these.
+
+pub spec fn Lattice.has_retired(self, candidate: Candidate) -> Bool {
+  @candidates.has_issued(candidate) and @candidates.get(candidate) is none
+}
 
 spec fn Lattice.can_link_from(self, from: Candidate, cost: Int) -> Bool {
   not @pool.is_full()
