@@ -1,7 +1,7 @@
 // The table of current candidates. Nodes move when the pool is compacted, so the caller holds a
 // slot in this table, and the slot says where the node is now.
 
-import ./pool { NodeId }
+import ./pool { NodeId, Pool }
 
 type Serial = Int where it >= 1
 
@@ -145,15 +145,29 @@ pub spec fn Candidates.is_part_of(self, before: Candidates) -> Bool {
     and every index, slot in @slots { not slot.is_current() or slot == before.slots[index] }
 }
 
-// Nothing has changed, except that each candidate's node has its new id.
-pub spec fn Candidates.is_renumbered(self, before: Candidates, new_ids: [NodeId]) -> Bool {
+// Nothing has changed, except that the candidates' nodes may have moved.
+pub spec fn Candidates.are_same_as(self, before: Candidates) -> Bool {
   @last_serial == before.last_serial
+    and @count() == before.count()
     and @slots.size == before.slots.size
-    and every index in 0..@slots.size { @slots[index].is_renumbered(before.slots[index], new_ids) }
+    and every index, slot in @slots { slot == Slot { ..before.slots[index], node: slot.node } }
 }
 
-spec fn Slot.is_renumbered(self, before: Slot, new_ids: [NodeId]) -> Bool {
-  @serial == before.serial
-    and @is_extended == before.is_extended
-    and (not @is_current() or (before.node < new_ids.size and @node == new_ids[before.node]))
+pub spec fn Candidates.is_renumbered(self, before: Candidates, new_ids: [NodeId]) -> Bool {
+  @are_same_as(before) and every index, slot in before.slots {
+    if slot.is_current() {
+      slot.node < new_ids.size and @slots[index].node == new_ids[slot.node]
+    }
+  }
+}
+
+// Each candidate has a node of its own in the pool, which no link leaves until it's extended.
+pub spec fn Candidates.fit(self, graph: Pool) -> Bool {
+  every j, slot in @slots {
+    if slot.is_current() {
+      slot.node < graph.node_count
+        and (slot.is_extended or graph.is_leaf(slot.node))
+        and every i in 0..j { not @slots[i].is_current() or @slots[i].node != slot.node }
+    }
+  }
 }

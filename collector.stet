@@ -1,8 +1,10 @@
 // Decides which links to free, and frees them.
 
-import ./agreement { Agreement, Surveyor }
+part proofs/collector
+
+import ./agreement { Agreement, Surveyor, WordCount }
 import ./candidates { Candidates }
-import ./pool { LinkId, NodeId, Pool, Word, max_score, origin }
+import ./pool { Link, LinkId, NodeId, Pool, Word, is_rising, max_score, origin }
 
 pub type Margin = Int where 0 <= it <= max_score
 
@@ -33,6 +35,22 @@ pub fn Collector.new(max_links: Size) -> Collector {
 // Frees the links whose slack is beyond the margin, in one pass backward from the candidates. Each
 // candidate's slack is 0, so one that's far behind the others keeps its routes too.
 pub fn Collector.prune(edit self, edit graph: Pool, edit ends: Candidates, margin: Margin) {
+  proved require ends.fit(graph)
+  claim ends.fit(graph), keeps_scores(old graph, old ends, graph, ends)
+  claim every link in graph.links() { graph.excess(link) <= margin }
+
+  first_kept = @list_within_margin(graph, ends, margin)
+  _ = @keep_only(first_kept, graph.link_count, edit graph, edit ends)
+}
+
+// Lists the links to keep in kept[result..graph.link_count].
+fn Collector.list_within_margin(edit self, graph: Pool, ends: Candidates, margin: Margin) -> Int {
+  claim 0 <= result <= graph.link_count <= @kept.size
+  claim lists_within_margin(@kept[result..graph.link_count], graph, @node_slack, margin, 0)
+  claim every slot in ends.slots {
+    if slot.is_current() { slot.node < @node_slack.size and @node_slack[slot.node] == 0 }
+  }
+
   edit node_slack = @node_slack[..graph.node_count]
   node_slack.fill(margin + 1)
   ends.each_node(node => { node_slack[node] = 0 })
@@ -41,53 +59,131 @@ pub fn Collector.prune(edit self, edit graph: Pool, edit ends: Candidates, margi
   // link's id, and moves on only if the link is kept.
   var first_kept = graph.link_count
   for id, link in reverse graph.links() {
+    invariant id <= first_kept <= graph.link_count
+    invariant id == graph.link_count or graph.link_count <= @kept.size
+    invariant if graph.link_count <= @kept.size {
+      lists_within_margin(@kept[first_kept..graph.link_count], graph, node_slack, margin, id)
+    }
+
+    invariant every slot in ends.slots {
+      if slot.is_current() { slot.node < node_slack.size and node_slack[slot.node] == 0 }
+    }
+
     slack = node_slack[link.to] + (link.score - graph.score(link.to))
     node_slack[link.from] = min(node_slack[link.from], slack)
     @kept[first_kept - 1] = u32(id)
     first_kept -= Int(slack <= margin)
   }
 
-  @keep_only(first_kept, graph.link_count, edit graph, edit ends)
+  first_kept
 }
 
 // Frees every link into a node but the best, which leaves one route to each candidate.
 pub fn Collector.drop_rivals(edit self, edit graph: Pool, edit ends: Candidates) {
+  proved require ends.fit(graph)
+  claim ends.fit(graph), keeps_scores(old graph, old ends, graph, ends)
+
   var kept_count = 0
   for id, link in graph.links() {
+    invariant 0 <= kept_count <= min(id, @kept.size), is_rising(@kept[..kept_count])
+    invariant every i in @kept[..kept_count] {
+      i < id and graph.best_link(graph.links()[i].to) == i
+    }
+
+    invariant every i in 0..id {
+      if graph.best_link(graph.links()[i].to) == i { @kept[..kept_count].has(u32(i)) }
+    }
+
     @kept[kept_count] = u32(id)
     kept_count += Int(graph.best_link(link.to) == id)
   }
 
-  @keep_only(0, kept_count, edit graph, edit ends)
+  _ = @keep_only(0, kept_count, edit graph, edit ends)
 }
 
 // Finds the opening words that all the routes of a pruned pool share, and erases the aligned ones.
 // A node with no words left before it is then freed, unless it's a candidate's, and the links out
 // of it start from the origin instead. Their scores already include all that came before.
 pub fn Collector.reclaim(edit self, edit graph: Pool, edit ends: Candidates) -> Agreement {
+  proved require ends.fit(graph)
+  proved require every link in graph.links() { graph.excess(link) <= max_score }
+  claim ends.fit(graph), keeps_scores(old graph, old ends, graph, ends)
+
   agreement = @surveyor.survey(graph, ends)
   counts = @surveyor.counts[..graph.node_count]
-  for node, count in counts { @is_needed[node] = count.most > agreement.aligned }
-  ends.each_node(node => { @is_needed[node] = true })
+  mark_needed(edit @is_needed, counts, agreement.aligned, ends)
 
   var kept_count = 0
   for id in 0..graph.link_count {
+    invariant graph.has_same_shape(old graph)
+    invariant 0 <= kept_count <= min(id, @kept.size), is_rising(@kept[..kept_count])
+    invariant every i in @kept[..kept_count] { i < id and @is_needed[graph.links()[i].to] }
+    invariant every i in 0..id {
+      if @is_needed[graph.links()[i].to] { @kept[..kept_count].has(u32(i)) }
+    }
+
     link = graph.links()[id]
     if counts[link.from].most < agreement.aligned { graph.erase_word(u32(id)) }
     @kept[kept_count] = u32(id)
     kept_count += Int(@is_needed[link.to])
   }
 
-  @keep_only(0, kept_count, edit graph, edit ends)
+  _ = @keep_only(0, kept_count, edit graph, edit ends)
   agreement
+}
+
+// A node is needed if it's a candidate's, or if a route to it has a word that isn't aligned.
+fn mark_needed(edit is_needed: [Bool], counts: [WordCount], aligned: Size, ends: Candidates) {
+  claim counts.size <= is_needed.size
+  claim every node, count in counts { is_needed[node] or count.most <= aligned }
+  claim every slot in ends.slots {
+    if slot.is_current() { slot.node < is_needed.size and is_needed[slot.node] }
+  }
+
+  for node, count in counts { is_needed[node] = count.most > aligned }
+  ends.each_node(node => { is_needed[node] = true })
 }
 
 // Begins with the shared words that the last `reclaim` found.
 pub fn Collector.words(self) -> edit [Word] { @surveyor.words[..] }
 
-// Frees every link that isn't listed in kept[first..end].
-fn Collector.keep_only(edit self, first: Int, end: Int, edit graph: Pool, edit ends: Candidates) {
-  if end - first == graph.link_count { return }
+// Frees every link that isn't listed in kept[first..end]. Returns each node's new id, for proofs.
+fn Collector.keep_only(
+  edit self,
+  first: Int,
+  end: Int,
+  edit graph: Pool,
+  edit ends: Candidates,
+) -> ProofOnly<List<NodeId>> {
+  spec kept = (old @kept)[first..end]
+
+  proved require 0 <= first <= end <= @kept.size, graph.can_keep(kept), ends.fit(graph)
+  proved require every slot in ends.slots {
+    if slot.is_current() and slot.node != origin { kept.has(graph.best_link(slot.node)) }
+  }
+
+  claim graph.is_compacted(old graph, kept, result), ends.is_renumbered(old ends, result)
+  claim ends.fit(graph)
+
+  if end - first == graph.link_count {
+    proof pool.keeping_all_moves_nothing(graph, kept)
+    return proof_only(graph.node_ids())
+  }
+
   graph.compact(@kept[first..end], edit @new_ids)
   ends.renumber_nodes(@new_ids)
+  proof still_fit(old graph, old ends, graph, ends, kept, @new_ids)
+  proof_only(@new_ids)
+}
+
+// The same candidates are current, and each has the score that it had.
+pub spec fn keeps_scores(was: Pool, old_ends: Candidates, now: Pool, ends: Candidates) -> Bool {
+  old_ends.fit(was)
+    and ends.fit(now)
+    and ends.are_same_as(old_ends)
+    and every index, slot in ends.slots {
+      if slot.is_current() {
+        now.score(slot.node) == was.score(old_ends.slots[index].node)
+      }
+    }
 }

@@ -58,6 +58,7 @@ pub type Lattice {
   // theirs.
   pub readonly repeated_words: Size = 0,
 }
+  claim @candidates.fit(@pool)
 
 // Allocates all the memory that the lattice will use.
 pub fn Lattice.new(max_links: Capacity, max_candidates: Capacity, margin: Margin) -> Lattice {
@@ -113,6 +114,8 @@ pub fn Lattice.join(edit self, from: Candidate, to: Candidate, word: Word?, cost
   // A late link could close a loop, or leave the scores that were built on `to` too high.
   if target.is_extended or from == to { fail :already_extended }
   score = add_cost(@pool.score(source), cost)
+
+  proof pool.links_begin_at_origin(@pool)  // So the target isn't the origin.
 
   // A link that's already beyond the margin would go at the next sweep, so it takes no room.
   if not @pool.is_full() {
@@ -234,4 +237,11 @@ spec fn Lattice.can_join(self, from: Candidate, to: Candidate, cost: Int) -> Boo
     and from != to
     and @candidates.get(to) is some(slot)
     and not slot.is_extended
+}
+
+// Each candidate that was current before, and still is, has the score that it had.
+pub spec fn Lattice.keeps_scores(self, before: Lattice) -> Bool {
+  every candidate: Candidate {
+    if @has(candidate) and before.has(candidate) { @score(candidate) == before.score(candidate) }
+  }
 }

@@ -3,6 +3,8 @@
 // Links lie side by side in the order they were added, and every link into a node comes before
 // every link out of it. So one pass over them, in either direction, follows all the routes at once.
 
+part proofs/pool
+
 // The caller's number for a word.
 pub type Word = u32
 
@@ -28,8 +30,32 @@ pub type Pool {
   node_slots: List<Node>,
   pub readonly node_count: Size = 1,
 }
+  claim @link_count <= @link_slots.size < 0xffff_ffff, @node_slots.size == @link_slots.size + 1
+  claim 1 <= @node_count <= @link_count + 1, @node_slots[origin].score == 0
+  claim every id in 0..@link_count {
+    link = @link_slots[id]
+    link.from < @node_count and origin < link.to < @node_count
+  }
+  // Every link into a node comes before every link out of it.
+  claim every later in 0..@link_count {
+    every id in 0..later + 1 { @link_slots[id].from != @link_slots[later].to }
+  }
+  // A node has the score of its best link, which is the first of the cheapest links into it.
+  claim every node in 1..@node_count {
+    best = @node_slots[node].best_link
+    best < @link_count
+      and @link_slots[best].to == node
+      and @link_slots[best].score == @node_slots[node].score
+  }
+  claim every id in 0..@link_count {
+    link = @link_slots[id]
+    node = @node_slots[link.to]
+    node.score < link.score or (node.score == link.score and node.best_link <= id)
+  }
 
 pub fn Pool.new(max_links: Size) -> Pool {
+  proved require max_links < 0xffff_ffff
+
   Pool {
     link_slots: List.filled(max_links, Link { from: origin, to: origin, word: none, score: 0 }),
 
@@ -49,6 +75,7 @@ pub fn Pool.is_full(self) -> Bool { @link_count == @link_slots.size }
 // Adds a link to a new node, and returns that node.
 pub fn Pool.add_node(edit self, from: NodeId, word: Word?, score: Score) -> NodeId {
   require not @is_full()
+  proved require from < @node_count
 
   to = u32(@node_count)
   @node_slots[to] = Node { score, best_link: u32(@link_count) }
@@ -64,6 +91,8 @@ pub fn Pool.add_node(edit self, from: NodeId, word: Word?, score: Score) -> Node
 // link is best can be predicted, so there's no branch on them.
 pub fn Pool.add_link(edit self, link: Link, margin: Int) {
   require not @is_full()
+  proved require link.from < @node_count, origin < link.to < @node_count, link.from != link.to
+  proved require @is_leaf(link.to), margin >= 0
 
   id = u32(@link_count)
   edit node = @node_slots[link.to]
@@ -80,10 +109,18 @@ pub fn Pool.erase_word(edit self, link: LinkId) { @link_slots[link].word = none 
 // The kept links are added again from the front of the pool, so they never overtake one that's
 // still to be read. A node that's left with no link into it becomes the origin.
 pub fn Pool.compact(edit self, kept: [LinkId], edit new_ids: [NodeId]) {
+  proved require @can_keep(kept)
+  claim @is_compacted(old self, kept, new_ids)
+
+  prove every at in 0..kept.size { kept[at] >= at }
   new_ids[..@node_count].fill(origin)
   @link_count = 0
   @node_count = 1
-  for id in kept {
+  for done, id in kept {
+    invariant @link_slots.size == old @link_slots.size
+    invariant every i in done..@link_slots.size { @link_slots[i] == (old @link_slots)[i] }
+    invariant @has_moved_links(old self, kept[..done], new_ids)
+
     link = @link_slots[id]
     from = new_ids[link.from]
     to = new_ids[link.to]
@@ -106,4 +143,65 @@ pub fn Pool.best_words(self, end: NodeId) -> List<Word> {
 
   words.reverse()
   words
+}
+
+// No link leaves this node.
+pub spec fn Pool.is_leaf(self, node: NodeId) -> Bool {
+  every id in 0..@link_count { @link_slots[id].from != node }
+}
+
+// How much worse a link is than the best link into the same node.
+pub spec fn Pool.excess(self, link: Link) -> Int {
+  if link.to < @node_count { link.score - @score(link.to) } else { 0 }
+}
+
+pub spec fn is_rising(ids: [LinkId]) -> Bool {
+  every j in 0..ids.size {
+    every i in 0..j { ids[i] < ids[j] }
+  }
+}
+
+// What `compact` needs of its list. A node that keeps any link has to keep its best one.
+pub spec fn Pool.can_keep(self, kept: [LinkId]) -> Bool {
+  is_rising(kept) and every id in kept {
+    id < @link_count
+      and @excess(@link_slots[id]) <= max_score
+      and kept.has(@best_link(@link_slots[id].to))
+  }
+}
+
+// This pool has just the kept links of an earlier one, and just the nodes that they lead to.
+spec fn Pool.has_moved_links(self, before: Pool, kept: [LinkId], new_ids: [NodeId]) -> Bool {
+  @link_count == kept.size
+    and before.node_count <= new_ids.size
+    and (every id in kept { id < before.link_count })
+    and (every at in 0..kept.size {
+      link = before.link_slots[kept[at]]
+      @link_slots[at] == Link { ..link, from: new_ids[link.from], to: new_ids[link.to] }
+    })
+    and (every node in 0..before.node_count {
+      new_ids[node] < @node_count
+        and (new_ids[node] == origin
+          or before.link_slots[kept[@best_link(new_ids[node])]].to == node)
+    })
+}
+
+// And each of those nodes has the score and the best link that it had.
+pub spec fn Pool.is_compacted(self, before: Pool, kept: [LinkId], new_ids: [NodeId]) -> Bool {
+  @has_moved_links(before, kept, new_ids) and every node in 0..before.node_count {
+    if new_ids[node] != origin {
+      @score(new_ids[node]) == before.node_slots[node].score
+        and kept[@best_link(new_ids[node])] == before.node_slots[node].best_link
+    }
+  }
+}
+
+// Nothing has changed but the words on the links.
+pub spec fn Pool.has_same_shape(self, before: Pool) -> Bool {
+  @link_count == before.link_count
+    and @node_count == before.node_count
+    and @node_slots == before.node_slots
+    and every id in 0..@link_count {
+      @link_slots[id] == Link { ..before.link_slots[id], word: @link_slots[id].word }
+    }
 }

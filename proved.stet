@@ -6,6 +6,7 @@ import ./lattice { Candidate, Lattice, Word }
 pub fn sweep(edit lattice: Lattice) {
   claim never allocates
   claim terminates
+  claim lattice.keeps_scores(old lattice)
 
   _ = lattice.sweep()
 }
@@ -13,6 +14,7 @@ pub fn sweep(edit lattice: Lattice) {
 pub fn settle(edit lattice: Lattice) {
   claim never allocates
   claim terminates
+  claim lattice.keeps_scores(old lattice)
 
   _ = lattice.settle()
 }
@@ -20,6 +22,7 @@ pub fn settle(edit lattice: Lattice) {
 pub fn commit(edit lattice: Lattice, candidate: Candidate) {
   claim never allocates
   claim terminates
+  claim lattice.keeps_scores(old lattice)
   claim fails == not (old lattice).has(candidate)
   claim if fails { identical(lattice, old lattice) }
   claim if succeeds {
