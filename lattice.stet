@@ -6,7 +6,7 @@ pub module
 
 import ./candidates { Candidates }
 import ./collector { Collector }
-import ./pool { NodeId, Pool }
+import ./pool { NodeId, Pool, as_words }
 
 pub type Candidate = candidates.Candidate
 pub type Margin = collector.Margin
@@ -88,6 +88,12 @@ pub fn Lattice.extend(edit self, from: Candidate, word: Word?, cost: Int) -> Can
     not (old self).has(result) and not (old self).has_retired(result)
   }
 
+  claim if succeeds {
+    @best_words(result) == (old self).best_words(from) + as_words(word)
+  }
+
+  claim if succeeds { @leaves_others_alone(old self, except: result) }
+
   node = @node(from)
   score = add_cost(@pool.score(node), cost)
   if @pool.is_full() { fail :pool_full }
@@ -107,6 +113,18 @@ pub fn Lattice.join(edit self, from: Candidate, to: Candidate, word: Word?, cost
   claim if succeeds {
     @score(to) == min((old self).score(to), (old self).score(from) + cost)
   }
+
+  // On a tie, the words stay as they were.
+  claim if succeeds {
+    @best_words(to)
+      == if @score(to) < (old self).score(to) {
+        (old self).best_words(from) + as_words(word)
+      } else {
+        (old self).best_words(to)
+      }
+  }
+
+  claim if succeeds { @leaves_others_alone(old self, except: to) }
 
   source = @node(from)
   target = @candidates.get(to) else fail :retired
@@ -132,6 +150,7 @@ pub fn Lattice.retire(edit self, candidate: Candidate) fails Refusal {
   claim never allocates
   claim succeeds == ((old self).has(candidate) and (old self).candidate_count() != 1)
   claim if fails { identical(self, old self) } else { @has_retired(candidate) }
+  claim @leaves_others_alone(old self, except: candidate)
 
   if not @has(candidate) { fail :retired }
 
@@ -179,6 +198,9 @@ pub fn Lattice.score(self, candidate: Candidate) -> Score fails Refusal {
 
 // The words on the cheapest route to a candidate that haven't been released. They may yet change.
 pub fn Lattice.pending_words(self, candidate: Candidate) -> List<Word> fails Refusal {
+  claim succeeds == @has(candidate)
+  claim if succeeds { result == @best_words(candidate)[@repeated_words..] }
+
   var words = @pool.best_words(@node(candidate))
   words.remove_range(0, @repeated_words)
   words
@@ -243,5 +265,22 @@ spec fn Lattice.can_join(self, from: Candidate, to: Candidate, cost: Int) -> Boo
 pub spec fn Lattice.keeps_scores(self, before: Lattice) -> Bool {
   every candidate: Candidate {
     if @has(candidate) and before.has(candidate) { @score(candidate) == before.score(candidate) }
+  }
+}
+
+// The words that are still on the links of a candidate's cheapest route.
+pub spec fn Lattice.best_words(self, candidate: Candidate) -> [Word] {
+  slot = @candidates.get(candidate) else return []
+  @pool.best_route(slot.node).words()
+}
+
+// Every other candidate is current just if it was before, with the same score and pending words.
+spec fn Lattice.leaves_others_alone(self, before: Lattice, except: Candidate) -> Bool {
+  @repeated_words == before.repeated_words and every other: Candidate {
+    if other != except {
+      @has(other) == before.has(other)
+        and @best_words(other) == before.best_words(other)
+        and (not @has(other) or @score(other) == before.score(other))
+    }
   }
 }

@@ -3,7 +3,7 @@
 // Links lie side by side in the order they were added, and every link into a node comes before
 // every link out of it. So one pass over them, in either direction, follows all the routes at once.
 
-part proofs/pool
+part routes, proofs/pool
 
 // The caller's number for a word.
 pub type Word = u32
@@ -76,12 +76,15 @@ pub fn Pool.is_full(self) -> Bool { @link_count == @link_slots.size }
 pub fn Pool.add_node(edit self, from: NodeId, word: Word?, score: Score) -> NodeId {
   require not @is_full()
   proved require from < @node_count
+  claim @keeps_best_routes(old self, except: result)
+  claim @best_route(result).words() == (old self).best_route(from).words() + as_words(word)
 
   to = u32(@node_count)
   @node_slots[to] = Node { score, best_link: u32(@link_count) }
   @node_count += 1
   @link_slots[@link_count] = Link { from, to, word, score }
   @link_count += 1
+  proof growth_keeps_best_routes(old self, self, to)
   to
 }
 
@@ -93,6 +96,13 @@ pub fn Pool.add_link(edit self, link: Link, margin: Int) {
   require not @is_full()
   proved require link.from < @node_count, origin < link.to < @node_count, link.from != link.to
   proved require @is_leaf(link.to), margin >= 0
+  claim @keeps_best_routes(old self, except: link.to)
+  claim @best_route(link.to).words()
+    == if link.score < (old self).score(link.to) {
+      (old self).best_route(link.from).words() + as_words(link.word)
+    } else {
+      (old self).best_route(link.to).words()
+    }
 
   id = u32(@link_count)
   edit node = @node_slots[link.to]
@@ -101,6 +111,7 @@ pub fn Pool.add_link(edit self, link: Link, margin: Int) {
   node.score = min(node.score, link.score)
   @link_slots[id] = link
   @link_count += Int(excess <= margin)
+  proof growth_keeps_best_routes(old self, self, link.to)
 }
 
 pub fn Pool.erase_word(edit self, link: LinkId) { @link_slots[link].word = none }
@@ -134,8 +145,14 @@ pub fn Pool.compact(edit self, kept: [LinkId], edit new_ids: [NodeId]) {
 
 // The words on the cheapest route to a node.
 pub fn Pool.best_words(self, end: NodeId) -> List<Word> {
+  proved require end < @node_count
+  claim result == @best_route(end).words()
+
   var words = List<Word>(), node = end
   while node != origin {
+    invariant node < @node_count
+    invariant @best_route(node).words() + words.reversed() == @best_route(end).words()
+
     link = @link_slots[@best_link(node)]
     if link.word is some(word) { words.push(word) }
     node = link.from
@@ -204,4 +221,10 @@ pub spec fn Pool.has_same_shape(self, before: Pool) -> Bool {
     and every id in 0..@link_count {
       @link_slots[id] == Link { ..before.link_slots[id], word: @link_slots[id].word }
     }
+}
+
+spec fn Pool.keeps_best_routes(self, before: Pool, except: NodeId) -> Bool {
+  every node: NodeId {
+    if node < before.node_count and node != except { @best_route(node) == before.best_route(node) }
+  }
 }
