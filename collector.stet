@@ -4,7 +4,7 @@ part proofs/collector
 
 import ./agreement { Agreement, Surveyor, WordCount }
 import ./candidates { Candidates }
-import ./pool { Link, LinkId, NodeId, Pool, Word, is_rising, max_score, origin }
+import ./pool { Link, LinkId, NodeId, Pool, Route, Word, is_rising, max_score, origin }
 
 pub type Margin = Int where 0 <= it <= max_score
 
@@ -36,11 +36,19 @@ pub fn Collector.new(max_links: Size) -> Collector {
 // candidate's slack is 0, so one that's far behind the others keeps its routes too.
 pub fn Collector.prune(edit self, edit graph: Pool, edit ends: Candidates, margin: Margin) {
   proved require ends.fit(graph)
-  claim ends.fit(graph), keeps_scores(old graph, old ends, graph, ends)
+  claim keeps_routes(old graph, old ends, graph, ends, margin, erased: 0)
   claim every link in graph.links() { graph.excess(link) <= margin }
 
   first_kept = @list_within_margin(graph, ends, margin)
-  _ = @keep_only(first_kept, graph.link_count, edit graph, edit ends)
+  spec kept = @kept[first_kept..graph.link_count]
+  new_ids = @keep_only(first_kept, graph.link_count, edit graph, edit ends)
+  prove every slot in (old ends).slots {
+    if slot.is_current() {
+      graph.keeps_routes(new_ids[slot.node], old graph, slot.node, margin, 0)
+    }
+  } by {
+    pruning_keeps_routes(old graph, graph, kept, new_ids, @node_slack, margin, slot.node)
+  }
 }
 
 // Lists the links to keep in kept[result..graph.link_count].
@@ -81,7 +89,7 @@ fn Collector.list_within_margin(edit self, graph: Pool, ends: Candidates, margin
 // Frees every link into a node but the best, which leaves one route to each candidate.
 pub fn Collector.drop_rivals(edit self, edit graph: Pool, edit ends: Candidates) {
   proved require ends.fit(graph)
-  claim ends.fit(graph), keeps_scores(old graph, old ends, graph, ends)
+  claim keeps_routes(old graph, old ends, graph, ends, only_the_cheapest, erased: 0)
 
   var kept_count = 0
   for id, link in graph.links() {
@@ -98,7 +106,14 @@ pub fn Collector.drop_rivals(edit self, edit graph: Pool, edit ends: Candidates)
     kept_count += Int(graph.best_link(link.to) == id)
   }
 
-  _ = @keep_only(0, kept_count, edit graph, edit ends)
+  new_ids = @keep_only(0, kept_count, edit graph, edit ends)
+  prove every slot in (old ends).slots {
+    if slot.is_current() {
+      graph.keeps_routes(new_ids[slot.node], old graph, slot.node, only_the_cheapest, 0)
+    }
+  } by {
+    settling_keeps_best_route(old graph, graph, @kept[..kept_count], new_ids, slot.node)
+  }
 }
 
 // Finds the opening words that all the routes of a pruned pool share, and erases the aligned ones.
@@ -176,6 +191,9 @@ fn Collector.keep_only(
   proof_only(@new_ids)
 }
 
+// A margin for claims, which no route is within.
+const only_the_cheapest = -1
+
 // The same candidates are current, and each has the score that it had.
 pub spec fn keeps_scores(was: Pool, old_ends: Candidates, now: Pool, ends: Candidates) -> Bool {
   old_ends.fit(was)
@@ -186,4 +204,20 @@ pub spec fn keeps_scores(was: Pool, old_ends: Candidates, now: Pool, ends: Candi
         now.score(slot.node) == was.score(old_ends.slots[index].node)
       }
     }
+}
+
+// Each also has its cheapest route, and its routes that were within the margin.
+pub spec fn keeps_routes(
+  was: Pool,
+  old_ends: Candidates,
+  now: Pool,
+  ends: Candidates,
+  margin: Int,
+  erased: Size,
+) -> Bool {
+  keeps_scores(was, old_ends, now, ends) and every index, slot in ends.slots {
+    if slot.is_current() {
+      now.keeps_routes(slot.node, was, old_ends.slots[index].node, margin, erased)
+    }
+  }
 }

@@ -58,3 +58,35 @@ pub spec fn Pool.best_route(self, node: NodeId) -> Route {
   link = @link_slots[@best_link(node)]
   :step(@best_route(link.from), link)
 }
+
+// The route ends at this node, and is within the margin of the best route there.
+pub spec fn Pool.is_within(self, route: Route, end: NodeId, margin: Int) -> Bool {
+  @has_route(route) and route.end() == end and @detour(route) <= margin
+}
+
+// Some route to this node has these words, and is within the margin.
+pub spec fn Pool.offers(self, words: [Word], end: NodeId, margin: Int) -> Bool {
+  any route: Route { @is_within(route, end, margin) and route.words() == words }
+}
+
+pub spec fn without_first(words: [Word], count: Size) -> [Word] { words[min(count, words.size)..] }
+
+// A node of an earlier pool is now `end`. Apart from some erased words at their start, its cheapest
+// route says what it did, and so does a route that's no worse for each that was within the margin.
+pub spec fn Pool.keeps_routes(
+  self,
+  end: NodeId,
+  was: Pool,
+  old_end: NodeId,
+  margin: Int,
+  erased: Size,
+) -> Bool {
+  opaque
+
+  @best_route(end).words() == without_first(was.best_route(old_end).words(), erased)
+    and every route: Route {
+      if was.is_within(route, old_end, margin) {
+        @offers(without_first(route.words(), erased), end, was.detour(route))
+      }
+    }
+}

@@ -48,3 +48,70 @@ proof fn still_fit(
     if slot.is_current() and slot.node != origin { new_ids[slot.node] != origin }
   }
 }
+
+proof fn pruning_spares_route(
+  was: Pool,
+  now: Pool,
+  kept: [LinkId],
+  new_ids: [NodeId],
+  node_slack: [Slack],
+  margin: Int,
+  route: Route,
+) {
+  require now.is_compacted(was, kept, new_ids),
+    lists_within_margin(kept, was, node_slack, margin, 0)
+  require was.has_route(route), was.detour(route) + node_slack[route.end()] <= margin
+  claim was.is_spared(route, kept, new_ids)
+
+  if route is :step(before, link) {
+    prove node_slack[link.from] <= slack_of(link, was, node_slack) <= margin
+    pruning_spares_route(was, now, kept, new_ids, node_slack, margin, before)
+    prove any id in kept { was.links()[id] == link }
+  }
+}
+
+proof fn pruning_keeps_routes(
+  was: Pool,
+  now: Pool,
+  kept: [LinkId],
+  new_ids: [NodeId],
+  node_slack: [Slack],
+  margin: Margin,
+  end: NodeId,
+) {
+  require now.is_compacted(was, kept, new_ids),
+    lists_within_margin(kept, was, node_slack, margin, 0)
+  require end < was.node_count, node_slack[end] == 0
+  claim now.keeps_routes(new_ids[end], was, end, margin, erased: 0)
+
+  prove every route: Route {
+    if was.is_within(route, end, margin) { was.is_spared(route, kept, new_ids) }
+  } by {
+    pruning_spares_route(was, now, kept, new_ids, node_slack, margin, route)
+  }
+
+  pool.compaction_keeps_routes(was, now, kept, new_ids, end, margin)
+}
+
+proof fn settling_keeps_best_route(
+  was: Pool,
+  now: Pool,
+  kept: [LinkId],
+  new_ids: [NodeId],
+  end: NodeId,
+) {
+  require now.is_compacted(was, kept, new_ids), end < was.node_count
+  require every node in 1..was.node_count { kept.has(was.best_link(u32(node))) }
+  decreases if end == origin { 0 } else { was.best_link(end) + 1 }
+  claim now.best_route(new_ids[end]).words() == was.best_route(end).words()
+  claim now.keeps_routes(new_ids[end], was, end, only_the_cheapest, erased: 0)
+
+  prove new_ids[origin] == origin
+
+  if end != origin {
+    settling_keeps_best_route(was, now, kept, new_ids, was.links()[was.best_link(end)].from)
+    prove new_ids[end] != origin
+  }
+
+  unfold now.keeps_routes(new_ids[end], was, end, only_the_cheapest, erased: 0)
+}

@@ -56,3 +56,86 @@ proof fn growth_keeps_best_routes(was: Pool, now: Pool, leaf: NodeId) {
     growth_keeps_best_route(was, now, leaf, node)
   }
 }
+
+// What's left of a route after a compaction.
+pub spec fn Route.renumbered(self, new_ids: [NodeId]) -> Route {
+  claim if new_ids.first() == origin and @end() < new_ids.size { result.end() == new_ids[@end()] }
+
+  :step(before, link) = self else return :empty
+  from = new_ids.get(link.from) else origin
+  to = new_ids.get(link.to) else origin
+  if to == origin { :empty } else { :step(before.renumbered(new_ids), Link { ..link, from, to }) }
+}
+
+// Each of the route's links is kept, apart from an opening that has no words.
+pub spec fn Pool.is_spared(self, route: Route, kept: [LinkId], new_ids: [NodeId]) -> Bool {
+  :step(before, link) = route else return true
+  if new_ids.get(link.to) == origin { return route.words().is_empty() }
+  @is_spared(before, kept, new_ids)
+    and any id in kept { id < @link_count and @link_slots[id] == link }
+}
+
+pub proof fn compaction_keeps_route(
+  was: Pool,
+  now: Pool,
+  kept: [LinkId],
+  new_ids: [NodeId],
+  route: Route,
+) {
+  require now.is_compacted(was, kept, new_ids), was.has_route(route)
+  require was.is_spared(route, kept, new_ids)
+  claim now.is_within(route.renumbered(new_ids), new_ids[route.end()], was.detour(route))
+  claim route.renumbered(new_ids).words() == route.words()
+
+  prove new_ids[origin] == origin
+
+  if route is :step(before, link) and new_ids[link.to] != origin {
+    compaction_keeps_route(was, now, kept, new_ids, before)
+  }
+}
+
+pub proof fn compaction_keeps_best_route(
+  was: Pool,
+  now: Pool,
+  kept: [LinkId],
+  new_ids: [NodeId],
+  end: NodeId,
+) {
+  require now.is_compacted(was, kept, new_ids), end < was.node_count
+  decreases if end == origin { 0 } else { was.best_link(end) + 1 }
+  claim now.best_route(new_ids[end]) == was.best_route(end).renumbered(new_ids)
+
+  prove new_ids[origin] == origin
+
+  if end != origin {
+    compaction_keeps_best_route(was, now, kept, new_ids, was.link_slots[was.best_link(end)].from)
+  }
+}
+
+pub proof fn compaction_keeps_routes(
+  was: Pool,
+  now: Pool,
+  kept: [LinkId],
+  new_ids: [NodeId],
+  end: NodeId,
+  margin: Int,
+) {
+  require now.is_compacted(was, kept, new_ids), end < was.node_count, margin >= 0
+  require every route: Route {
+    if was.is_within(route, end, margin) { was.is_spared(route, kept, new_ids) }
+  }
+
+  claim now.keeps_routes(new_ids[end], was, end, margin, erased: 0)
+
+  compaction_keeps_best_route(was, now, kept, new_ids, end)
+  compaction_keeps_route(was, now, kept, new_ids, was.best_route(end))
+  prove every route: Route {
+    if was.is_within(route, end, margin) {
+      now.offers(route.words(), new_ids[end], was.detour(route))
+    }
+  } by {
+    compaction_keeps_route(was, now, kept, new_ids, route)
+  }
+
+  unfold now.keeps_routes(new_ids[end], was, end, margin, erased: 0)
+}
