@@ -1,7 +1,7 @@
 // The table of current candidates. Nodes move when the pool is compacted, so the caller holds a
 // slot in this table, and the slot says where the node is now.
 
-import ./pool { NodeId, Pool }
+import ./pool { Link, NodeId, Pool, Route }
 
 type Serial = Int where it >= 1
 
@@ -170,4 +170,24 @@ pub spec fn Candidates.fit(self, graph: Pool) -> Bool {
         and every i in 0..j { not @slots[i].is_current() or @slots[i].node != slot.node }
     }
   }
+}
+
+pub spec fn Candidates.has_node(self, node: Int) -> Bool {
+  any slot in @slots { slot.is_current() and slot.node == node }
+}
+
+// The route is in the pool, and ends at a candidate.
+pub spec fn Candidates.has_route(self, graph: Pool, route: Route) -> Bool {
+  graph.has_route(route) and @has_node(route.end())
+}
+
+// Some route through the link is within the margin of the best route to the same candidate.
+pub spec fn Candidates.need(self, graph: Pool, link: Link, margin: Int) -> Bool {
+  any route: Route {
+    @has_route(graph, route) and route.has(link) and graph.detour(route) <= margin
+  }
+}
+
+pub spec fn Candidates.need_every_link(self, graph: Pool, margin: Int) -> Bool {
+  every link in graph.links() { @need(graph, link, margin) }
 }

@@ -38,6 +38,7 @@ pub fn Collector.prune(edit self, edit graph: Pool, edit ends: Candidates, margi
   proved require ends.fit(graph)
   claim keeps_routes(old graph, old ends, graph, ends, margin, erased: 0)
   claim every link in graph.links() { graph.excess(link) <= margin }
+  claim ends.need_every_link(graph, margin)
 
   first_kept = @list_within_margin(graph, ends, margin)
   spec kept = @kept[first_kept..graph.link_count]
@@ -49,25 +50,35 @@ pub fn Collector.prune(edit self, edit graph: Pool, edit ends: Candidates, margi
   } by {
     pruning_keeps_routes(old graph, graph, kept, new_ids, @node_slack, margin, slot.node)
   }
+
+  prove every at, link in graph.links() { ends.need(graph, link, margin) } by {
+    kept_link_is_needed(old graph, old ends, graph, ends, kept, new_ids, @node_slack, margin, at)
+  }
 }
 
 // Lists the links to keep in kept[result..graph.link_count].
 fn Collector.list_within_margin(edit self, graph: Pool, ends: Candidates, margin: Margin) -> Int {
   claim 0 <= result <= graph.link_count <= @kept.size
   claim lists_within_margin(@kept[result..graph.link_count], graph, @node_slack, margin, 0)
+  claim is_slack_earned(graph, ends, @node_slack, margin, 0)
   claim every slot in ends.slots {
     if slot.is_current() { slot.node < @node_slack.size and @node_slack[slot.node] == 0 }
   }
 
   edit node_slack = @node_slack[..graph.node_count]
   node_slack.fill(margin + 1)
-  ends.each_node(node => { node_slack[node] = 0 })
+  ends.each_node(node => {
+    invariant is_slack_earned(graph, ends, node_slack, margin, graph.link_count)
+
+    node_slack[node] = 0
+  })
 
   // Which links survive is hard to predict, so this loop doesn't branch on it. It writes every
   // link's id, and moves on only if the link is kept.
   var first_kept = graph.link_count
   for id, link in reverse graph.links() {
     invariant id <= first_kept <= graph.link_count
+    invariant is_slack_earned(graph, ends, node_slack, margin, id)
     invariant id == graph.link_count or graph.link_count <= @kept.size
     invariant if graph.link_count <= @kept.size {
       lists_within_margin(@kept[first_kept..graph.link_count], graph, node_slack, margin, id)

@@ -18,6 +18,10 @@ pub spec fn Route.words(self) -> [Word] {
   before.words() + as_words(link.word)
 }
 
+pub spec fn Route.has(self, link: Link) -> Bool {
+  self is :step(before, last) and (last == link or before.has(link))
+}
+
 pub spec fn Pool.has_link(self, link: Link) -> Bool {
   any id in 0..@link_count { @link_slots[id] == link }
 }

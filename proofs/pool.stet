@@ -57,14 +57,17 @@ proof fn growth_keeps_best_routes(was: Pool, now: Pool, leaf: NodeId) {
   }
 }
 
+pub spec fn Link.renumbered(self, new_ids: [NodeId]) -> Link {
+  Link { ..self, from: new_ids.get(@from) else origin, to: new_ids.get(@to) else origin }
+}
+
 // What's left of a route after a compaction.
 pub spec fn Route.renumbered(self, new_ids: [NodeId]) -> Route {
   claim if new_ids.first() == origin and @end() < new_ids.size { result.end() == new_ids[@end()] }
 
   :step(before, link) = self else return :empty
-  from = new_ids.get(link.from) else origin
-  to = new_ids.get(link.to) else origin
-  if to == origin { :empty } else { :step(before.renumbered(new_ids), Link { ..link, from, to }) }
+  moved = link.renumbered(new_ids)
+  if moved.to == origin { :empty } else { :step(before.renumbered(new_ids), moved) }
 }
 
 // Each of the route's links is kept, apart from an opening that has no words.
