@@ -3,8 +3,10 @@
 //
 // The pool must have just been pruned, so that each link is on a route to a candidate.
 
+part proofs/forward
+
 import ./candidates { Candidates }
-import ./pool { Link, LinkId, NodeId, Pool, Word, origin }
+import ./pool { Link, LinkId, NodeId, Pool, Route, Word, as_words, origin }
 
 // More words than any route has.
 const unbounded: u32 = 0xffff_ffff
@@ -39,15 +41,38 @@ pub fn Surveyor.new(max_links: Size) -> Surveyor {
   }
 }
 
+pub fn Surveyor.survey(edit self, graph: Pool, ends: Candidates) -> Agreement {
+  proved require ends.fit(graph)
+  claim result.aligned <= result.shared
+  claim are_counted(graph, @counts, graph.link_count),
+    are_aligned(graph, @counts, result.aligned, graph.link_count)
+
+  found = @compare_forward(graph, ends)
+  if found.shared == found.aligned { return found }
+
+  // A link with several positions was only compared at its first, so it may disagree at a later
+  // one.
+  shared = @count_shared_exactly(graph, ends, at_most: u32(found.shared))
+  Agreement { shared, aligned: min(shared, found.aligned) }
+}
+
 // One pass forward counts the words before each link, and compares the link's word with the first
 // that was seen at that position.
-pub fn Surveyor.survey(edit self, graph: Pool, ends: Candidates) -> Agreement {
+fn Surveyor.compare_forward(edit self, graph: Pool, ends: Candidates) -> Agreement {
+  proved require ends.fit(graph)
+  claim result.aligned <= result.shared
+  claim are_counted(graph, @counts, graph.link_count),
+    are_aligned(graph, @counts, result.aligned, graph.link_count)
+
   edit counts = @counts[..graph.node_count]
   counts.fill(WordCount { fewest: unbounded, most: 0 })
   counts[origin] = WordCount { fewest: 0, most: 0 }
 
   var shared = unbounded, aligned = unbounded, words_seen: u32 = 0
-  for link in graph.links() {
+  for _done, link in graph.links() {
+    invariant are_counted(graph, counts, _done),
+      are_aligned(graph, counts, min(shared, aligned), _done)
+
     before = counts[link.from]
     if before.fewest < shared and link.word is some(word) {
       if before.fewest < before.most { aligned = min(aligned, before.fewest) }
@@ -66,10 +91,6 @@ pub fn Surveyor.survey(edit self, graph: Pool, ends: Candidates) -> Agreement {
   }
 
   ends.each_node(node => { shared = min(shared, counts[node].fewest) })
-
-  // A link with several positions was only compared at its first, so it may disagree at a later
-  // one.
-  if shared > aligned { shared = @count_shared_exactly(graph, ends, at_most: shared) }
   Agreement { shared, aligned: min(shared, aligned) }
 }
 
@@ -127,4 +148,26 @@ fn common_size(a: Sequel, b: Sequel, links: [Link], sequels: [Sequel]) -> u32 {
   }
 
   limit
+}
+
+// Each node's counts allow for all of the first `done` links into it.
+pub spec fn are_counted(graph: Pool, counts: [WordCount], done: Int) -> Bool {
+  done <= graph.link_count
+    and graph.node_count <= counts.size
+    and counts[origin] == WordCount { fewest: 0, most: 0 }
+    and every id in 0..done {
+      link = graph.links()[id]
+      added = as_words(link.word).size
+      counts[link.to].fewest <= counts[link.from].fewest + added
+        and counts[link.to].most >= counts[link.from].most + added
+    }
+}
+
+// A link that can hold one of the first `aligned` words has just one position.
+pub spec fn are_aligned(graph: Pool, counts: [WordCount], aligned: Int, done: Int) -> Bool {
+  done <= graph.link_count and graph.node_count <= counts.size and every id in 0..done {
+    link = graph.links()[id]
+    before = counts[link.from]
+    if link.word is not none and before.fewest < aligned { before.most <= before.fewest }
+  }
 }

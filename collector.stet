@@ -1,10 +1,12 @@
 // Decides which links to free, and frees them.
 
-part proofs/collector
+part proofs/pruning, proofs/reclaiming
 
-import ./agreement { Agreement, Surveyor, WordCount }
+import ./agreement { Agreement, Surveyor, WordCount, are_aligned, are_counted, counts_bound_route }
 import ./candidates { Candidates }
-import ./pool { Link, LinkId, NodeId, Pool, Route, Word, is_rising, max_score, origin }
+import ./pool {
+  Link, LinkId, NodeId, Pool, Route, Word, is_rising, max_score, origin, without_first,
+}
 
 pub type Margin = Int where 0 <= it <= max_score
 
@@ -133,29 +135,59 @@ pub fn Collector.drop_rivals(edit self, edit graph: Pool, edit ends: Candidates)
 pub fn Collector.reclaim(edit self, edit graph: Pool, edit ends: Candidates) -> Agreement {
   proved require ends.fit(graph)
   proved require every link in graph.links() { graph.excess(link) <= max_score }
-  claim ends.fit(graph), keeps_scores(old graph, old ends, graph, ends)
+  claim every margin: Margin {
+    keeps_routes(old graph, old ends, graph, ends, margin, result.aligned)
+  }
 
   agreement = @surveyor.survey(graph, ends)
   counts = @surveyor.counts[..graph.node_count]
   mark_needed(edit @is_needed, counts, agreement.aligned, ends)
+  kept_count = erase_and_list(edit @kept, edit graph, counts, agreement.aligned, @is_needed)
+
+  spec erasure = Erasure {
+    was: old graph,
+    now: graph,
+    counts,
+    aligned: agreement.aligned,
+    is_needed: @is_needed,
+    kept: @kept[..kept_count],
+  }
+
+  new_ids = @keep_only(0, kept_count, edit graph, edit ends)
+  prove every margin: Margin {
+    keeps_routes(old graph, old ends, graph, ends, margin, agreement.aligned)
+  } by {
+    reclaiming_keeps_routes(erasure, old ends, graph, ends, new_ids, margin)
+  }
+
+  agreement
+}
+
+// Erases the aligned words, lists the links into the needed nodes, and returns how many there are.
+fn erase_and_list(
+  edit kept: [LinkId],
+  edit graph: Pool,
+  counts: [WordCount],
+  aligned: Size,
+  is_needed: [Bool],
+) -> Size {
+  proved require counts.size == graph.node_count <= is_needed.size
+  claim is_erased(old graph, graph, counts, aligned, graph.link_count)
+  claim result <= kept.size and lists_needed(kept[..result], old graph, is_needed, graph.link_count)
 
   var kept_count = 0
   for id in 0..graph.link_count {
-    invariant graph.has_same_shape(old graph)
-    invariant 0 <= kept_count <= min(id, @kept.size), is_rising(@kept[..kept_count])
-    invariant every i in @kept[..kept_count] { i < id and @is_needed[graph.links()[i].to] }
-    invariant every i in 0..id {
-      if @is_needed[graph.links()[i].to] { @kept[..kept_count].has(u32(i)) }
-    }
+    invariant is_erased(old graph, graph, counts, aligned, id)
+    invariant 0 <= kept_count <= kept.size
+      and lists_needed(kept[..kept_count], old graph, is_needed, id)
 
     link = graph.links()[id]
-    if counts[link.from].most < agreement.aligned { graph.erase_word(u32(id)) }
-    @kept[kept_count] = u32(id)
-    kept_count += Int(@is_needed[link.to])
+    if counts[link.from].most < aligned { graph.erase_word(u32(id)) }
+    kept[kept_count] = u32(id)
+    kept_count += Int(is_needed[link.to])
   }
 
-  _ = @keep_only(0, kept_count, edit graph, edit ends)
-  agreement
+  kept_count
 }
 
 // A node is needed if it's a candidate's, or if a route to it has a word that isn't aligned.

@@ -163,11 +163,19 @@ pub fn Lattice.retire(edit self, candidate: Candidate) fails Refusal {
 // Then releases the opening words that all the remaining routes share, and frees their links too.
 // Each word is returned once, in a buffer that the next call reuses.
 pub fn Lattice.sweep(edit self) -> edit [Word] {
+  (first, end) = @collect()
+  @collector.words()[first..end]
+}
+
+// A call that returns a place is expanded in its caller, who would have to prove Lattice's claims
+// if it edited a field. So each leaves its edits to a helper like this one, which returns where the
+// newly released words are.
+fn Lattice.collect(edit self) -> (Size, Size) {
   @collector.prune(edit @pool, edit @candidates, @margin)
   agreement = @collector.reclaim(edit @pool, edit @candidates)
   first_new = @repeated_words
   @repeated_words = agreement.shared - agreement.aligned
-  @collector.words()[first_new..agreement.shared]
+  (first_new, agreement.shared)
 }
 
 // Keeps only the cheapest route to each candidate, whatever the margin, and then sweeps.
@@ -176,16 +184,22 @@ pub fn Lattice.sweep(edit self) -> edit [Word] {
 // it's within the margin, `sweep` keeps both, and every later word waits. Call this when words have
 // waited too long or the pool is full. It changes no candidate's score or cheapest words.
 pub fn Lattice.settle(edit self) -> edit [Word] {
-  @collector.drop_rivals(edit @pool, edit @candidates)
+  @drop_rivals()
   @sweep()
 }
+
+fn Lattice.drop_rivals(edit self) { @collector.drop_rivals(edit @pool, edit @candidates) }
 
 // Retires every other candidate, and releases all the pending words of this one, as at the end of
 // a speech. The search can go on from it, with at most one link of the pool in use.
 pub fn Lattice.commit(edit self, candidate: Candidate) -> edit [Word] fails Refusal {
+  @retire_all_but(candidate)
+  @settle()
+}
+
+fn Lattice.retire_all_but(edit self, candidate: Candidate) fails Refusal {
   if not @has(candidate) { fail :retired }
   @candidates.remove_all_but(candidate)
-  @settle()
 }
 
 // Whether a candidate is current, which it is until it's retired.

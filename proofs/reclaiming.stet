@@ -1,0 +1,161 @@
+// Why erasing the aligned words, and freeing the links before them, loses nothing else.
+
+part of collector
+
+spec fn erased_link(link: Link, counts: [WordCount], aligned: Int) -> Link {
+  if counts.get(link.from) is some(count) and count.most < aligned {
+    Link { ..link, word: none }
+  } else {
+    link
+  }
+}
+
+spec fn is_erased(was: Pool, now: Pool, counts: [WordCount], aligned: Int, done: Int) -> Bool {
+  now.has_same_shape(was) and every id, link in was.links() {
+    now.links()[id] == if id < done { erased_link(link, counts, aligned) } else { link }
+  }
+}
+
+// Of the first `done` links, `kept` has just those into the needed nodes.
+spec fn lists_needed(kept: [LinkId], graph: Pool, is_needed: [Bool], done: Int) -> Bool {
+  done <= graph.link_count
+    and graph.node_count <= is_needed.size
+    and is_rising(kept)
+    and (every id in kept { id < done and is_needed[graph.links()[id].to] })
+    and every id in 0..done {
+      if is_needed[graph.links()[id].to] { kept.has(u32(id)) }
+    }
+}
+
+// What `reclaim` has done by the time that it compacts the pool.
+spec data Erasure {
+  was: Pool,
+  now: Pool,
+  counts: List<WordCount>,
+  aligned: Size,
+  is_needed: List<Bool>,
+  kept: List<LinkId>,
+}
+
+spec fn Erasure.is_valid(self) -> Bool {
+  are_counted(@was, @counts, @was.link_count)
+    and are_aligned(@was, @counts, @aligned, @was.link_count)
+    and is_erased(@was, @now, @counts, @aligned, @was.link_count)
+    and lists_needed(@kept, @was, @is_needed, @was.link_count)
+    and every node in 0..@was.node_count { @is_needed[node] or @counts[node].most <= @aligned }
+}
+
+spec fn Erasure.apply(self, route: Route) -> Route {
+  claim result.end() == route.end()
+
+  :step(before, link) = route else return :empty
+  :step(@apply(before), erased_link(link, @counts, @aligned))
+}
+
+proof fn erasing_keeps_route(erasure: Erasure, route: Route) {
+  require erasure.is_valid(), erasure.was.has_route(route)
+  claim erasure.now.is_within(erasure.apply(route), route.end(), erasure.was.detour(route))
+  claim erasure.apply(route).words() == without_first(route.words(), erasure.aligned)
+
+  if route is :step(before, link) {
+    erasing_keeps_route(erasure, before)
+    counts_bound_route(erasure.was, erasure.counts, before)
+    prove erasure.now.has_link(erased_link(link, erasure.counts, erasure.aligned))
+    prove if link.word is not none {
+      (erasure.counts[link.from].most < erasure.aligned) == (before.words().size < erasure.aligned)
+    }
+  }
+}
+
+proof fn erasing_keeps_best_route(erasure: Erasure, end: NodeId) {
+  require erasure.is_valid(), end < erasure.was.node_count
+  decreases if end == origin { 0 } else { erasure.was.best_link(end) + 1 }
+  claim erasure.now.best_route(end) == erasure.apply(erasure.was.best_route(end))
+
+  if end != origin {
+    erasing_keeps_best_route(erasure, erasure.was.links()[erasure.was.best_link(end)].from)
+  }
+}
+
+proof fn reclaiming_spares_route(erasure: Erasure, now: Pool, new_ids: [NodeId], route: Route) {
+  require erasure.is_valid(), now.is_compacted(erasure.now, erasure.kept, new_ids)
+  require erasure.was.has_route(route)
+  claim erasure.now.is_spared(erasure.apply(route), erasure.kept, new_ids)
+
+  if route is :step(before, link) {
+    reclaiming_spares_route(erasure, now, new_ids, before)
+    erasing_keeps_route(erasure, route)
+    counts_bound_route(erasure.was, erasure.counts, route)
+    if erasure.is_needed[link.to] {
+      prove any id in erasure.kept { erasure.was.links()[id] == link }
+      prove new_ids[link.to] != origin
+    } else {
+      prove new_ids[link.to] == origin
+    }
+  }
+}
+
+proof fn reclaiming_keeps_node(
+  erasure: Erasure,
+  now: Pool,
+  new_ids: [NodeId],
+  end: NodeId,
+  margin: Int,
+) {
+  require erasure.is_valid(), now.is_compacted(erasure.now, erasure.kept, new_ids)
+  require end < erasure.was.node_count
+  claim now.keeps_routes(new_ids[end], erasure.was, end, margin, erasure.aligned)
+
+  was = erasure.was
+  prove now.best_route(new_ids[end]).words()
+      == without_first(was.best_route(end).words(), erasure.aligned) by {
+    erasing_keeps_best_route(erasure, end)
+    pool.compaction_keeps_best_route(erasure.now, now, erasure.kept, new_ids, end)
+    reclaiming_keeps_route(erasure, now, new_ids, was.best_route(end))
+  }
+
+  prove every route: Route {
+    if was.is_within(route, end, margin) {
+      now.offers(without_first(route.words(), erasure.aligned), new_ids[end], was.detour(route))
+    }
+  } by {
+    reclaiming_keeps_route(erasure, now, new_ids, route)
+  }
+
+  unfold now.keeps_routes(new_ids[end], was, end, margin, erasure.aligned)
+}
+
+proof fn reclaiming_keeps_route(erasure: Erasure, now: Pool, new_ids: [NodeId], route: Route) {
+  after = erasure.apply(route).renumbered(new_ids)
+
+  require erasure.is_valid(), now.is_compacted(erasure.now, erasure.kept, new_ids)
+  require erasure.was.has_route(route)
+
+  claim now.is_within(after, new_ids[route.end()], erasure.was.detour(route))
+  claim after.words() == without_first(route.words(), erasure.aligned)
+
+  erasing_keeps_route(erasure, route)
+  reclaiming_spares_route(erasure, now, new_ids, route)
+  pool.compaction_keeps_route(erasure.now, now, erasure.kept, new_ids, erasure.apply(route))
+}
+
+proof fn reclaiming_keeps_routes(
+  erasure: Erasure,
+  old_ends: Candidates,
+  now: Pool,
+  ends: Candidates,
+  new_ids: [NodeId],
+  margin: Int,
+) {
+  require erasure.is_valid(), now.is_compacted(erasure.now, erasure.kept, new_ids)
+  require ends.is_renumbered(old_ends, new_ids), keeps_scores(erasure.was, old_ends, now, ends)
+  claim keeps_routes(erasure.was, old_ends, now, ends, margin, erasure.aligned)
+
+  prove every slot in old_ends.slots {
+    if slot.is_current() {
+      now.keeps_routes(new_ids[slot.node], erasure.was, slot.node, margin, erasure.aligned)
+    }
+  } by {
+    reclaiming_keeps_node(erasure, now, new_ids, slot.node, margin)
+  }
+}
