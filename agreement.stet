@@ -42,7 +42,7 @@ pub fn Surveyor.new(max_links: Size) -> Surveyor {
 }
 
 pub fn Surveyor.survey(edit self, graph: Pool, ends: Candidates) -> Agreement {
-  proved require ends.fit(graph)
+  proved require is_pruned(graph, ends)
   claim result.aligned <= result.shared
   claim are_counted(graph, @counts, graph.link_count),
     are_aligned(graph, @counts, result.aligned, graph.link_count)
@@ -59,10 +59,13 @@ pub fn Surveyor.survey(edit self, graph: Pool, ends: Candidates) -> Agreement {
 // One pass forward counts the words before each link, and compares the link's word with the first
 // that was seen at that position.
 fn Surveyor.compare_forward(edit self, graph: Pool, ends: Candidates) -> Agreement {
-  proved require ends.fit(graph)
+  proved require is_pruned(graph, ends)
   claim result.aligned <= result.shared
   claim are_counted(graph, @counts, graph.link_count),
     are_aligned(graph, @counts, result.aligned, graph.link_count)
+  claim result.shared <= min(@words.size, graph.link_count)
+  claim includes_all_shared(graph, ends, @words[..result.shared])
+  claim all_begin_with(graph, ends, @words[..result.aligned])
 
   edit counts = @counts[..graph.node_count]
   counts.fill(WordCount { fewest: unbounded, most: 0 })
@@ -72,8 +75,18 @@ fn Surveyor.compare_forward(edit self, graph: Pool, ends: Candidates) -> Agreeme
   for _done, link in graph.links() {
     invariant are_counted(graph, counts, _done),
       are_aligned(graph, counts, min(shared, aligned), _done)
+    invariant is_fewest_earned(graph, counts, _done), words_seen <= min(_done, @words.size)
+    invariant every count in counts {
+      count.fewest == unbounded or min(count.fewest, shared) <= words_seen
+    }
+
+    invariant are_compared(graph, counts, @words[..words_seen], shared, _done)
 
     before = counts[link.from]
+    prove before.fewest <= _done by {
+      prove link.from == origin or graph.links()[graph.best_link(link.from)].to == link.from
+    }
+
     if before.fewest < shared and link.word is some(word) {
       if before.fewest < before.most { aligned = min(aligned, before.fewest) }
       if before.fewest == words_seen {
@@ -90,8 +103,38 @@ fn Surveyor.compare_forward(edit self, graph: Pool, ends: Candidates) -> Agreeme
     after.most = max(after.most, before.most + added)
   }
 
-  ends.each_node(node => { shared = min(shared, counts[node].fewest) })
+  spec undisputed = shared
+  shared = min(shared, fewest_words(counts, ends))
+  proof forward_pass_is_right(
+    graph,
+    ends,
+    counts,
+    @words[..words_seen],
+    undisputed,
+    shared,
+    min(shared, aligned),
+  )
   Agreement { shared, aligned: min(shared, aligned) }
+}
+
+// The fewest words on any route to a candidate.
+fn fewest_words(counts: [WordCount], ends: Candidates) -> u32 {
+  claim every slot in ends.slots {
+    if slot.is_current() {
+      slot.node < counts.size and result <= counts[slot.node].fewest
+    }
+  }
+
+  claim result == unbounded or ends_after(counts, ends, result)
+
+  var fewest = unbounded
+  ends.each_node(node => {
+    invariant fewest == unbounded or ends_after(counts, ends, fewest)
+
+    fewest = min(fewest, counts[node].fewest)
+  })
+
+  fewest
 }
 
 // The routes may agree for a long stretch after they first disagree, and comparing all of that
@@ -148,6 +191,27 @@ fn common_size(a: Sequel, b: Sequel, links: [Link], sequels: [Sequel]) -> u32 {
   }
 
   limit
+}
+
+// There's a candidate, and each link leads to one or to another link.
+pub spec fn is_pruned(graph: Pool, ends: Candidates) -> Bool {
+  ends.fit(graph)
+    and ends.count() >= 1
+    and every link in graph.links() { leads_on(graph, ends, link) }
+}
+
+// Every route to every candidate begins with these words.
+pub spec fn all_begin_with(graph: Pool, ends: Candidates, words: [Word]) -> Bool {
+  every route: Route {
+    if ends.has_route(graph, route) { words.is_prefix_of(route.words()) }
+  }
+}
+
+// Whatever words the routes all begin with, these do too.
+pub spec fn includes_all_shared(graph: Pool, ends: Candidates, words: [Word]) -> Bool {
+  every opening: List<Word> {
+    if all_begin_with(graph, ends, opening) { opening.is_prefix_of(words) }
+  }
 }
 
 // Each node's counts allow for all of the first `done` links into it.

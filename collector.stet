@@ -2,7 +2,10 @@
 
 part proofs/pruning, proofs/reclaiming
 
-import ./agreement { Agreement, Surveyor, WordCount, are_aligned, are_counted, counts_bound_route }
+import ./agreement {
+  Agreement, Surveyor, WordCount, are_aligned, are_counted, counts_bound_route, is_pruned,
+  needed_links_lead_on,
+}
 import ./candidates { Candidates }
 import ./pool {
   Link, LinkId, NodeId, Pool, Route, Word, is_rising, max_score, origin, without_first,
@@ -41,6 +44,7 @@ pub fn Collector.prune(edit self, edit graph: Pool, edit ends: Candidates, margi
   claim keeps_routes(old graph, old ends, graph, ends, margin, erased: 0)
   claim every link in graph.links() { graph.excess(link) <= margin }
   claim ends.need_every_link(graph, margin)
+  claim if ends.count() >= 1 { is_pruned(graph, ends) }
 
   first_kept = @list_within_margin(graph, ends, margin)
   spec kept = @kept[first_kept..graph.link_count]
@@ -56,6 +60,8 @@ pub fn Collector.prune(edit self, edit graph: Pool, edit ends: Candidates, margi
   prove every at, link in graph.links() { ends.need(graph, link, margin) } by {
     kept_link_is_needed(old graph, old ends, graph, ends, kept, new_ids, @node_slack, margin, at)
   }
+
+  proof needed_links_lead_on(graph, ends, margin)
 }
 
 // Lists the links to keep in kept[result..graph.link_count].
@@ -135,6 +141,7 @@ pub fn Collector.drop_rivals(edit self, edit graph: Pool, edit ends: Candidates)
 pub fn Collector.reclaim(edit self, edit graph: Pool, edit ends: Candidates) -> Agreement {
   proved require ends.fit(graph)
   proved require every link in graph.links() { graph.excess(link) <= max_score }
+  proved require is_pruned(graph, ends)
   claim every margin: Margin {
     keeps_routes(old graph, old ends, graph, ends, margin, result.aligned)
   }

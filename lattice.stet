@@ -58,7 +58,7 @@ pub type Lattice {
   // theirs.
   pub readonly repeated_words: Size = 0,
 }
-  claim @candidates.fit(@pool)
+  claim @candidates.fit(@pool), @candidates.count() >= 1
 
 // Allocates all the memory that the lattice will use.
 pub fn Lattice.new(max_links: Capacity, max_candidates: Capacity, margin: Margin) -> Lattice {
