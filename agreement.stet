@@ -3,7 +3,7 @@
 //
 // The pool must have just been pruned, so that each link is on a route to a candidate.
 
-part proofs/forward
+part proofs/forward, proofs/backward
 
 import ./candidates { Candidates }
 import ./pool { Link, LinkId, NodeId, Pool, Route, Word, as_words, origin }
@@ -46,6 +46,7 @@ pub fn Surveyor.survey(edit self, graph: Pool, ends: Candidates) -> Agreement {
   claim result.aligned <= result.shared
   claim are_counted(graph, @counts, graph.link_count),
     are_aligned(graph, @counts, result.aligned, graph.link_count)
+  claim result.shared <= @words.size and are_the_shared_words(graph, ends, @words[..result.shared])
 
   found = @compare_forward(graph, ends)
   if found.shared == found.aligned { return found }
@@ -53,6 +54,8 @@ pub fn Surveyor.survey(edit self, graph: Pool, ends: Candidates) -> Agreement {
   // A link with several positions was only compared at its first, so it may disagree at a later
   // one.
   shared = @count_shared_exactly(graph, ends, at_most: u32(found.shared))
+  proof backward_pass_is_right(graph, ends)
+  prove @words[..shared] == shared_ahead(graph, ends, origin)
   Agreement { shared, aligned: min(shared, found.aligned) }
 }
 
@@ -140,6 +143,9 @@ fn fewest_words(counts: [WordCount], ends: Candidates) -> u32 {
 // The routes may agree for a long stretch after they first disagree, and comparing all of that
 // could take quadratic time. So this looks at a few words, and doubles that until it's enough.
 fn Surveyor.count_shared_exactly(edit self, graph: Pool, ends: Candidates, at_most: u32) -> u32 {
+  proved require is_pruned(graph, ends), at_most < unbounded
+  claim result == min(shared_ahead(graph, ends, origin).size, at_most)
+
   var limit = min(at_most, 2)
   loop {
     decreases at_most - limit
@@ -153,12 +159,17 @@ fn Surveyor.count_shared_exactly(edit self, graph: Pool, ends: Candidates, at_mo
 // Counts the shared words, up to a limit, by working out each node's Sequel from those after it.
 // That needs no positions, but it may compare the same words many times.
 fn Surveyor.count_shared_backward(edit self, graph: Pool, ends: Candidates, limit: u32) -> u32 {
+  proved require is_pruned(graph, ends), limit < unbounded
+  claim result == min(shared_ahead(graph, ends, origin).size, limit)
+
   links = graph.links()
   edit sequels = @sequels[..graph.node_count]
-  sequels.fill(Sequel { first: 0, size: unbounded })
-  ends.each_node(node => { sequels[node].size = 0 })
+  begin_sequels(edit sequels, ends)
 
   for id, link in reverse links {
+    invariant Pass { graph, ends, sequels, limit, first: id }.is_right()
+
+    spec pass = Pass { graph, ends, sequels, limit, first: id + 1 }
     after = sequels[link.to]
     sequel = if link.word is none {
       after
@@ -174,17 +185,53 @@ fn Surveyor.count_shared_backward(edit self, graph: Pool, ends: Candidates, limi
     }
 
     sequels[link.from] = Sequel { first: sequel.first, size }
+    proof pass_goes_on(pass, sequel, size, sequels)
   }
 
+  proof pass_ends(Pass { graph, ends, sequels, limit, first: 0 })
   sequels[origin].size
+}
+
+// Nothing follows a candidate's node on the routes that end there. The others aren't known yet.
+fn begin_sequels(edit sequels: [Sequel], ends: Candidates) {
+  claim every node, sequel in sequels {
+    sequel.size == if ends.has_node(node) { 0 } else { unbounded }
+  }
+
+  sequels.fill(Sequel { first: 0, size: unbounded })
+  ends.each_node(node => {
+    invariant every other, sequel in sequels { sequel.size == unbounded or ends.has_node(other) }
+
+    sequels[node].size = 0
+  })
+
+  prove every slot in ends.slots {
+    if slot.is_current() { slot.node < sequels.size and sequels[slot.node].size == 0 }
+  }
 }
 
 // How many words two sequels begin with in common.
 fn common_size(a: Sequel, b: Sequel, links: [Link], sequels: [Sequel]) -> u32 {
+  claim is_common_size(a, b, links, sequels, result)
+
   limit = min(a.size, b.size)
   var left = a.first, right = b.first
   for size in 0..limit {
-    if left == right { break }  // They've met, so the rest is the same.
+    invariant left == link_at(links, sequels, a.first, size),
+      right == link_at(links, sequels, b.first, size)
+    invariant every at in 0..size {
+      word_at(links, sequels, a.first, at) == word_at(links, sequels, b.first, at)
+    }
+
+    // If they've met, the rest is the same.
+    if left == right {
+      prove every at in size..limit {
+        link_at(links, sequels, a.first, at) == link_at(links, sequels, b.first, at)
+      }
+
+      return limit
+    }
+
     if links[left].word != links[right].word { return size }
     left = sequels[links[left].to].first
     right = sequels[links[right].to].first
@@ -212,6 +259,10 @@ pub spec fn includes_all_shared(graph: Pool, ends: Candidates, words: [Word]) ->
   every opening: List<Word> {
     if all_begin_with(graph, ends, opening) { opening.is_prefix_of(words) }
   }
+}
+
+pub spec fn are_the_shared_words(graph: Pool, ends: Candidates, words: [Word]) -> Bool {
+  all_begin_with(graph, ends, words) and includes_all_shared(graph, ends, words)
 }
 
 // Each node's counts allow for all of the first `done` links into it.
