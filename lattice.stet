@@ -4,9 +4,12 @@
 
 pub module
 
+part terms, proofs/lattice
+
+import ./agreement { all_begin_with }
 import ./candidates { Candidates }
-import ./collector { Collector }
-import ./pool { NodeId, Pool, as_words }
+import ./collector { Collector, keeps_routes }
+import ./pool { NodeId, Pool, Route, as_words, without_first }
 
 pub type Candidate = candidates.Candidate
 pub type Margin = collector.Margin
@@ -59,6 +62,9 @@ pub type Lattice {
   pub readonly repeated_words: Size = 0,
 }
   claim @candidates.fit(@pool), @candidates.count() >= 1
+  claim every slot in @candidates.slots {
+    if slot.is_current() { @pool.best_route(slot.node).words().size >= @repeated_words }
+  }
 
 // Allocates all the memory that the lattice will use.
 pub fn Lattice.new(max_links: Capacity, max_candidates: Capacity, margin: Margin) -> Lattice {
@@ -89,7 +95,7 @@ pub fn Lattice.extend(edit self, from: Candidate, word: Word?, cost: Int) -> Can
   }
 
   claim if succeeds {
-    @best_words(result) == (old self).best_words(from) + as_words(word)
+    @pending(result) == (old self).pending(from) + as_words(word)
   }
 
   claim if succeeds { @leaves_others_alone(old self, except: result) }
@@ -116,11 +122,11 @@ pub fn Lattice.join(edit self, from: Candidate, to: Candidate, word: Word?, cost
 
   // On a tie, the words stay as they were.
   claim if succeeds {
-    @best_words(to)
+    @pending(to)
       == if @score(to) < (old self).score(to) {
-        (old self).best_words(from) + as_words(word)
+        (old self).pending(from) + as_words(word)
       } else {
-        (old self).best_words(to)
+        (old self).pending(to)
       }
   }
 
@@ -171,10 +177,22 @@ pub fn Lattice.sweep(edit self) -> edit [Word] {
 // if it edited a field. So each leaves its edits to a helper like this one, which returns where the
 // newly released words are.
 fn Lattice.collect(edit self) -> (Size, Size) {
+  claim result.1 <= @collector.words().size, @has_same_candidates(old self)
+  claim if result.0 <= result.1 {
+    released = @collector.words()[result.0..result.1]
+    @keeps_cheapest_words(old self, released) and @keeps_close_routes(old self, released)
+  }
+
   @collector.prune(edit @pool, edit @candidates, @margin)
+  spec (pruned, pruned_ends) = (@pool, @candidates)
   agreement = @collector.reclaim(edit @pool, edit @candidates)
   first_new = @repeated_words
   @repeated_words = agreement.shared - agreement.aligned
+  spec shared = @collector.words()[..agreement.shared]
+  proof repeated_words_remain(
+    pruned, pruned_ends, @pool, @candidates, @margin, shared, agreement.aligned,
+  )
+  proof sweep_keeps_routes(old self, pruned, pruned_ends, self, shared, agreement.aligned)
   (first_new, agreement.shared)
 }
 
@@ -188,7 +206,11 @@ pub fn Lattice.settle(edit self) -> edit [Word] {
   @sweep()
 }
 
-fn Lattice.drop_rivals(edit self) { @collector.drop_rivals(edit @pool, edit @candidates) }
+fn Lattice.drop_rivals(edit self) {
+  claim @has_same_candidates(old self), @keeps_cheapest_words(old self, released: [])
+
+  @collector.drop_rivals(edit @pool, edit @candidates)
+}
 
 // Retires every other candidate, and releases all the pending words of this one, as at the end of
 // a speech. The search can go on from it, with at most one link of the pool in use.
@@ -198,6 +220,18 @@ pub fn Lattice.commit(edit self, candidate: Candidate) -> edit [Word] fails Refu
 }
 
 fn Lattice.retire_all_but(edit self, candidate: Candidate) fails Refusal {
+  claim fails == not (old self).has(candidate)
+  claim if fails {
+    identical(self, old self)
+  } else {
+    every other: Candidate { @has(other) == (other == candidate) }
+  }
+
+  claim if succeeds {
+    @score(candidate) == (old self).score(candidate)
+      and @pending(candidate) == (old self).pending(candidate)
+  }
+
   if not @has(candidate) { fail :retired }
   @candidates.remove_all_but(candidate)
 }
@@ -213,7 +247,7 @@ pub fn Lattice.score(self, candidate: Candidate) -> Score fails Refusal {
 // The words on the cheapest route to a candidate that haven't been released. They may yet change.
 pub fn Lattice.pending_words(self, candidate: Candidate) -> List<Word> fails Refusal {
   claim succeeds == @has(candidate)
-  claim if succeeds { result == @best_words(candidate)[@repeated_words..] }
+  claim if succeeds { result == @pending(candidate) }
 
   var words = @pool.best_words(@node(candidate))
   words.remove_range(0, @repeated_words)
@@ -250,51 +284,4 @@ fn Lattice.node(self, candidate: Candidate) -> NodeId fails Refusal {
 fn add_cost(score: Score, cost: Int) -> Score fails Refusal {
   if cost < -pool.max_score - score or cost > pool.max_score - score { fail :score_out_of_range }
   score + cost
-}
-
-// The claims are written in terms of these.
-
-pub spec fn Lattice.has_retired(self, candidate: Candidate) -> Bool {
-  @candidates.has_issued(candidate) and @candidates.get(candidate) is none
-}
-
-spec fn Lattice.can_link_from(self, from: Candidate, cost: Int) -> Bool {
-  not @pool.is_full()
-    and @candidates.get(from) is some(slot)
-    and -(1 << 60) <= @pool.score(slot.node) + cost <= 1 << 60
-}
-
-spec fn Lattice.can_extend(self, from: Candidate, cost: Int) -> Bool {
-  @can_link_from(from, cost) and not @candidates.is_full()
-}
-
-spec fn Lattice.can_join(self, from: Candidate, to: Candidate, cost: Int) -> Bool {
-  @can_link_from(from, cost)
-    and from != to
-    and @candidates.get(to) is some(slot)
-    and not slot.is_extended
-}
-
-// Each candidate that was current before, and still is, has the score that it had.
-pub spec fn Lattice.keeps_scores(self, before: Lattice) -> Bool {
-  every candidate: Candidate {
-    if @has(candidate) and before.has(candidate) { @score(candidate) == before.score(candidate) }
-  }
-}
-
-// The words that are still on the links of a candidate's cheapest route.
-pub spec fn Lattice.best_words(self, candidate: Candidate) -> [Word] {
-  slot = @candidates.get(candidate) else return []
-  @pool.best_route(slot.node).words()
-}
-
-// Every other candidate is current just if it was before, with the same score and pending words.
-spec fn Lattice.leaves_others_alone(self, before: Lattice, except: Candidate) -> Bool {
-  @repeated_words == before.repeated_words and every other: Candidate {
-    if other != except {
-      @has(other) == before.has(other)
-        and @best_words(other) == before.best_words(other)
-        and (not @has(other) or @score(other) == before.score(other))
-    }
-  }
 }

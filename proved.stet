@@ -3,33 +3,50 @@
 
 import ./lattice { Candidate, Lattice, Word }
 
-pub fn sweep(edit lattice: Lattice) {
-  claim never allocates
-  claim terminates
-  claim lattice.keeps_scores(old lattice)
+// The words that a call returned. A real copy of them would allocate.
+pub type Released = ProofOnly<List<Word>>
 
-  _ = lattice.sweep()
+pub proof fn score_is_the_cheapest(lattice: Lattice, candidate: Candidate) {
+  claim if lattice.has(candidate) { lattice.has_cheapest_route(candidate) }
 }
 
-pub fn settle(edit lattice: Lattice) {
+pub fn sweep(edit lattice: Lattice) -> Released {
   claim never allocates
   claim terminates
-  claim lattice.keeps_scores(old lattice)
+  claim lattice.has_same_candidates(old lattice)
+  claim lattice.keeps_cheapest_words(old lattice, released: result)
+  claim lattice.keeps_close_routes(old lattice, released: result)
 
-  _ = lattice.settle()
+  words = lattice.sweep()
+  proof_only(words)
 }
 
-pub fn commit(edit lattice: Lattice, candidate: Candidate) {
+pub fn settle(edit lattice: Lattice) -> Released {
   claim never allocates
   claim terminates
-  claim lattice.keeps_scores(old lattice)
+  claim lattice.has_same_candidates(old lattice)
+  claim lattice.keeps_cheapest_words(old lattice, released: result)
+
+  words = lattice.settle()
+  proof_only(words)
+}
+
+pub fn commit(edit lattice: Lattice, candidate: Candidate) -> Released {
+  claim never allocates
+  claim terminates
   claim fails == not (old lattice).has(candidate)
   claim if fails { identical(lattice, old lattice) }
   claim if succeeds {
     every other: Candidate { lattice.has(other) == (other == candidate) }
   }
 
-  _ = lattice.commit(candidate)
+  claim if succeeds { lattice.score(candidate) == (old lattice).score(candidate) }
+  claim if succeeds {
+    (old lattice).pending(candidate) == result + lattice.pending(candidate)
+  }
+
+  words = lattice.commit(candidate)
+  proof_only(words)
 }
 
 pub type Call =
@@ -41,21 +58,29 @@ pub type Call =
   | commit(Candidate)
 
 // Makes any one call that edits a lattice, and returns the words that it released.
-fn make_call(edit lattice: Lattice, call: Call) -> List<Word> {
+fn make_call(edit lattice: Lattice, call: Call) -> Released {
   claim every candidate: Candidate {
     if (old lattice).has_retired(candidate) { lattice.has_retired(candidate) }
   }
 
-  match call {
-    :extend(from, word, cost) => _ = lattice.extend(from, word, cost) catch _ { return [] }
-    :join(from, to, word, cost) => lattice.join(from, to, word, cost) catch _ {}
-    :retire(candidate) => lattice.retire(candidate) catch _ {}
-    :sweep => return lattice.sweep()
-    :settle => return lattice.settle()
-    :commit(candidate) => return lattice.commit(candidate) catch _ { return [] }
+  claim every candidate: Candidate {
+    if (old lattice).has(candidate) and not call.joins_into(candidate) {
+      is_retired_or_intact(candidate, old lattice, lattice, result)
+    }
   }
 
-  []
+  match call {
+    :extend(from, word, cost) => _ = lattice.extend(from, word, cost) catch _ {
+      return proof_only([])
+    }
+    :join(from, to, word, cost) => lattice.join(from, to, word, cost) catch _ {}
+    :retire(candidate) => lattice.retire(candidate) catch _ {}
+    :sweep => return sweep(edit lattice)
+    :settle => return settle(edit lattice)
+    :commit(candidate) => return commit(edit lattice, candidate) catch _ { return proof_only([]) }
+  }
+
+  proof_only([])
 }
 
 // A retired candidate is never current again, whatever calls follow.
@@ -63,4 +88,42 @@ pub fn stays_retired(edit lattice: Lattice, candidate: Candidate, calls: [Call])
   claim if (old lattice).has_retired(candidate) { not lattice.has(candidate) }
 
   for call in calls { _ = make_call(edit lattice, call) }
+}
+
+// For as long as a candidate is current and gains no link, its score stays the same, and all that's
+// released comes off the front of its pending words. So none is lost, changed or repeated.
+pub fn never_retracts(edit lattice: Lattice, calls: [Call]) -> Released {
+  claim every candidate: Candidate {
+    if (old lattice).has(candidate) and not calls.any(call => call.joins_into(candidate)) {
+      is_retired_or_intact(candidate, old lattice, lattice, released: result)
+    }
+  }
+
+  var released: Released = proof_only([])
+  for call in calls {
+    invariant every candidate: Candidate {
+      if (old lattice).has(candidate) and not calls.any(each => each.joins_into(candidate)) {
+        is_retired_or_intact(candidate, old lattice, lattice, released)
+      }
+    }
+
+    words = make_call(edit lattice, call)
+    released = proof_only(released + words)
+  }
+
+  released
+}
+
+spec fn Call.joins_into(self, candidate: Candidate) -> Bool {
+  self is :join(_, to, _, _) and to == candidate
+}
+
+spec fn is_retired_or_intact(
+  candidate: Candidate,
+  was: Lattice,
+  now: Lattice,
+  released: [Word],
+) -> Bool {
+  if now.has_retired(candidate) { return true }
+  now.has_same_score(was, candidate) and was.pending(candidate) == released + now.pending(candidate)
 }

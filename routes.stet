@@ -87,6 +87,10 @@ pub spec fn Pool.keeps_routes(
 ) -> Bool {
   opaque
 
+  claim if result {
+    @best_route(end).words() == without_first(was.best_route(old_end).words(), erased)
+  }
+
   @best_route(end).words() == without_first(was.best_route(old_end).words(), erased)
     and every route: Route {
       if was.is_within(route, old_end, margin) {

@@ -142,3 +142,20 @@ pub proof fn compaction_keeps_routes(
 
   unfold now.keeps_routes(new_ids[end], was, end, margin, erased: 0)
 }
+
+pub proof fn offer_is_kept(
+  was: Pool,
+  old_end: NodeId,
+  now: Pool,
+  end: NodeId,
+  margin: Int,
+  erased: Size,
+  words: [Word],
+  detour: Int,
+) {
+  require now.keeps_routes(end, was, old_end, margin, erased)
+  require was.offers(words, old_end, detour), detour <= margin
+  claim now.offers(without_first(words, erased), end, detour)
+
+  unfold now.keeps_routes(end, was, old_end, margin, erased)
+}

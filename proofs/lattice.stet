@@ -1,0 +1,130 @@
+// Puts the two halves of a sweep together. `pruned` and `ends` are the state between them.
+
+part of lattice
+
+proof fn repeated_words_remain(
+  pruned: Pool,
+  ends: Candidates,
+  now: Pool,
+  new_ends: Candidates,
+  margin: Int,
+  shared: [Word],
+  aligned: Size,
+) {
+  require keeps_routes(pruned, ends, now, new_ends, margin, aligned),
+    all_begin_with(pruned, ends, shared)
+  claim every index, slot in new_ends.slots {
+    if slot.is_current() {
+      now.best_route(slot.node).words().size >= shared.size - aligned
+    }
+  } by {
+    prove ends.has_route(pruned, pruned.best_route(ends.slots[index].node))
+  }
+}
+
+spec fn is_sweep(
+  was: Lattice,
+  pruned: Pool,
+  ends: Candidates,
+  now: Lattice,
+  shared: [Word],
+  aligned: Size,
+) -> Bool {
+  keeps_routes(was.pool, was.candidates, pruned, ends, was.margin, erased: 0)
+    and keeps_routes(pruned, ends, now.pool, now.candidates, was.margin, erased: aligned)
+    and all_begin_with(pruned, ends, shared)
+    and now.repeated_words == shared.size - aligned
+}
+
+proof fn shared_words_split_off(
+  words: [Word],
+  shared: [Word],
+  repeated: Size,
+  aligned: Size,
+  left: Size,
+) {
+  require shared.is_prefix_of(words), repeated <= shared.size, aligned + left == shared.size
+  claim without_first(words, repeated)
+    == shared[repeated..] + without_first(without_first(words, aligned), left)
+}
+
+proof fn sweep_keeps_route(
+  was: Lattice,
+  pruned: Pool,
+  ends: Candidates,
+  now: Lattice,
+  shared: [Word],
+  aligned: Size,
+  candidate: Candidate,
+  route: Route,
+) {
+  require is_sweep(was, pruned, ends, now, shared, aligned), was.repeated_words <= shared.size
+  require was.has_route(route, candidate), was.pool.detour(route) <= was.margin
+  claim now.offers(
+    candidate,
+    shared[was.repeated_words..],
+    was.unreleased(route),
+    was.pool.cost(route),
+  )
+
+  middle = ends.get(candidate)?.node else never
+  end = now.candidates.get(candidate)?.node else never
+  (words, detour) = (route.words(), was.pool.detour(route))
+  prove was.pool.offers(words, route.end(), detour)
+  pool.offer_is_kept(was.pool, route.end(), pruned, middle, was.margin, 0, words, detour)
+  prove pruned.offers(words, middle, detour) and ends.has_node(middle)
+  shared_words_split_off(words, shared, was.repeated_words, aligned, now.repeated_words)
+  pool.offer_is_kept(pruned, middle, now.pool, end, was.margin, aligned, words, detour)
+}
+
+proof fn sweep_keeps_pending(
+  was: Lattice,
+  pruned: Pool,
+  ends: Candidates,
+  now: Lattice,
+  shared: [Word],
+  aligned: Size,
+  candidate: Candidate,
+) {
+  require is_sweep(was, pruned, ends, now, shared, aligned), was.repeated_words <= shared.size
+  require was.has(candidate)
+  claim was.pending(candidate) == shared[was.repeated_words..] + now.pending(candidate)
+
+  route = pruned.best_route(ends.get(candidate)?.node else never)
+  prove ends.has_route(pruned, route)
+  shared_words_split_off(route.words(), shared, was.repeated_words, aligned, now.repeated_words)
+}
+
+proof fn sweep_keeps_routes(
+  was: Lattice,
+  pruned: Pool,
+  ends: Candidates,
+  now: Lattice,
+  shared: [Word],
+  aligned: Size,
+) {
+  require is_sweep(was, pruned, ends, now, shared, aligned)
+  claim now.has_same_candidates(was)
+  claim if was.repeated_words <= shared.size {
+    now.keeps_cheapest_words(was, shared[was.repeated_words..])
+      and now.keeps_close_routes(was, shared[was.repeated_words..])
+  }
+
+  if was.repeated_words > shared.size { return }
+  released = shared[was.repeated_words..]
+  prove every candidate: Candidate {
+    if was.has(candidate) { was.pending(candidate) == released + now.pending(candidate) }
+  } by {
+    sweep_keeps_pending(was, pruned, ends, now, shared, aligned, candidate)
+  }
+
+  prove every candidate: Candidate {
+    every route: Route {
+      if was.has_route(route, candidate) and was.pool.detour(route) <= was.margin {
+        now.offers(candidate, released, was.unreleased(route), was.pool.cost(route))
+      }
+    }
+  } by {
+    sweep_keeps_route(was, pruned, ends, now, shared, aligned, candidate, route)
+  }
+}

@@ -1,0 +1,103 @@
+// The terms that the claims about a Lattice are written in. None of this is compiled.
+
+part of lattice
+
+pub spec fn Lattice.has_retired(self, candidate: Candidate) -> Bool {
+  @candidates.has_issued(candidate) and @candidates.get(candidate) is none
+}
+
+spec fn Lattice.can_link_from(self, from: Candidate, cost: Int) -> Bool {
+  not @pool.is_full()
+    and @candidates.get(from) is some(slot)
+    and -(1 << 60) <= @pool.score(slot.node) + cost <= 1 << 60
+}
+
+spec fn Lattice.can_extend(self, from: Candidate, cost: Int) -> Bool {
+  @can_link_from(from, cost) and not @candidates.is_full()
+}
+
+spec fn Lattice.can_join(self, from: Candidate, to: Candidate, cost: Int) -> Bool {
+  @can_link_from(from, cost)
+    and from != to
+    and @candidates.get(to) is some(slot)
+    and not slot.is_extended
+}
+
+// The words of a route that haven't been released.
+spec fn Lattice.unreleased(self, route: Route) -> [Word] {
+  without_first(route.words(), @repeated_words)
+}
+
+// What `pending_words` returns.
+pub spec fn Lattice.pending(self, candidate: Candidate) -> [Word] {
+  slot = @candidates.get(candidate) else return []
+  @unreleased(@pool.best_route(slot.node))
+}
+
+spec fn Lattice.has_route(self, route: Route, candidate: Candidate) -> Bool {
+  @pool.has_route(route) and @candidates.get(candidate)?.node == route.end()
+}
+
+// The candidate is current just if it was before, and then has the score that it had.
+pub spec fn Lattice.has_same_score(self, before: Lattice, candidate: Candidate) -> Bool {
+  score = before.score(candidate) catch _ { return not @has(candidate) }
+  @score(candidate) returns now and now == score
+}
+
+// Every other candidate is current just if it was before, with the same score and pending words.
+spec fn Lattice.leaves_others_alone(self, before: Lattice, except: Candidate) -> Bool {
+  @repeated_words == before.repeated_words and every other: Candidate {
+    if other != except {
+      @has_same_score(before, other) and @pending(other) == before.pending(other)
+    }
+  }
+}
+
+// The same candidates are current, with the same scores.
+pub spec fn Lattice.has_same_candidates(self, before: Lattice) -> Bool {
+  @candidates.are_same_as(before.candidates)
+    and every candidate: Candidate { @has_same_score(before, candidate) }
+}
+
+// Each candidate's pending words began with the released ones, and are now all the rest.
+pub spec fn Lattice.keeps_cheapest_words(self, before: Lattice, released: [Word]) -> Bool {
+  every candidate: Candidate {
+    if before.has(candidate) { before.pending(candidate) == released + @pending(candidate) }
+  }
+}
+
+// Each route that was within the margin of its candidate's score began with the released words. A
+// route to that candidate still says all the rest, and costs no more.
+pub spec fn Lattice.keeps_close_routes(self, before: Lattice, released: [Word]) -> Bool {
+  every candidate: Candidate {
+    every route: Route {
+      if before.has_route(route, candidate)
+          and before.score(candidate) returns score
+          and before.pool.cost(route) <= score + before.margin {
+        @offers(candidate, released, before.unreleased(route), before.pool.cost(route))
+      }
+    }
+  }
+}
+
+spec fn Lattice.offers(
+  self,
+  candidate: Candidate,
+  released: [Word],
+  words: [Word],
+  cost: Int,
+) -> Bool {
+  any route: Route {
+    @has_route(route, candidate)
+      and released + @unreleased(route) == words
+      and @pool.cost(route) <= cost
+  }
+}
+
+// A candidate's score and pending words are those of a route to it, and no route is cheaper.
+pub spec fn Lattice.has_cheapest_route(self, candidate: Candidate) -> Bool {
+  score = @score(candidate) catch _ { return false }
+  @offers(candidate, [], @pending(candidate), score) and every route: Route {
+    if @has_route(route, candidate) { @pool.cost(route) >= score }
+  }
+}
