@@ -106,6 +106,11 @@ pub fn Candidates.remove_all_but(edit self, kept: Candidate) {
 pub fn Candidates.min_by(self, key: fn(NodeId) -> Int) -> Candidate? {
   var best: Candidate? = none, lowest = (0, 0)
   for index, slot in @slots[..@used] {
+    invariant if best is some(found) { @get(found) is some(held) and key(held.node) == lowest.0 }
+    invariant every i in 0..index {
+      if @slots[i].is_current() { best is not none and lowest.0 <= key(@slots[i].node) }
+    }
+
     if slot.serial == vacant_serial { continue }
     rank = (key(slot.node), slot.serial)
     if best is none or rank < lowest {

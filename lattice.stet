@@ -68,6 +68,9 @@ pub type Lattice {
 
 // Allocates all the memory that the lattice will use.
 pub fn Lattice.new(max_links: Capacity, max_candidates: Capacity, margin: Margin) -> Lattice {
+  claim result.margin == margin, result.link_count() == 0, result.candidate_count() == 1
+  claim result.score(result.start) == 0, result.pending(result.start).is_empty()
+
   var table = Candidates(max_candidates)
   start = table.add(pool.origin)
   Lattice {
@@ -99,6 +102,7 @@ pub fn Lattice.extend(edit self, from: Candidate, word: Word?, cost: Int) -> Can
   }
 
   claim if succeeds { @leaves_others_alone(old self, except: result) }
+  claim if succeeds { @gains_link(old self, from, result, word, cost) }
 
   node = @node(from)
   score = add_cost(@pool.score(node), cost)
@@ -131,6 +135,13 @@ pub fn Lattice.join(edit self, from: Candidate, to: Candidate, word: Word?, cost
   }
 
   claim if succeeds { @leaves_others_alone(old self, except: to) }
+  claim if succeeds {
+    if (old self).score(from) + cost <= @score(to) + @margin {
+      @gains_link(old self, from, to, word, cost)
+    } else {
+      @pool.links() == (old @pool).links()
+    }
+  }
 
   source = @node(from)
   target = @candidates.get(to) else fail :retired
@@ -256,6 +267,11 @@ pub fn Lattice.pending_words(self, candidate: Candidate) -> List<Word> fails Ref
 
 // The candidate with the lowest score, or the oldest of them if there's a tie.
 pub fn Lattice.best(self) -> Candidate {
+  claim @has(result)
+  claim every other: Candidate {
+    if @has(other) { @score(result) <= @score(other) }
+  }
+
   @candidates.min_by(node => @pool.score(node)) else panic("the last candidate is never retired")
 }
 

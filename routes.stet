@@ -53,13 +53,13 @@ pub spec fn Pool.cost(self, route: Route) -> Int {
 
 // The route that follows the best link into each node.
 pub spec fn Pool.best_route(self, node: NodeId) -> Route {
-  decreases if origin < node < @node_count { @best_link(node) + 1 } else { 0 }
+  decreases if origin < node < @node_count { @node_slots[node].best_link + 1 } else { 0 }
   claim if node < @node_count {
     @has_route(result) and result.end() == node and @detour(result) == 0
   }
 
   if node == origin or node >= @node_count { return :empty }
-  link = @link_slots[@best_link(node)]
+  link = @link_slots[@node_slots[node].best_link]
   :step(@best_route(link.from), link)
 }
 

@@ -38,6 +38,23 @@ spec fn Lattice.has_route(self, route: Route, candidate: Candidate) -> Bool {
   @pool.has_route(route) and @candidates.get(candidate)?.node == route.end()
 }
 
+// The pool has the links that it had, and then this one.
+spec fn Lattice.gains_link(
+  self,
+  before: Lattice,
+  from: Candidate,
+  to: Candidate,
+  word: Word?,
+  cost: Int,
+) -> Bool {
+  link = @pool.links().last() else return false
+  @pool.links() == before.pool.links() + [link]
+    and @candidates.get(from)?.node == link.from
+    and @candidates.get(to)?.node == link.to
+    and link.word == word
+    and link.score == @pool.score(link.from) + cost
+}
+
 // The candidate is current just if it was before, and then has the score that it had.
 pub spec fn Lattice.has_same_score(self, before: Lattice, candidate: Candidate) -> Bool {
   score = before.score(candidate) catch _ { return not @has(candidate) }
