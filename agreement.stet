@@ -46,7 +46,8 @@ pub fn Surveyor.survey(edit self, graph: Pool, ends: Candidates) -> Agreement {
   claim result.aligned <= result.shared
   claim are_counted(graph, @counts, graph.link_count),
     are_aligned(graph, @counts, result.aligned, graph.link_count)
-  claim result.shared <= @words.size and are_the_shared_words(graph, ends, @words[..result.shared])
+  claim result.shared <= min(@words.size, graph.link_count)
+  claim are_the_shared_words(graph, ends, @words[..result.shared])
 
   found = @compare_forward(graph, ends)
   if found.shared == found.aligned { return found }
@@ -258,6 +259,12 @@ pub spec fn all_begin_with(graph: Pool, ends: Candidates, words: [Word]) -> Bool
 pub spec fn includes_all_shared(graph: Pool, ends: Candidates, words: [Word]) -> Bool {
   every opening: List<Word> {
     if all_begin_with(graph, ends, opening) { opening.is_prefix_of(words) }
+  }
+}
+
+pub spec fn share_at_most(graph: Pool, ends: Candidates, size: Int) -> Bool {
+  every opening: List<Word> {
+    if all_begin_with(graph, ends, opening) { opening.size <= size }
   }
 }
 

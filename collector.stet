@@ -3,8 +3,8 @@
 part proofs/pruning, proofs/reclaiming
 
 import ./agreement {
-  Agreement, Surveyor, WordCount, are_aligned, are_counted, counts_bound_route, is_pruned,
-  needed_links_lead_on,
+  Agreement, Surveyor, WordCount, all_begin_with, are_aligned, are_the_shared_words, are_counted,
+  counts_bound_route, is_pruned, share_at_most, needed_links_lead_on,
 }
 import ./candidates { Candidates }
 import ./pool {
@@ -146,6 +146,14 @@ pub fn Collector.reclaim(edit self, edit graph: Pool, edit ends: Candidates) -> 
     keeps_routes(old graph, old ends, graph, ends, margin, result.aligned)
   }
 
+  claim every margin: Margin {
+    if (old ends).need_every_link(old graph, margin) { ends.need_every_link(graph, margin) }
+  }
+
+  claim result.aligned <= result.shared <= @words().size
+  claim all_begin_with(old graph, old ends, @words()[..result.shared])
+  claim share_at_most(graph, ends, result.shared - result.aligned)
+
   agreement = @surveyor.survey(graph, ends)
   counts = @surveyor.counts[..graph.node_count]
   mark_needed(edit @is_needed, counts, agreement.aligned, ends)
@@ -167,6 +175,20 @@ pub fn Collector.reclaim(edit self, edit graph: Pool, edit ends: Candidates) -> 
     reclaiming_keeps_routes(erasure, old ends, graph, ends, new_ids, margin)
   }
 
+  prove every margin: Margin {
+    if (old ends).need_every_link(old graph, margin) { ends.need_every_link(graph, margin) }
+  } by {
+    reclaiming_keeps_links_needed(erasure, old ends, graph, ends, new_ids, margin)
+  }
+
+  proof reclaiming_leaves_no_word(
+    erasure,
+    old ends,
+    graph,
+    ends,
+    new_ids,
+    @words()[..agreement.shared],
+  )
   agreement
 }
 
@@ -201,6 +223,10 @@ fn erase_and_list(
 fn mark_needed(edit is_needed: [Bool], counts: [WordCount], aligned: Size, ends: Candidates) {
   claim counts.size <= is_needed.size
   claim every node, count in counts { is_needed[node] or count.most <= aligned }
+  claim every node, count in counts {
+    if is_needed[node] { count.most > aligned or ends.has_node(node) }
+  }
+
   claim every slot in ends.slots {
     if slot.is_current() { slot.node < is_needed.size and is_needed[slot.node] }
   }

@@ -6,7 +6,7 @@ pub module
 
 part terms, proofs/lattice
 
-import ./agreement { all_begin_with }
+import ./agreement { all_begin_with, share_at_most }
 import ./candidates { Candidates }
 import ./collector { Collector, keeps_routes }
 import ./pool { NodeId, Pool, Route, as_words, without_first }
@@ -189,6 +189,7 @@ pub fn Lattice.sweep(edit self) -> edit [Word] {
 // newly released words are.
 fn Lattice.collect(edit self) -> (Size, Size) {
   claim result.1 <= @collector.words().size, @has_same_candidates(old self)
+  claim @needs_every_link(), @has_nothing_to_release()
   claim if result.0 <= result.1 {
     released = @collector.words()[result.0..result.1]
     @keeps_cheapest_words(old self, released) and @keeps_close_routes(old self, released)

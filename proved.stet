@@ -16,6 +16,7 @@ pub fn sweep(edit lattice: Lattice) -> Released {
   claim lattice.has_same_candidates(old lattice)
   claim lattice.keeps_cheapest_words(old lattice, released: result)
   claim lattice.keeps_close_routes(old lattice, released: result)
+  claim lattice.needs_every_link(), lattice.has_nothing_to_release()
 
   words = lattice.sweep()
   proof_only(words)
@@ -26,6 +27,7 @@ pub fn settle(edit lattice: Lattice) -> Released {
   claim terminates
   claim lattice.has_same_candidates(old lattice)
   claim lattice.keeps_cheapest_words(old lattice, released: result)
+  claim lattice.needs_every_link(), lattice.has_nothing_to_release()
 
   words = lattice.settle()
   proof_only(words)
@@ -43,6 +45,10 @@ pub fn commit(edit lattice: Lattice, candidate: Candidate) -> Released {
   claim if succeeds { lattice.score(candidate) == (old lattice).score(candidate) }
   claim if succeeds {
     (old lattice).pending(candidate) == result + lattice.pending(candidate)
+  }
+
+  claim if succeeds {
+    lattice.needs_every_link() and lattice.has_nothing_to_release()
   }
 
   words = lattice.commit(candidate)

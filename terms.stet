@@ -118,3 +118,11 @@ pub spec fn Lattice.has_cheapest_route(self, candidate: Candidate) -> Bool {
     if @has_route(route, candidate) { @pool.cost(route) >= score }
   }
 }
+
+// Every link is on a route that's within the margin of the best route to the same candidate.
+pub spec fn Lattice.needs_every_link(self) -> Bool { @candidates.need_every_link(@pool, @margin) }
+
+// The routes don't all begin with any word that hasn't been released.
+pub spec fn Lattice.has_nothing_to_release(self) -> Bool {
+  share_at_most(@pool, @candidates, @repeated_words)
+}

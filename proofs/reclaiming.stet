@@ -159,3 +159,108 @@ proof fn reclaiming_keeps_routes(
     reclaiming_keeps_node(erasure, now, new_ids, slot.node, margin)
   }
 }
+
+// Once a route is past the aligned words, all its links are kept.
+proof fn reclaiming_keeps_link(
+  erasure: Erasure,
+  now: Pool,
+  new_ids: [NodeId],
+  route: Route,
+  link: Link,
+) {
+  require erasure.is_valid(), now.is_compacted(erasure.now, erasure.kept, new_ids)
+  require erasure.was.has_route(route), route.has(link)
+  require link.to < erasure.was.node_count, erasure.counts[link.to].most > erasure.aligned
+  claim erasure.counts[route.end()].most > erasure.aligned
+  claim erasure.apply(route)
+    .renumbered(new_ids)
+    .has(erased_link(link, erasure.counts, erasure.aligned).renumbered(new_ids))
+
+  if route is :step(before, last) {
+    if last != link { reclaiming_keeps_link(erasure, now, new_ids, before, link) }
+    prove erasure.counts[last.to].most > erasure.aligned
+    prove any id in erasure.kept { erasure.was.links()[id] == last }
+    prove new_ids[last.to] != origin
+  }
+}
+
+proof fn detour_includes_link(graph: Pool, route: Route, link: Link) {
+  require graph.has_route(route), route.has(link)
+  claim graph.excess(link) <= graph.detour(route)
+
+  if route is :step(before, last) and last != link { detour_includes_link(graph, before, link) }
+}
+
+proof fn reclaiming_keeps_links_needed(
+  erasure: Erasure,
+  old_ends: Candidates,
+  now: Pool,
+  ends: Candidates,
+  new_ids: [NodeId],
+  margin: Int,
+) {
+  require erasure.is_valid(), now.is_compacted(erasure.now, erasure.kept, new_ids)
+  require ends.is_renumbered(old_ends, new_ids), old_ends.need_every_link(erasure.was, margin)
+  require every node in 0..erasure.was.node_count {
+    if erasure.is_needed[node] {
+      erasure.counts[node].most > erasure.aligned or old_ends.has_node(node)
+    }
+  }
+
+  claim ends.need_every_link(now, margin)
+
+  prove every at, moved in now.links() { ends.need(now, moved, margin) } by {
+    link = erasure.was.links()[erasure.kept[at]]
+    prove moved == erased_link(link, erasure.counts, erasure.aligned).renumbered(new_ids)
+    prove every route: Route {
+      if old_ends.has_route(erasure.was, route)
+          and route.has(link)
+          and erasure.was.detour(route) <= margin {
+        ends.need(now, moved, margin)
+      }
+    } by {
+      if old_ends.has_node(link.to) {
+        detour_includes_link(erasure.was, route, link)
+        prove now.excess(moved) <= margin
+        prove ends.has_route(now, :step(now.best_route(moved.from), moved))
+        prove ends.need(now, moved, margin)
+      } else {
+        reclaiming_keeps_link(erasure, now, new_ids, route, link)
+        reclaiming_keeps_route(erasure, now, new_ids, route)
+        prove ends.has_route(now, erasure.apply(route).renumbered(new_ids))
+      }
+    }
+  }
+}
+
+// If the routes still shared a word after those that were found, they'd have shared it before.
+proof fn reclaiming_leaves_no_word(
+  erasure: Erasure,
+  old_ends: Candidates,
+  now: Pool,
+  ends: Candidates,
+  new_ids: [NodeId],
+  shared: [Word],
+) {
+  require erasure.is_valid(), now.is_compacted(erasure.now, erasure.kept, new_ids)
+  require ends.is_renumbered(old_ends, new_ids), are_the_shared_words(erasure.was, old_ends, shared)
+  require erasure.aligned <= shared.size <= erasure.was.link_count
+  claim share_at_most(now, ends, shared.size - erasure.aligned)
+
+  left = shared.size - erasure.aligned
+  prove every opening: List<Word> {
+    if all_begin_with(now, ends, opening) { opening.size <= left }
+  } by {
+    longer = shared[..erasure.aligned] + opening[..left + 1]
+    prove every route: Route {
+      if old_ends.has_route(erasure.was, route) { longer.is_prefix_of(route.words()) }
+    } by {
+      reclaiming_keeps_route(erasure, now, new_ids, route)
+      prove ends.has_route(now, erasure.apply(route).renumbered(new_ids))
+      prove shared.is_prefix_of(route.words())
+        and opening.is_prefix_of(route.words()[erasure.aligned..])
+    }
+
+    prove all_begin_with(erasure.was, old_ends, longer)
+  }
+}
