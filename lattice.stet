@@ -68,7 +68,8 @@ pub type Lattice {
 
 // Allocates all the memory that the lattice will use.
 pub fn Lattice.new(max_links: Capacity, max_candidates: Capacity, margin: Margin) -> Lattice {
-  claim result.margin == margin, result.link_count() == 0, result.candidate_count() == 1
+  claim result.limits() == (max_links, max_candidates, margin)
+  claim result.link_count() == 0, result.candidate_count() == 1
   claim result.score(result.start) == 0, result.pending(result.start).is_empty()
 
   var table = Candidates(max_candidates)

@@ -162,6 +162,8 @@ pub fn Pool.best_words(self, end: NodeId) -> List<Word> {
   words
 }
 
+pub spec fn Pool.capacity(self) -> Int { @link_slots.size }
+
 // No link leaves this node.
 pub spec fn Pool.is_leaf(self, node: NodeId) -> Bool {
   every id in 0..@link_count { @link_slots[id].from != node }

@@ -65,6 +65,7 @@ pub type Call =
 
 // Makes any one call that edits a lattice, and returns the words that it released.
 fn make_call(edit lattice: Lattice, call: Call) -> Released {
+  claim lattice.limits() == (old lattice).limits()
   claim every candidate: Candidate {
     if (old lattice).has_retired(candidate) { lattice.has_retired(candidate) }
   }

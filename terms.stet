@@ -6,14 +6,19 @@ pub spec fn Lattice.has_retired(self, candidate: Candidate) -> Bool {
   @candidates.has_issued(candidate) and @candidates.get(candidate) is none
 }
 
+// The arguments that the lattice was made with.
+pub spec fn Lattice.limits(self) -> (Int, Int, Int) {
+  (@pool.capacity(), @candidates.slots.size, @margin)
+}
+
 spec fn Lattice.can_link_from(self, from: Candidate, cost: Int) -> Bool {
-  not @pool.is_full()
+  @link_count() < @pool.capacity()
     and @candidates.get(from) is some(slot)
     and -(1 << 60) <= @pool.score(slot.node) + cost <= 1 << 60
 }
 
 spec fn Lattice.can_extend(self, from: Candidate, cost: Int) -> Bool {
-  @can_link_from(from, cost) and not @candidates.is_full()
+  @can_link_from(from, cost) and @candidates.slots.any(slot => not slot.is_current())
 }
 
 spec fn Lattice.can_join(self, from: Candidate, to: Candidate, cost: Int) -> Bool {
