@@ -56,7 +56,6 @@ pub fn Surveyor.survey(edit self, graph: Pool, ends: Candidates) -> Agreement {
   // one.
   shared = @count_shared_exactly(graph, ends, at_most: u32(found.shared))
   proof backward_pass_is_right(graph, ends)
-  prove @words[..shared] == shared_ahead(graph, ends, origin)
   Agreement { shared, aligned: min(shared, found.aligned) }
 }
 
@@ -84,6 +83,7 @@ fn Surveyor.compare_forward(edit self, graph: Pool, ends: Candidates) -> Agreeme
       count.fewest == unbounded or min(count.fewest, shared) <= words_seen
     }
 
+    // `shared` is the first position where two links have been seen to disagree.
     invariant are_compared(graph, counts, @words[..words_seen], shared, _done)
 
     before = counts[link.from]
@@ -132,11 +132,7 @@ fn fewest_words(counts: [WordCount], ends: Candidates) -> u32 {
   claim result == unbounded or ends_after(counts, ends, result)
 
   var fewest = unbounded
-  ends.each_node(node => {
-    invariant fewest == unbounded or ends_after(counts, ends, fewest)
-
-    fewest = min(fewest, counts[node].fewest)
-  })
+  ends.each_node(node => { fewest = min(fewest, counts[node].fewest) })
 
   fewest
 }
@@ -168,6 +164,7 @@ fn Surveyor.count_shared_backward(edit self, graph: Pool, ends: Candidates, limi
   begin_sequels(edit sequels, ends)
 
   for id, link in reverse links {
+    // Each node's sequel spells the words that are shared by the links done so far.
     invariant Pass { graph, ends, sequels, limit, first: id }.is_right()
 
     spec pass = Pass { graph, ends, sequels, limit, first: id + 1 }
@@ -205,10 +202,6 @@ fn begin_sequels(edit sequels: [Sequel], ends: Candidates) {
 
     sequels[node].size = 0
   })
-
-  prove every slot in ends.slots {
-    if slot.is_current() { slot.node < sequels.size and sequels[slot.node].size == 0 }
-  }
 }
 
 // How many words two sequels begin with in common.
@@ -220,9 +213,6 @@ fn common_size(a: Sequel, b: Sequel, links: [Link], sequels: [Sequel]) -> u32 {
   for size in 0..limit {
     invariant left == link_at(links, sequels, a.first, size),
       right == link_at(links, sequels, b.first, size)
-    invariant every at in 0..size {
-      word_at(links, sequels, a.first, at) == word_at(links, sequels, b.first, at)
-    }
 
     // If they've met, the rest is the same.
     if left == right {

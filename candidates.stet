@@ -92,9 +92,6 @@ pub fn Candidates.remove_all_but(edit self, kept: Candidate) {
   claim every other: Candidate { other == kept or @get(other) is none }
 
   for index in 0..@used {
-    invariant @is_part_of(old self) and @get(kept) == (old self).get(kept)
-    invariant every i in 0..index { i == kept.slot or not @slots[i].is_current() }
-
     serial = @slots[index].serial
     if serial != vacant_serial and serial != kept.serial {
       @remove(Candidate { slot: u32(index), serial })

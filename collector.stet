@@ -75,25 +75,17 @@ fn Collector.list_within_margin(edit self, graph: Pool, ends: Candidates, margin
 
   edit node_slack = @node_slack[..graph.node_count]
   node_slack.fill(margin + 1)
-  ends.each_node(node => {
-    invariant is_slack_earned(graph, ends, node_slack, margin, graph.link_count)
-
-    node_slack[node] = 0
-  })
+  ends.each_node(node => { node_slack[node] = 0 })
 
   // Which links survive is hard to predict, so this loop doesn't branch on it. It writes every
   // link's id, and moves on only if the link is kept.
   var first_kept = graph.link_count
   for id, link in reverse graph.links() {
-    invariant id <= first_kept <= graph.link_count
+    // Each node's slack is the least over the links done so far, unless it's a candidate's.
     invariant is_slack_earned(graph, ends, node_slack, margin, id)
     invariant id == graph.link_count or graph.link_count <= @kept.size
     invariant if graph.link_count <= @kept.size {
       lists_within_margin(@kept[first_kept..graph.link_count], graph, node_slack, margin, id)
-    }
-
-    invariant every slot in ends.slots {
-      if slot.is_current() { slot.node < node_slack.size and node_slack[slot.node] == 0 }
     }
 
     slack = node_slack[link.to] + (link.score - graph.score(link.to))
@@ -112,7 +104,6 @@ pub fn Collector.drop_rivals(edit self, edit graph: Pool, edit ends: Candidates)
 
   var kept_count = 0
   for id, link in graph.links() {
-    invariant 0 <= kept_count <= min(id, @kept.size), is_rising(@kept[..kept_count])
     invariant every i in @kept[..kept_count] {
       i < id and graph.best_link(graph.links()[i].to) == i
     }
@@ -206,10 +197,6 @@ fn erase_and_list(
 
   var kept_count = 0
   for id in 0..graph.link_count {
-    invariant is_erased(old graph, graph, counts, aligned, id)
-    invariant 0 <= kept_count <= kept.size
-      and lists_needed(kept[..kept_count], old graph, is_needed, id)
-
     link = graph.links()[id]
     if counts[link.from].most < aligned { graph.erase_word(u32(id)) }
     kept[kept_count] = u32(id)

@@ -111,6 +111,8 @@ pub fn Pool.add_link(edit self, link: Link, margin: Int) {
   node.score = min(node.score, link.score)
   @link_slots[id] = link
   @link_count += Int(excess <= margin)
+
+  // No route to another node goes through this one.
   proof growth_keeps_best_routes(old self, self, link.to)
 }
 

@@ -108,12 +108,6 @@ pub fn never_retracts(edit lattice: Lattice, calls: [Call]) -> Released {
 
   var released: Released = proof_only([])
   for call in calls {
-    invariant every candidate: Candidate {
-      if (old lattice).has(candidate) and not calls.any(each => each.joins_into(candidate)) {
-        is_retired_or_intact(candidate, old lattice, lattice, released)
-      }
-    }
-
     words = make_call(edit lattice, call)
     released = proof_only(released + words)
   }

@@ -121,9 +121,7 @@ proof fn end_has_words_ahead(graph: Pool, ends: Candidates, id: Int) {
   claim words_ahead(graph, ends, link.to, id + 1) is some(words)
     and words == shared_ahead(graph, ends, link.to)
 
-  unfold leads_on(graph, ends, link)
   node_has_words_ahead(graph, ends, link.to)
-  end_is_settled(graph, ends, id, id + 1)
 }
 
 proof fn backward_pass_is_right(graph: Pool, ends: Candidates) {
@@ -152,7 +150,6 @@ proof fn origin_has_words_ahead(graph: Pool, ends: Candidates) {
   claim words_ahead(graph, ends, origin, 0) is not none
 
   pool.links_begin_at_origin(graph)
-  prove any slot in ends.slots { slot.is_current() }
   node_has_words_ahead(graph, ends, origin)
 }
 
@@ -215,9 +212,7 @@ proof fn sequel_spells_word(pass: Pass, first: LinkId, words: [Word], at: Int) {
   if at == 0 { return }
   sequel_spells_word(pass, first, words, at - 1)
   id = link_at(pass.graph.links(), pass.sequels, first, at - 1)
-  to = pass.graph.links()[id].to
   end_is_settled(pass.graph, pass.ends, id, pass.first)
-  prove pass.next().link_spells(pass.sequels[to].first, shared_ahead(pass.graph, pass.ends, to), 0)
 }
 
 proof fn common_size_is_right(
@@ -241,6 +236,7 @@ proof fn common_size_is_right(
       sequel_spells_word(pass, a.first, a_words, at)
     }
 
+    // So the sequels differ there just if their words do.
     prove word_at(links, pass.sequels, b.first, at) == b_words[at] by {
       sequel_spells_word(pass, b.first, b_words, at)
     }
@@ -273,7 +269,6 @@ proof fn pass_goes_on(pass: Pass, sequel: Sequel, size: u32, sequels: [Sequel]) 
   next = pass.next()
   words = as_words(link.word) + shared_ahead(pass.graph, pass.ends, link.to)
   end_has_words_ahead(pass.graph, pass.ends, id)
-  prove next.spells(sequel, words)
   if words_ahead(pass.graph, pass.ends, link.from, pass.first) is some(known_words) {
     common_size_is_right(pass, known, known_words, sequel, words, size)
   }

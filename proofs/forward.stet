@@ -51,7 +51,6 @@ proof fn route_fits_opening(
   decreases graph.link_count - last
   claim are_compatible(route.words(), opening)
 
-  unfold leads_on(graph, ends, graph.links()[last])
   prove every id in last + 1..graph.link_count {
     if graph.links()[id].from == route.end() { are_compatible(route.words(), opening) }
   } by {
@@ -85,7 +84,6 @@ proof fn shortest_route_exists(graph: Pool, counts: [WordCount], node: NodeId, e
     return
   }
 
-  prove graph.links()[graph.best_link(node)].to == node and counts[node].fewest != unbounded
   prove every id in 0..end {
     link = graph.links()[id]
     if link.to == node {
@@ -142,7 +140,6 @@ proof fn link_fits_opening(
     }
   } by {
     route_fits_opening(graph, ends, opening, :step(route, link), id)
-    prove link.word == Route.step(route, link).words()[at]
   }
 }
 
@@ -230,9 +227,6 @@ proof fn opening_was_seen(
   } by {
     shortest_route_exists(graph, counts, u32(node), graph.link_count)
   }
-
-  prove opening.size <= shared
-  prove every at in 0..opening.size { opening[at] == seen[at] }
 }
 
 proof fn forward_pass_is_right(
@@ -263,12 +257,8 @@ proof fn forward_pass_is_right(
   claim includes_all_shared(graph, ends, seen[..shared])
   claim all_begin_with(graph, ends, seen[..aligned])
 
-  prove every node in 1..graph.node_count { counts[node].fewest != unbounded } by {
-    prove graph.links()[graph.best_link(u32(node))].to == node
-  }
+  prove every node in 1..graph.node_count { counts[node].fewest != unbounded }
 
-  prove any slot in ends.slots { slot.is_current() }
-  prove shared <= seen.size
   prove every opening: List<Word> {
     if all_begin_with(graph, ends, opening) { opening.is_prefix_of(seen[..shared]) }
   } by {

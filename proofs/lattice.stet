@@ -70,29 +70,10 @@ proof fn sweep_keeps_route(
   middle = ends.get(candidate)?.node else never
   end = now.candidates.get(candidate)?.node else never
   (words, detour) = (route.words(), was.pool.detour(route))
-  prove was.pool.offers(words, route.end(), detour)
   pool.offer_is_kept(was.pool, route.end(), pruned, middle, was.margin, 0, words, detour)
   prove pruned.offers(words, middle, detour) and ends.has_node(middle)
   shared_words_split_off(words, shared, was.repeated_words, aligned, now.repeated_words)
   pool.offer_is_kept(pruned, middle, now.pool, end, was.margin, aligned, words, detour)
-}
-
-proof fn sweep_keeps_pending(
-  was: Lattice,
-  pruned: Pool,
-  ends: Candidates,
-  now: Lattice,
-  shared: [Word],
-  aligned: Size,
-  candidate: Candidate,
-) {
-  require is_sweep(was, pruned, ends, now, shared, aligned), was.repeated_words <= shared.size
-  require was.has(candidate)
-  claim was.pending(candidate) == shared[was.repeated_words..] + now.pending(candidate)
-
-  route = pruned.best_route(ends.get(candidate)?.node else never)
-  prove ends.has_route(pruned, route)
-  shared_words_split_off(route.words(), shared, was.repeated_words, aligned, now.repeated_words)
 }
 
 proof fn sweep_keeps_routes(
@@ -112,11 +93,6 @@ proof fn sweep_keeps_routes(
 
   if was.repeated_words > shared.size { return }
   released = shared[was.repeated_words..]
-  prove every candidate: Candidate {
-    if was.has(candidate) { was.pending(candidate) == released + now.pending(candidate) }
-  } by {
-    sweep_keeps_pending(was, pruned, ends, now, shared, aligned, candidate)
-  }
 
   prove every candidate: Candidate {
     every route: Route {

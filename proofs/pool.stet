@@ -1,3 +1,5 @@
+// What happens to routes when the pool gains a link or is compacted.
+
 part of pool
 
 pub proof fn links_begin_at_origin(graph: Pool) {
@@ -6,10 +8,7 @@ pub proof fn links_begin_at_origin(graph: Pool) {
   if graph.link_count > 0 {
     from = graph.link_slots[0].from
     prove from == origin or graph.link_slots[graph.best_link(from)].to == from
-    prove from == origin
   }
-
-  prove graph.node_count == 1 or graph.best_link(1) < graph.link_count
 }
 
 pub spec fn Pool.node_ids(self) -> [NodeId] {
@@ -24,7 +23,6 @@ pub proof fn keeping_all_moves_nothing(graph: Pool, kept: [LinkId]) {
 
   prove every at in 0..kept.size { kept[at] >= at }
   prove every left in 0..kept.size { kept[kept.size - 1 - left] < kept.size - left }
-  prove every at in 0..kept.size { kept[at] == at }
 }
 
 // The pool has only gained links into one node, which no link left.
@@ -90,8 +88,6 @@ pub proof fn compaction_keeps_route(
   claim now.is_within(route.renumbered(new_ids), new_ids[route.end()], was.detour(route))
   claim route.renumbered(new_ids).words() == route.words()
 
-  prove new_ids[origin] == origin
-
   if route is :step(before, link) and new_ids[link.to] != origin {
     compaction_keeps_route(was, now, kept, new_ids, before)
   }
@@ -107,8 +103,6 @@ pub proof fn compaction_keeps_best_route(
   require now.is_compacted(was, kept, new_ids), end < was.node_count
   decreases if end == origin { 0 } else { was.best_link(end) + 1 }
   claim now.best_route(new_ids[end]) == was.best_route(end).renumbered(new_ids)
-
-  prove new_ids[origin] == origin
 
   if end != origin {
     compaction_keeps_best_route(was, now, kept, new_ids, was.link_slots[was.best_link(end)].from)
@@ -139,8 +133,6 @@ pub proof fn compaction_keeps_routes(
   } by {
     compaction_keeps_route(was, now, kept, new_ids, route)
   }
-
-  unfold now.keeps_routes(new_ids[end], was, end, margin, erased: 0)
 }
 
 pub proof fn offer_is_kept(
@@ -156,6 +148,4 @@ pub proof fn offer_is_kept(
   require now.keeps_routes(end, was, old_end, margin, erased)
   require was.offers(words, old_end, detour), detour <= margin
   claim now.offers(without_first(words, erased), end, detour)
-
-  unfold now.keeps_routes(end, was, old_end, margin, erased)
 }

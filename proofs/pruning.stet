@@ -1,3 +1,5 @@
+// Why a link's slack is within the margin just if some route through it is.
+
 part of collector
 
 spec fn slack_of(link: Link, graph: Pool, node_slack: [Slack]) -> Int {
@@ -44,9 +46,6 @@ proof fn still_fit(
   claim ends.fit(now)
 
   pool.links_begin_at_origin(was)
-  prove every slot in old_ends.slots {
-    if slot.is_current() and slot.node != origin { new_ids[slot.node] != origin }
-  }
 }
 
 proof fn pruning_spares_route(
@@ -67,9 +66,7 @@ proof fn pruning_spares_route(
   }
 
   if route is :step(before, link) {
-    prove node_slack[link.from] <= slack_of(link, was, node_slack) <= margin
     pruning_spares_route(was, now, kept, new_ids, node_slack, margin, before)
-    prove any id in kept { was.links()[id] == link }
   }
 }
 
@@ -109,14 +106,9 @@ proof fn settling_keeps_best_route(
   claim now.best_route(new_ids[end]).words() == was.best_route(end).words()
   claim now.keeps_routes(new_ids[end], was, end, only_the_cheapest, erased: 0)
 
-  prove new_ids[origin] == origin
-
   if end != origin {
     settling_keeps_best_route(was, now, kept, new_ids, was.links()[was.best_link(end)].from)
-    prove new_ids[end] != origin
   }
-
-  unfold now.keeps_routes(new_ids[end], was, end, only_the_cheapest, erased: 0)
 }
 
 // A node's slack is only within the margin if it's a candidate's, or came from a link out of it.
@@ -200,6 +192,5 @@ proof fn kept_link_is_needed(
   } by {
     pruning_spares_route(was, now, kept, new_ids, node_slack, margin, route)
     pool.compaction_keeps_route(was, now, kept, new_ids, route)
-    prove ends.has_route(now, route.renumbered(new_ids))
   }
 }

@@ -60,10 +60,6 @@ proof fn erasing_keeps_route(erasure: Erasure, route: Route) {
   if route is :step(before, link) {
     erasing_keeps_route(erasure, before)
     counts_bound_route(erasure.was, erasure.counts, before)
-    prove erasure.now.has_link(erased_link(link, erasure.counts, erasure.aligned))
-    prove if link.word is not none {
-      (erasure.counts[link.from].most < erasure.aligned) == (before.words().size < erasure.aligned)
-    }
   }
 }
 
@@ -86,12 +82,6 @@ proof fn reclaiming_spares_route(erasure: Erasure, now: Pool, new_ids: [NodeId],
     reclaiming_spares_route(erasure, now, new_ids, before)
     erasing_keeps_route(erasure, route)
     counts_bound_route(erasure.was, erasure.counts, route)
-    if erasure.is_needed[link.to] {
-      prove any id in erasure.kept { erasure.was.links()[id] == link }
-      prove new_ids[link.to] != origin
-    } else {
-      prove new_ids[link.to] == origin
-    }
   }
 }
 
@@ -121,8 +111,6 @@ proof fn reclaiming_keeps_node(
   } by {
     reclaiming_keeps_route(erasure, now, new_ids, route)
   }
-
-  unfold now.keeps_routes(new_ids[end], was, end, margin, erasure.aligned)
 }
 
 proof fn reclaiming_keeps_route(erasure: Erasure, now: Pool, new_ids: [NodeId], route: Route) {
@@ -178,9 +166,6 @@ proof fn reclaiming_keeps_link(
 
   if route is :step(before, last) {
     if last != link { reclaiming_keeps_link(erasure, now, new_ids, before, link) }
-    prove erasure.counts[last.to].most > erasure.aligned
-    prove any id in erasure.kept { erasure.was.links()[id] == last }
-    prove new_ids[last.to] != origin
   }
 }
 
@@ -211,7 +196,6 @@ proof fn reclaiming_keeps_links_needed(
 
   prove every at, moved in now.links() { ends.need(now, moved, margin) } by {
     link = erasure.was.links()[erasure.kept[at]]
-    prove moved == erased_link(link, erasure.counts, erasure.aligned).renumbered(new_ids)
     prove every route: Route {
       if old_ends.has_route(erasure.was, route)
           and route.has(link)
@@ -223,11 +207,9 @@ proof fn reclaiming_keeps_links_needed(
         detour_includes_link(erasure.was, route, link)
         prove now.excess(moved) <= margin
         prove ends.has_route(now, :step(now.best_route(moved.from), moved))
-        prove ends.need(now, moved, margin)
       } else {
         reclaiming_keeps_link(erasure, now, new_ids, route, link)
         reclaiming_keeps_route(erasure, now, new_ids, route)
-        prove ends.has_route(now, erasure.apply(route).renumbered(new_ids))
       }
     }
   }
@@ -256,11 +238,6 @@ proof fn reclaiming_leaves_no_word(
       if old_ends.has_route(erasure.was, route) { longer.is_prefix_of(route.words()) }
     } by {
       reclaiming_keeps_route(erasure, now, new_ids, route)
-      prove ends.has_route(now, erasure.apply(route).renumbered(new_ids))
-      prove shared.is_prefix_of(route.words())
-        and opening.is_prefix_of(route.words()[erasure.aligned..])
     }
-
-    prove all_begin_with(erasure.was, old_ends, longer)
   }
 }
