@@ -63,18 +63,52 @@ and 7 ns to sweep, and the longest sweep took 6 ms.
     stet build bench/main.stet -o tmp/bench && tmp/bench 180 4000
 
 ## What's proved
-These are about calls that return. Indexes and sums are checked at run time.
-- `extend` gives its candidate exactly the source's score plus the cost. `join` leaves its target with
-  the lower of that sum and the score it had.
-- Both accept any call that has room, current candidates and a score in range, if a `join` is into
-  another candidate that no link leaves.
+These hold for any margin, costs and capacities, and are about calls that return.
+
+**The cheapest route survives.**
+- A candidate's score and pending words are those of a stored route to it, and no stored route to it is
+  cheaper. `best` returns a candidate with the lowest score.
+- `extend` gives its candidate the source's score plus the cost, and the source's pending words plus the
+  word. `join` gives its target those if that's cheaper, and otherwise leaves its score and words.
+- `extend`, `join` and `retire` leave every other candidate current, with its score and pending words.
+- `sweep` and `settle` keep every candidate and its score. `commit` keeps just the one, and its score.
+
+**A link goes only if it's beyond the margin.**
+- `extend` stores its link, and so does `join` unless it's already beyond the margin. Neither drops one.
+- For each route that's within the margin of its candidate's score, `sweep` leaves a route to that
+  candidate that costs no more and says the same words, apart from those released.
+- After `sweep`, `settle` or `commit`, each link that's left is on a route within the margin.
+
+**Released words are never retracted.**
+- What `sweep`, `settle` or `commit` returns comes off the front of every remaining candidate's pending
+  words, and the rest stay as they were. So no word is lost, changed or handed out twice.
+- What `sweep` returns also comes next on every route that was within the margin.
+- Afterward, the remaining routes don't all begin with any word that hasn't been released.
+
+**The calls themselves.**
+- A retired candidate is never current again, whatever calls follow.
+- `extend` and `join` accept any call that has room, current candidates and a score in range, if a
+  `join` is into another candidate that hasn't been marked as extended.
 - A refused `extend`, `join`, `retire` or `commit` changes nothing.
-- `extend`, `join`, `retire`, `sweep`, `settle` and `commit` never allocate, and the last three always
-  end.
+- `extend`, `join`, `retire`, `sweep`, `settle` and `commit` never allocate, or change the capacities or
+  the margin. The last three always end.
+
+The claims are in lattice.stet and proved.stet, their terms in terms.stet and routes.stet, and the
+lemmas in proofs/. `stet doc FILE --code` prints a file without its proofs.
+
+## What's checked at run time
+No call is proved not to panic. Indexes and sums are checked on every call, and so is that a sweep
+finds at least as many shared words as `repeated_words`.
 
 ## What's only tested
-Everything that a sweep decides is tested, and not proved: that each candidate's cheapest route and
-score survive, that exactly the links beyond the margin go, and that exactly the shared words are
-released, once, and reclaimed. So is that a retired candidate stays retired. tests/ compares the
-lattice with a model that spells out every route, bench/ checks long searches against a plain one, and
-test/ sweeps backlogs of a million words.
+- That a sweep makes up no rival route, and no lower cost for one, and that `links` and `node_of` report
+  what's stored.
+- That the links of released words are freed, and that `repeated_words` is 0 unless routes of different
+  lengths have rejoined.
+- That `settle` drops every rival, and that `commit` leaves no word pending and at most one link.
+- That a candidate is marked as extended only by an accepted `extend` or `join` from it.
+- That `best` chooses the oldest candidate on a tie.
+
+tests/ compares the lattice with a model that spells out every route, with costs and margins of up to
+about 2^55. bench/ checks long searches against a plain one, and test/ sweeps backlogs of a million
+words. The times and the memory above are only measured.
