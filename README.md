@@ -74,7 +74,8 @@ These hold for any margin, costs and capacities, and are about calls that return
 - `sweep` and `settle` keep every candidate and its score. `commit` keeps just the one, and its score.
 
 **A link goes only if it's beyond the margin.**
-- `extend` stores its link, and so does `join` unless it's already beyond the margin. Neither drops one.
+- `extend` stores its link, and so does `join` unless it's already beyond the margin.
+  Neither drops a link, and nor does `retire`.
 - For each route that's within the margin of its candidate's score, `sweep` leaves a route to that
   candidate that costs no more and says the same words, apart from those released.
 - After `sweep`, `settle` or `commit`, each link that's left is on a route within the margin.
@@ -107,6 +108,7 @@ finds at least as many shared words as `repeated_words`.
   lengths have rejoined.
 - That `settle` drops every rival, and that `commit` leaves no word pending and at most one link.
 - That a candidate is marked as extended only by an accepted `extend` or `join` from it.
+- That `has` and `score` look up the right candidate. The claims are written in terms of them.
 - That `best` chooses the oldest candidate on a tie.
 
 tests/ compares the lattice with a model that spells out every route, with costs and margins of up to

@@ -169,6 +169,7 @@ pub fn Lattice.retire(edit self, candidate: Candidate) fails Refusal {
   claim succeeds == ((old self).has(candidate) and (old self).candidate_count() != 1)
   claim if fails { identical(self, old self) } else { @has_retired(candidate) }
   claim @leaves_others_alone(old self, except: candidate)
+  claim identical(@pool, old @pool)
 
   if not @has(candidate) { fail :retired }
 
