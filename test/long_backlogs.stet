@@ -2,6 +2,7 @@
 // sweep went over the links once for each word that it releases.
 
 import lattice { Candidate, Lattice, Word }
+import tasks
 
 const length = 1_000_000
 
@@ -20,19 +21,25 @@ fn check_words(shape: Str, released: [Word], expected: fn(Int) -> Word) {
 }
 
 // Two chains say the same words, and one crosses over to the other at every step.
-fn add_ladder(edit routes: Lattice, from: Candidate, is_crossing_first: Bool) {
+fn add_ladder(
+  edit routes: Lattice,
+  from: Candidate,
+  is_crossing_first: Bool,
+  word_at: fn(Int) -> Word,
+) -> (Candidate, Candidate) {
   var left = routes.extend(from, none, 0), right = routes.extend(from, none, 0)
   routes.retire(from)
-  for word in 0..length {
+  for at in 0..length {
+    word = word_at(at)
     var next_right = right
     if is_crossing_first {
-      next_right = routes.extend(left, Word(word), 1)
-      routes.join(right, next_right, Word(word), 1)
-      left = advance(edit routes, left, Word(word))
+      next_right = routes.extend(left, word, 1)
+      routes.join(right, next_right, word, 1)
+      left = advance(edit routes, left, word)
     } else {
-      next_left = routes.extend(left, Word(word), 1)
-      next_right = routes.extend(right, Word(word), 1)
-      routes.join(left, next_right, Word(word), 1)
+      next_left = routes.extend(left, word, 1)
+      next_right = routes.extend(right, word, 1)
+      routes.join(left, next_right, word, 1)
       routes.retire(left)
       left = next_left
     }
@@ -40,11 +47,21 @@ fn add_ladder(edit routes: Lattice, from: Candidate, is_crossing_first: Bool) {
     routes.retire(right)
     right = next_right
   }
+
+  (left, right)
+}
+
+// Says 7 on one route and nothing on another, and rejoins them.
+fn add_optional_seven(edit routes: Lattice, from: Candidate) -> Candidate {
+  next = routes.extend(from, 7, 0)
+  routes.join(from, next, none, 1)
+  routes.retire(from)
+  next
 }
 
 fn ladder(is_crossing_first: Bool) {
   var routes = new_lattice()
-  add_ladder(edit routes, routes.start, is_crossing_first)
+  _ = add_ladder(edit routes, routes.start, is_crossing_first, at => Word(at))
   check_words("ladder", routes.sweep(), at => Word(at))
   if routes.link_count() != 3 or routes.score(routes.best()) != length {
     panic("ladder: wrong links")
@@ -55,11 +72,31 @@ fn ladder(is_crossing_first: Bool) {
 // comparison.
 fn ladder_behind_stutter(is_crossing_first: Bool) {
   var routes = new_lattice()
-  middle = routes.extend(routes.start, 7, 0)
-  routes.join(routes.start, middle, none, 1)
-  routes.retire(routes.start)
-  add_ladder(edit routes, advance(edit routes, middle, 7), is_crossing_first)
+  middle = add_optional_seven(edit routes, routes.start)
+  _ = add_ladder(edit routes, advance(edit routes, middle, 7), is_crossing_first, at => Word(at))
   if routes.sweep() != [7] { panic("ladder behind stutter: the released words are wrong") }
+}
+
+// The routes agree on the whole ladder, and then end with "7 7" and "7".
+fn ladder_before_stutter(is_crossing_first: Bool) {
+  var routes = new_lattice()
+  (left, right) = add_ladder(edit routes, routes.start, is_crossing_first, at => Word(at))
+  middle = routes.extend(left, 7, 0)
+  routes.join(right, middle, none, 1)
+  routes.retire(left)
+  routes.retire(right)
+  _ = advance(edit routes, middle, 7)
+  released = routes.sweep()
+  if released[length..] != [7] { panic("ladder before stutter: the last word is wrong") }
+  check_words("ladder before stutter", released[..length], at => Word(at))
+}
+
+// The ladder says one word over and over, and some routes have it once more than the others.
+fn stuttering_ladder(is_crossing_first: Bool) {
+  var routes = new_lattice()
+  middle = add_optional_seven(edit routes, routes.start)
+  _ = add_ladder(edit routes, middle, is_crossing_first, _ => 7)
+  check_words("stuttering ladder", routes.sweep(), _ => 7)
 }
 
 // Each word has a rival that rejoins at once, which makes 2^length routes.
@@ -83,20 +120,25 @@ fn disputes() {
 // One word is said over and over, and one route has it once more than the other.
 fn stutter() {
   var routes = new_lattice()
-  var end = routes.extend(routes.start, 7, 0)
-  routes.join(routes.start, end, none, 1)
-  routes.retire(routes.start)
+  var end = add_optional_seven(edit routes, routes.start)
   for _ in 0..length { end = advance(edit routes, end, 7) }
   check_words("stutter", routes.sweep(), _ => 7)
   if routes.settle() != [7] or routes.link_count() != 1 { panic("stutter: wrong last word") }
 }
 
-fn main() {
+fn sweep_every_shape() {
   for is_crossing_first in [true, false] {
     ladder(is_crossing_first)
     ladder_behind_stutter(is_crossing_first)
+    ladder_before_stutter(is_crossing_first)
+    stuttering_ladder(is_crossing_first)
   }
 
   disputes()
   stutter()
+}
+
+// They take a few seconds in all, so this limit only stops a sweep that would take hours.
+fn main() {
+  tasks.isolated(limits: tasks.Limits { cpu: :total(60s) }, () => sweep_every_shape())
 }
