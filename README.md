@@ -53,8 +53,9 @@ every later word waits. Settle when too many words are pending. If a call fails 
 try `sweep`, then `settle`, and last `commit(best())`, which leaves at most one link in use.
 
 The pool takes about 75 bytes a link, all allocated at the start. A sweep's time is in proportion to
-the links in use. At worst, if routes of different lengths rejoin just before a repeated word, it's
-that times the number of shared words.
+the links in use, plus the most candidates that there have been at once. If routes of different lengths
+rejoin just before a repeated word, it makes a few more passes over the links, and up to 20 for a backlog
+of a million words.
 
 bench/ runs a made-up search with 100 frames a second. Three hours with 4,000 candidates made 8.6
 billion links, held at most 178,000 at once, and took 21 MB. On one core that was 11 ns a link to grow
@@ -110,6 +111,7 @@ finds at least as many shared words as `repeated_words`.
 - That a candidate is marked as extended only by an accepted `extend` or `join` from it.
 - That `has` and `score` look up the right candidate. The claims are written in terms of them.
 - That `best` chooses the oldest candidate on a tie.
+- That the work of `sweep`, `settle` and `commit` is about in proportion to the links.
 
 tests/ compares the lattice with a model that spells out every route, with costs and margins of up to
 about 2^55. bench/ checks long searches against a plain one, and test/ sweeps backlogs of a million

@@ -3,20 +3,17 @@
 //
 // The pool must have just been pruned, so that each link is on a route to a candidate.
 
-part proofs/forward, proofs/backward
+part proofs/forward, proofs/repeats
 
 import ./candidates { Candidates }
-import ./pool { Link, LinkId, NodeId, Pool, Route, Word, as_words, origin }
+import ./periods { find_period_starts, repeats_from }
+import ./pool { Link, NodeId, Pool, Route, Word, as_words, origin }
 
 // More words than any route has.
 const unbounded: u32 = 0xffff_ffff
 
 // How many words the routes to a node have.
 pub data WordCount { fewest: u32, most: u32 }
-
-// The words that all the routes from a node begin with. The first is on the link `first`, and the
-// rest are those that follow the node where that link ends.
-type Sequel { first: LinkId, size: u32 }
 
 // Every route begins with the same `shared` words. The first `aligned` of them can be erased from
 // their links, because each such link is at the same position on every route through it.
@@ -30,14 +27,14 @@ pub data Agreement { shared: Size, aligned: Size }
 pub type Surveyor {
   pub words: List<Word>,  // It begins with the shared words.
   pub readonly counts: List<WordCount>,
-  sequels: List<Sequel>,
+  period_starts: List<u32>,
 }
 
 pub fn Surveyor.new(max_links: Size) -> Surveyor {
   Surveyor {
     words: List.filled(max_links, Word(0)),
     counts: List.filled(max_links + 1, WordCount { fewest: 0, most: 0 }),
-    sequels: List.filled(max_links + 1, Sequel { first: 0, size: 0 }),
+    period_starts: List.filled(max_links, u32(0)),
   }
 }
 
@@ -50,13 +47,22 @@ pub fn Surveyor.survey(edit self, graph: Pool, ends: Candidates) -> Agreement {
   claim are_the_shared_words(graph, ends, @words[..result.shared])
 
   found = @compare_forward(graph, ends)
-  if found.shared == found.aligned { return found }
 
   // A link with several positions was only compared at its first, so it may disagree at a later
-  // one.
-  shared = @count_shared_exactly(graph, ends, at_most: u32(found.shared))
-  proof backward_pass_is_right(graph, ends)
-  Agreement { shared, aligned: min(shared, found.aligned) }
+  // one. A binary search finds how many of the words past the aligned ones are really shared.
+  var shared = found.aligned
+  for bit in reverse 0..32 {
+    invariant found.aligned <= shared <= found.shared, all_begin_with(graph, ends, @words[..shared])
+    invariant share_at_most(graph, ends, shared + (1 << bit) - 1)
+
+    size = shared + (1 << bit)
+    if size <= found.shared
+        and are_shared(graph, ends, @counts, @words[..size], edit @period_starts[..size]) {
+      shared = size
+    }
+  }
+
+  Agreement { shared, aligned: found.aligned }
 }
 
 // One pass forward counts the words before each link, and compares the link's word with the first
@@ -69,6 +75,7 @@ fn Surveyor.compare_forward(edit self, graph: Pool, ends: Candidates) -> Agreeme
   claim result.shared <= min(@words.size, graph.link_count)
   claim includes_all_shared(graph, ends, @words[..result.shared])
   claim all_begin_with(graph, ends, @words[..result.aligned])
+  claim fit_first_positions(graph, ends, @counts, @words[..result.shared])
 
   edit counts = @counts[..graph.node_count]
   counts.fill(WordCount { fewest: unbounded, most: 0 })
@@ -137,98 +144,32 @@ fn fewest_words(counts: [WordCount], ends: Candidates) -> u32 {
   fewest
 }
 
-// The routes may agree for a long stretch after they first disagree, and comparing all of that
-// could take quadratic time. So this looks at a few words, and doubles that until it's enough.
-fn Surveyor.count_shared_exactly(edit self, graph: Pool, ends: Candidates, at_most: u32) -> u32 {
-  proved require is_pruned(graph, ends), at_most < unbounded
-  claim result == min(shared_ahead(graph, ends, origin).size, at_most)
+// Whether all the routes begin with words that the forward pass found no fault with.
+//
+// If one route reaches a node with two more words than another, whatever follows is said two places
+// later on it. So they agree only if the words from there on repeat with a period of two.
+fn are_shared(
+  graph: Pool,
+  ends: Candidates,
+  counts: [WordCount],
+  words: [Word],
+  edit period_starts: [u32],
+) -> Bool {
+  proved require is_pruned(graph, ends), fit_first_positions(graph, ends, counts, words)
+  proved require period_starts.size == words.size < unbounded
+  claim result == all_begin_with(graph, ends, words)
 
-  var limit = min(at_most, 2)
-  loop {
-    decreases at_most - limit
+  proof shared_words_are_those_that_repeat(graph, ends, counts, words)
+  find_period_starts(words, edit period_starts)
+  for done, link in graph.links() {
+    invariant every id in 0..done { repeats_after(graph.links()[id], counts, words) }
 
-    shared = @count_shared_backward(graph, ends, limit)
-    if shared < limit or limit == at_most { return shared }
-    limit += min(limit, at_most - limit)
-  }
-}
-
-// Counts the shared words, up to a limit, by working out each node's Sequel from those after it.
-// That needs no positions, but it may compare the same words many times.
-fn Surveyor.count_shared_backward(edit self, graph: Pool, ends: Candidates, limit: u32) -> u32 {
-  proved require is_pruned(graph, ends), limit < unbounded
-  claim result == min(shared_ahead(graph, ends, origin).size, limit)
-
-  links = graph.links()
-  edit sequels = @sequels[..graph.node_count]
-  begin_sequels(edit sequels, ends)
-
-  for id, link in reverse links {
-    // Each node's sequel spells the words that are shared by the links done so far.
-    invariant Pass { graph, ends, sequels, limit, first: id }.is_right()
-
-    spec pass = Pass { graph, ends, sequels, limit, first: id + 1 }
-    after = sequels[link.to]
-    sequel = if link.word is none {
-      after
-    } else {
-      Sequel { first: u32(id), size: min(after.size + 1, limit) }
-    }
-
-    known = sequels[link.from]
-    size = if known.size == unbounded {
-      sequel.size
-    } else {
-      common_size(known, sequel, links, sequels)
-    }
-
-    sequels[link.from] = Sequel { first: sequel.first, size }
-    proof pass_goes_on(pass, sequel, size, sequels)
+    earliest = counts[link.to].fewest
+    arrival = counts[link.from].fewest + u32(link.word is not none)
+    if arrival < words.size and period_starts[arrival - earliest] > earliest { return false }
   }
 
-  proof pass_ends(Pass { graph, ends, sequels, limit, first: 0 })
-  sequels[origin].size
-}
-
-// Nothing follows a candidate's node on the routes that end there. The others aren't known yet.
-fn begin_sequels(edit sequels: [Sequel], ends: Candidates) {
-  claim every node, sequel in sequels {
-    sequel.size == if ends.has_node(node) { 0 } else { unbounded }
-  }
-
-  sequels.fill(Sequel { first: 0, size: unbounded })
-  ends.each_node(node => {
-    invariant every other, sequel in sequels { sequel.size == unbounded or ends.has_node(other) }
-
-    sequels[node].size = 0
-  })
-}
-
-// How many words two sequels begin with in common.
-fn common_size(a: Sequel, b: Sequel, links: [Link], sequels: [Sequel]) -> u32 {
-  claim is_common_size(a, b, links, sequels, result)
-
-  limit = min(a.size, b.size)
-  var left = a.first, right = b.first
-  for size in 0..limit {
-    invariant left == link_at(links, sequels, a.first, size),
-      right == link_at(links, sequels, b.first, size)
-
-    // If they've met, the rest is the same.
-    if left == right {
-      prove every at in size..limit {
-        link_at(links, sequels, a.first, at) == link_at(links, sequels, b.first, at)
-      }
-
-      return limit
-    }
-
-    if links[left].word != links[right].word { return size }
-    left = sequels[links[left].to].first
-    right = sequels[links[right].to].first
-  }
-
-  limit
+  true
 }
 
 // There's a candidate, and each link leads to one or to another link.

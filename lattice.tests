@@ -291,3 +291,19 @@ test "a route of middling length can be the one that disagrees" {
   _ = lattice.say(middle, [the, cat])
   expect lattice.sweep() == [the]
 }
+
+test "if a route has said a phrase once more, the words are shared for as long as it repeats" {
+  var lattice = small_lattice()
+  (early, late) = lattice.fork(none, none)
+  middle = lattice.say(early, [the, cat])
+  lattice.join(late, middle, none, 3)
+  lattice.retire(late)
+
+  // The cheaper route begins "the cat", and the other is silent. Both then say this.
+  size = each(0..12)
+  phrases = List.filled_by(size, at => if at % 2 == 0 { the } else { cat })
+  end = lattice.say(middle, (phrases + [cap, the, cat]).map(word => some(word)))
+  expect lattice.sweep() == phrases
+  expect phrases + lattice.settle() == [the, cat] + phrases + [cap, the, cat]
+  expect lattice.repeated_words == 0 and lattice.pending_words(end).is_empty()
+}
