@@ -77,6 +77,7 @@ These hold for any margin, costs and capacities, and are about calls that return
 **A link goes only if it's beyond the margin.**
 - `extend` stores its link, and so does `join` unless it's already beyond the margin.
   Neither drops a link, and nor does `retire`.
+- After a `join`, its source's score never changes, so a link that it left out can't become a good one.
 - For each route that's within the margin of its candidate's score, `sweep` leaves a route to that
   candidate that costs no more and says the same words, apart from those released.
 - After `sweep`, `settle` or `commit`, each link that's left is on a route within the margin.
@@ -89,8 +90,10 @@ These hold for any margin, costs and capacities, and are about calls that return
 
 **The calls themselves.**
 - A retired candidate is never current again, whatever calls follow.
+- A candidate counts as extended once an `extend` or a `join` from it is accepted, and not before.
+  A `join` into it is refused from then on.
 - `extend` and `join` accept any call that has room, current candidates and a score in range, if a
-  `join` is into another candidate that hasn't been marked as extended.
+  `join` is into another candidate that isn't extended.
 - A refused `extend`, `join`, `retire` or `commit` changes nothing.
 - `extend`, `join`, `retire`, `sweep`, `settle` and `commit` never allocate, or change the capacities or
   the margin. The last three always end.
@@ -108,7 +111,7 @@ finds at least as many shared words as `repeated_words`.
 - That the links of released words are freed, and that `repeated_words` is 0 unless routes of different
   lengths have rejoined.
 - That `settle` drops every rival, and that `commit` leaves no word pending and at most one link.
-- That a candidate is marked as extended only by an accepted `extend` or `join` from it.
+- Which `Refusal` a call fails with, and that a full pool accepts a `join` that's beyond the margin.
 - That `has` and `score` look up the right candidate. The claims are written in terms of them.
 - That `best` chooses the oldest candidate on a tie.
 - That the work of `sweep`, `settle` and `commit` is about in proportion to the links.

@@ -71,6 +71,7 @@ pub fn Lattice.new(max_links: Capacity, max_candidates: Capacity, margin: Margin
   claim result.limits() == (max_links, max_candidates, margin)
   claim result.link_count() == 0, result.candidate_count() == 1
   claim result.score(result.start) == 0, result.pending(result.start).is_empty()
+  claim not result.is_extended(result.start)
 
   var table = Candidates(max_candidates)
   start = table.add(pool.origin)
@@ -104,6 +105,7 @@ pub fn Lattice.extend(edit self, from: Candidate, word: Word?, cost: Int) -> Can
 
   claim if succeeds { @leaves_others_alone(old self, except: result) }
   claim if succeeds { @gains_link(old self, from, result, word, cost) }
+  claim if succeeds { @has_just_extended(old self, from) }
 
   node = @node(from)
   score = add_cost(@pool.score(node), cost)
@@ -121,6 +123,10 @@ pub fn Lattice.join(edit self, from: Candidate, to: Candidate, word: Word?, cost
   claim never allocates
   claim if fails { identical(self, old self) }
   claim if (old self).can_join(from, to, cost) { succeeds }
+  claim if succeeds {
+    not (old self).is_extended(to) and @has_just_extended(old self, from)
+  }
+
   claim if succeeds {
     @score(to) == min((old self).score(to), (old self).score(from) + cost)
   }

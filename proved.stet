@@ -76,6 +76,19 @@ fn make_call(edit lattice: Lattice, call: Call) -> Released {
     }
   }
 
+  claim every candidate: Candidate {
+    if (old lattice).is_extended(candidate) {
+      is_retired_or_intact(candidate, old lattice, lattice, result)
+        and lattice.is_extended(candidate) == lattice.has(candidate)
+    }
+  }
+
+  claim every candidate: Candidate {
+    if lattice.is_extended(candidate) {
+      (old lattice).is_extended(candidate) or call.links_from(candidate)
+    }
+  }
+
   match call {
     :extend(from, word, cost) => _ = lattice.extend(from, word, cost) catch _ {
       return proof_only([])
@@ -113,6 +126,33 @@ pub fn never_retracts(edit lattice: Lattice, calls: [Call]) -> Released {
   }
 
   released
+}
+
+// A join that's beyond the margin stores nothing, which would lose a good route if its source could
+// get cheaper afterward. It can't, whatever calls follow.
+pub fn source_stays_fixed(
+  edit lattice: Lattice,
+  from: Candidate,
+  to: Candidate,
+  word: Word?,
+  link_cost: Int,
+  calls: [Call],
+) {
+  claim if succeeds {
+    lattice.has_retired(from) or lattice.has_same_score(old lattice, from)
+  }
+
+  lattice.join(from, to, word, link_cost)
+  for call in calls {
+    invariant lattice.has_retired(from)
+      or (lattice.is_extended(from) and lattice.has_same_score(old lattice, from))
+
+    _ = make_call(edit lattice, call)
+  }
+}
+
+spec fn Call.links_from(self, candidate: Candidate) -> Bool {
+  self is :extend(from, _, _) | :join(from, _, _, _) and from == candidate
 }
 
 spec fn Call.joins_into(self, candidate: Candidate) -> Bool {

@@ -11,6 +11,18 @@ pub spec fn Lattice.limits(self) -> (Int, Int, Int) {
   (@pool.capacity(), @candidates.slots.size, @margin)
 }
 
+// The candidate is current, and no link may join it any more.
+pub spec fn Lattice.is_extended(self, candidate: Candidate) -> Bool {
+  @candidates.get(candidate) is some(slot) and slot.is_extended
+}
+
+// This candidate is extended, and every other one is just if it was before.
+spec fn Lattice.has_just_extended(self, before: Lattice, from: Candidate) -> Bool {
+  every candidate: Candidate {
+    @is_extended(candidate) == (candidate == from or before.is_extended(candidate))
+  }
+}
+
 spec fn Lattice.can_link_from(self, from: Candidate, cost: Int) -> Bool {
   @link_count() < @pool.capacity()
     and @candidates.get(from) is some(slot)
@@ -22,10 +34,7 @@ spec fn Lattice.can_extend(self, from: Candidate, cost: Int) -> Bool {
 }
 
 spec fn Lattice.can_join(self, from: Candidate, to: Candidate, cost: Int) -> Bool {
-  @can_link_from(from, cost)
-    and from != to
-    and @candidates.get(to) is some(slot)
-    and not slot.is_extended
+  @can_link_from(from, cost) and from != to and @has(to) and not @is_extended(to)
 }
 
 // The words of a route that haven't been released.
