@@ -8,6 +8,17 @@ and forbids releasing either word, so every later word waits and the pool fills.
 dispute. The caller can, by `settle` or `commit`, which are the only calls that drop a link within
 the margin. Should the package settle by itself after some delay?
 
+**Should a long silence take room?** If two candidates end in "night" and "knight", and the speaker
+then stops, each frame of silence adds a link to both, and neither `sweep` nor `settle` frees those. At
+100 frames a second, that fills 100,000 links in about 8 minutes, and the caller has to retire one or
+`commit`. A sweep could merge a chain of silent links into one, but SPEC.md only lets it drop a link
+that's beyond the margin, and `links` would no longer show the caller's own links.
+
+**Should a lattice refuse another lattice's candidate?** It doesn't know one from its own. Two lattices
+that are fed in step, as for two speakers, issue equal candidates, so a mix-up silently extends or
+commits the wrong words. To tell them apart, `Lattice.new` would need an id from the caller, or a random
+one, which takes a port.
+
 ## Rules that must always hold
 1. The cheapest route to every current candidate survives, with its words and its exact score.
 2. A sweep drops a link when, and only when, no route through it comes within the margin of the best
@@ -16,6 +27,7 @@ the margin. Should the package settle by itself after some delay?
 4. A released word is never retracted or handed out twice.
 5. Memory is fixed when the lattice is made, and what's dropped or released can be used again.
 6. A call that's refused changes nothing, and a retired candidate is never mistaken for a new one.
+7. A sweep's time grows about in proportion to the links and candidates, whatever the routes say.
 
 ## Other rules
 - Routes agree if their words do, even on different links. A link with no word doesn't count.
@@ -28,4 +40,5 @@ the margin. Should the package settle by itself after some delay?
 - A released word stays in the pool while its link is also a later word of another route.
   `repeated_words` counts those, and `settle` frees them.
 - Links with no word are reclaimed once no unreleased word comes before them.
-- A candidate from another lattice may not be noticed.
+- Each candidate but `start` keeps at least one link, even after `commit`. So a pool of one link can't
+  go on past its first.

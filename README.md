@@ -29,12 +29,13 @@ fn main() {
 ```
 
 A *candidate* is the end of some routes that your search may still extend. You choose which to retire,
-and the lattice chooses which links to free. demo/main.stet is a whole search to start from.
+and the lattice chooses which links to free. Use a candidate only with the lattice that it came from,
+since another may take it for one of its own. demo/main.stet is a whole search to start from.
 
 | Call | What it does |
 |-|-|
 | `extend(from, word, cost)` | Adds a link to a new candidate, and returns it. |
-| `join(from, to, word, cost)` | Adds another link into a candidate that no link leaves yet. |
+| `join(from, to, word, cost)` | Adds another link into a candidate that hasn't yet been the `from` of an `extend` or a `join`. |
 | `retire(candidate)` | Gives up a candidate, unless it's the last. |
 | `sweep()` | Frees each link with no route within the margin of the best route to the same candidate. Returns the opening words that all remaining routes share, and frees their links. |
 | `settle()` | Keeps only the cheapest route to each candidate, and sweeps. |
@@ -50,7 +51,8 @@ A call that can't be done fails with a `Refusal`. Scores may be negative, and re
 Sweep every so often, such as every 25 frames. **A long stream also needs `settle`.** When "their" and
 "there" rejoin within the margin, no later speech separates them, so a sweep has to keep both and
 every later word waits. Settle when too many words are pending. If a call fails with `:pool_full`,
-try `sweep`, then `settle`, and last `commit(best())`, which leaves at most one link in use.
+try `sweep`, then `settle`, and last `commit(best())`, which leaves at most one link in use. The pool can
+also fill while few words are pending, as in a long silence after a word that the candidates dispute.
 
 The pool takes about 75 bytes a link, all allocated at the start. A sweep's time is in proportion to
 the links in use, plus the most candidates that there have been at once. If routes of different lengths
