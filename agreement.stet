@@ -52,6 +52,7 @@ pub fn Surveyor.survey(edit self, graph: Pool, ends: Candidates) -> Agreement {
   // one. A binary search finds how many of the words past the aligned ones are really shared.
   var shared = found.aligned
   for bit in reverse 0..32 {
+    // The answer is at least `shared`, and the bits that are left can reach it.
     invariant found.aligned <= shared <= found.shared, all_begin_with(graph, ends, @words[..shared])
     invariant share_at_most(graph, ends, shared + (1 << bit) - 1)
 

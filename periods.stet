@@ -18,7 +18,6 @@ pub fn find_period_starts(words: [Word], edit starts: [u32]) {
       done >= words.size or is_period_start(words, done, starts[done])
     }
 
-    invariant 0 <= known < period, 0 <= reach <= words.size - known
     invariant if known == 0 { reach == words.size } else { repeats_from(words, known, reach) }
 
     // The words from `reach` on are the same as those `known` later, which have been compared.

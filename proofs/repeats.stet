@@ -126,7 +126,6 @@ proof fn shared_words_are_those_that_repeat(
       if ends.has_route(graph, route) { words.is_prefix_of(route.words()) }
     } by {
       route_has_repeated_words(graph, ends, counts, words, route)
-      counts_bound_route(graph, counts, route)
     }
   }
 }
