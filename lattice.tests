@@ -307,3 +307,102 @@ test "if a route has said a phrase once more, the words are shared for as long a
   expect phrases + lattice.settle() == [the, cat] + phrases + [cap, the, cat]
   expect lattice.repeated_words == 0 and lattice.pending_words(end).is_empty()
 }
+
+fn lattice_for_silences() -> Lattice { Lattice(max_links: 200, max_candidates: 8, margin: 5) }
+
+// Two candidates dispute a word, and 100,000 frames of silence follow. If the routes cross in each
+// frame, it takes a settle to keep them small, and otherwise a sweep.
+fn Lattice.wait_out_silence(edit self, is_crossing: Bool) -> (Candidate, Candidate) {
+  var a = @extend(@start, 1, 2), b = @extend(@start, 2, 3)
+  @retire(@start)
+  for frame in 1..=100_000 {
+    (next_a, next_b) = (@extend(a, none, 1), @extend(b, none, 1))
+    if is_crossing {
+      @join(a, next_b, none, 3)
+      @join(b, next_a, none, 3)
+    }
+
+    @retire(a)
+    @retire(b)
+    (a, b) = (next_a, next_b)
+    if frame % 25 == 0 {
+      expect if is_crossing { @settle().is_empty() } else { @sweep().is_empty() }
+      expect @link_count() == 4
+    }
+  }
+
+  (a, b)
+}
+
+test "a long silence after a disputed word takes one link for each candidate" {
+  var lattice = lattice_for_silences()
+  (a, b) = lattice.wait_out_silence(is_crossing: each(false, true))
+  expect lattice.score(a) == 100_002 and lattice.score(b) == 100_003
+  expect lattice.links() == [
+    Link { from: 0, to: 1, word: 1, cost: 2 },
+    Link { from: 0, to: 2, word: 2, cost: 3 },
+    Link { from: 1, to: lattice.node_of(a), word: none, cost: 100_000 },
+    Link { from: 2, to: lattice.node_of(b), word: none, cost: 100_000 },
+  ]
+}
+
+test "after a long silence, a rival at the margin still stays, and one past it goes" {
+  var lattice = lattice_for_silences()
+  (a, b) = lattice.wait_out_silence(is_crossing: false)
+  end = lattice.extend(a, 3, 1)
+  cost = each(5, 6)
+  lattice.join(b, end, 3, cost)
+  lattice.retire(a)
+  lattice.retire(b)
+  if cost == 5 {
+    expect lattice.sweep().is_empty() and lattice.link_count() == 6
+    expect lattice.settle() == [1, 3]
+  } else {
+    expect lattice.sweep() == [1, 3]
+  }
+
+  expect lattice.score(end) == 100_003
+}
+
+test "a silence is merged on each side of a candidate, and not into a word" {
+  var lattice = lattice_for_silences()
+  a = lattice.extend(lattice.start, 1, 2)
+  p = lattice.extend(a, none, 1)
+  q = lattice.extend(p, none, 2)
+  r = lattice.extend(q, none, -3)
+  s = lattice.extend(r, none, 10)
+  for gone in [a, p, r] { lattice.retire(gone) }
+  expect lattice.sweep().is_empty()
+  expect lattice.links() == [
+    Link { from: 0, to: 1, word: 1, cost: 2 },
+    Link { from: 1, to: lattice.node_of(q), word: none, cost: 3 },
+    Link { from: lattice.node_of(q), to: lattice.node_of(s), word: none, cost: 7 },
+  ]
+
+  expect lattice.score(q) == 5 and lattice.score(s) == 12
+}
+
+test "a tie goes to the silence that arrived first, even if the other began first" {
+  var lattice = lattice_for_silences()
+  a = lattice.extend(lattice.start, 1, 0)
+  b = lattice.extend(lattice.start, 2, 0)
+  q = lattice.extend(b, none, 1)
+  p = lattice.extend(a, none, 1)
+  c = lattice.extend(p, none, 1)
+  lattice.join(q, c, none, 1)
+  for gone in [lattice.start, a, b, q, p] { lattice.retire(gone) }
+  expect lattice.sweep().is_empty() and lattice.link_count() == 4
+  expect lattice.score(c) == 2 and lattice.pending_words(c) == [1]
+  expect lattice.settle() == [1]
+}
+
+test "a merged silence has its exact cost, even across the whole range of scores" {
+  var lattice = lattice_for_silences()
+  far = each(1, -1) * pool.max_score
+  first = lattice.extend(lattice.start, the, -far)
+  middle = lattice.extend(first, none, far)
+  end = lattice.extend(middle, none, far)
+  for gone in [first, middle] { lattice.retire(gone) }
+  expect lattice.sweep().is_empty() and lattice.score(end) == far
+  expect lattice.links().map(link => link.cost) == [-far, 2 * far]
+}
