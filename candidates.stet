@@ -193,3 +193,8 @@ pub spec fn Candidates.need(self, graph: Pool, link: Link, margin: Int) -> Bool 
 pub spec fn Candidates.need_every_link(self, graph: Pool, margin: Int) -> Bool {
   every link in graph.links() { @need(graph, link, margin) }
 }
+
+// A node with one link in and one out, both silent, is a candidate's.
+pub spec fn Candidates.have_merged_silences(self, graph: Pool) -> Bool {
+  every node in 1..graph.node_count { @has_node(node) or graph.has_word_or_fork_at(node) }
+}

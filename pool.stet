@@ -171,6 +171,19 @@ pub spec fn Pool.is_leaf(self, node: NodeId) -> Bool {
   every id in 0..@link_count { @link_slots[id].from != node }
 }
 
+// A link into or out of this node has a word, or two links enter it, or two leave it.
+pub spec fn Pool.has_word_or_fork_at(self, node: Int) -> Bool {
+  links = @links()
+  (any link in links {
+    (link.from == node or link.to == node) and link.word is not none
+  })
+    or any j, link in links {
+      any i in 0..j {
+        links[i].to == link.to == node or links[i].from == link.from == node
+      }
+    }
+}
+
 // How much worse a link is than the best link into the same node.
 pub spec fn Pool.excess(self, link: Link) -> Int {
   if link.to < @node_count { link.score - @score(link.to) } else { 0 }

@@ -16,7 +16,7 @@ pub fn sweep(edit lattice: Lattice) -> Released {
   claim lattice.has_same_candidates(old lattice)
   claim lattice.keeps_cheapest_words(old lattice, released: result)
   claim lattice.keeps_close_routes(old lattice, released: result)
-  claim lattice.needs_every_link(), lattice.has_nothing_to_release()
+  claim lattice.needs_every_link(), lattice.has_nothing_to_release(), lattice.has_merged_silences()
 
   words = lattice.sweep()
   proof_only(words)
@@ -27,7 +27,7 @@ pub fn settle(edit lattice: Lattice) -> Released {
   claim terminates
   claim lattice.has_same_candidates(old lattice)
   claim lattice.keeps_cheapest_words(old lattice, released: result)
-  claim lattice.needs_every_link(), lattice.has_nothing_to_release()
+  claim lattice.needs_every_link(), lattice.has_nothing_to_release(), lattice.has_merged_silences()
 
   words = lattice.settle()
   proof_only(words)
@@ -48,7 +48,9 @@ pub fn commit(edit lattice: Lattice, candidate: Candidate) -> Released {
   }
 
   claim if succeeds {
-    lattice.needs_every_link() and lattice.has_nothing_to_release()
+    lattice.needs_every_link()
+      and lattice.has_nothing_to_release()
+      and lattice.has_merged_silences()
   }
 
   words = lattice.commit(candidate)

@@ -140,3 +140,6 @@ pub spec fn Lattice.needs_every_link(self) -> Bool { @candidates.need_every_link
 pub spec fn Lattice.has_nothing_to_release(self) -> Bool {
   share_at_most(@pool, @candidates, @repeated_words)
 }
+
+// No two silent links in a row are left to merge.
+pub spec fn Lattice.has_merged_silences(self) -> Bool { @candidates.have_merged_silences(@pool) }

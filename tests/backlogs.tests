@@ -1,4 +1,5 @@
-// Draws long backlogs of many shapes, and limits the work of sweeping each by its number of links.
+// Draws long backlogs of many shapes, and limits the work of sweeping each and the room that's left
+// in use.
 
 import lattice { Candidate, Lattice, Word }
 import random
@@ -73,4 +74,30 @@ test "a sweep's work is in proportion to the links, whatever the routes say" (se
   })
 
   expect released == words
+}
+
+test "a settled silence takes little room, however long it is and whatever came before" (
+  seed: u32,
+) {
+  var rng = random.new(seed)
+  var routes = Lattice(max_links: 200, max_candidates: 2 * width, margin: 0)
+  var current = List.filled_by(width, word => routes.extend(routes.start, Word(word), 0))
+  routes.retire(routes.start)
+  for word in 0..rng.below(5) {
+    current = add_frame(edit routes, current, draw_frame(edit rng), Word(word))
+  }
+
+  // Each candidate's cheapest route is its own, so that the dispute lasts.
+  for _ in 0..500 {
+    frame = List.filled_by(width, to => {
+      [to, rng.below(width)].map(from => Arrival { from, is_silent: true })
+    })
+
+    current = add_frame(edit routes, current, frame, word: 0)
+    if routes.link_count() > 100 {
+      _ = routes.settle()
+      with_words = routes.links().count(link => link.word is not none)
+      expect routes.link_count() - with_words <= with_words + 2 * width
+    }
+  }
 }

@@ -1,8 +1,8 @@
-// A slow model, written from SPEC.md. It spells out every route in full, and shares no code with
-// the package.
+// A slow model, written from SPEC.md and NOTES.md. It spells out every route in full, and shares no
+// code with the package.
 
 // A link on a route, with the node that it leads to and how many words the route has by then.
-pub data Hop { link: Int, node: Int, word_count: Int }
+pub data Hop { link: Int, from: Int, node: Int, has_word: Bool, word_count: Int }
 
 // A route keeps all its words, even those that have been released.
 pub data Route { hops: List<Hop>, words: List<u32>, score: Int }
@@ -31,7 +31,14 @@ pub fn Model.join(edit self, from: Int, to: Int, word: u32?, cost: Int) {
   @endings[from].is_extended = true
   for route in copy @endings[from].routes {
     words = if word is some(said) { route.words + [said] } else { route.words }
-    hop = Hop { link, node: @endings[to].node, word_count: words.size }
+    hop = Hop {
+      link,
+      from: @endings[from].node,
+      node: @endings[to].node,
+      has_word: word is not none,
+      word_count: words.size,
+    }
+
     @endings[to].routes.push(Route { hops: route.hops + [hop], words, score: route.score + cost })
   }
 }
@@ -68,12 +75,24 @@ pub fn Model.shared_words(self) -> List<u32> {
 }
 
 // How many links lead to a candidate, or to a node that some route reaches after more words than
-// those that have been reclaimed.
+// those that have been reclaimed. A chain of silent links counts as one.
 pub fn Model.links_needed(self, reclaimed_words: Int) -> Int {
   hops = @routes().flat_map(route => route.hops)
   var nodes = Set.of(@endings.map(ending => ending.node))
   nodes.extend(hops.filter(hop => hop.word_count > reclaimed_words).map(hop => hop.node))
-  Set.of(hops.filter(hop => nodes.has(hop.node)).map(hop => hop.link)).size
+  kept = hops.filter(hop => nodes.has(hop.node))
+  count_links(kept) - nodes.count(node => @is_mid_silence(node, kept, reclaimed_words))
+}
+
+fn count_links(hops: [Hop]) -> Int { Set.of(hops.map(hop => hop.link)).size }
+
+// The node is between two silent links, has no other link and isn't a candidate's.
+fn Model.is_mid_silence(self, node: Int, hops: [Hop], reclaimed_words: Int) -> Bool {
+  (into, out) = (hops.filter(hop => hop.node == node), hops.filter(hop => hop.from == node))
+  count_links(into) == 1
+    and count_links(out) == 1
+    and (into + out).all(hop => not hop.has_word or hop.word_count <= reclaimed_words)
+    and not @endings.any(ending => ending.node == node)
 }
 
 // Whether routes with different numbers of words meet anywhere.
