@@ -8,12 +8,6 @@ and forbids releasing either word, so every later word waits and the pool fills.
 dispute. The caller can, by `settle` or `commit`, which are the only calls that drop a link within
 the margin. Should the package settle by itself after some delay?
 
-**Should a long silence take room?** If two candidates end in "night" and "knight", and the speaker
-then stops, each frame of silence adds a link to both, and neither `sweep` nor `settle` frees those. At
-100 frames a second, that fills 100,000 links in about 8 minutes, and the caller has to retire one or
-`commit`. A sweep could merge a chain of silent links into one, but SPEC.md only lets it drop a link
-that's beyond the margin, and `links` would no longer show the caller's own links.
-
 **Should a lattice refuse another lattice's candidate?** It doesn't know one from its own. Two lattices
 that are fed in step, as for two speakers, issue equal candidates, so a mix-up silently extends or
 commits the wrong words. To tell them apart, `Lattice.new` would need an id from the caller, or a random
@@ -28,6 +22,7 @@ one, which takes a port.
 5. Memory is fixed when the lattice is made, and what's dropped or released can be used again.
 6. A call that's refused changes nothing, and a retired candidate is never mistaken for a new one.
 7. A sweep's time grows about in proportion to the links and candidates, whatever the routes say.
+8. Merging a silence changes no candidate's score or words, and loses no route that's within the margin.
 
 ## Other rules
 - Routes agree if their words do, even on different links. A link with no word doesn't count.
@@ -40,5 +35,6 @@ one, which takes a port.
 - A released word stays in the pool while its link is also a later word of another route.
   `repeated_words` counts those, and `settle` frees them.
 - Links with no word are reclaimed once no unreleased word comes before them.
+- A merged silence takes the place of its last link, in `links` and in a tie.
 - Each candidate but `start` keeps at least one link, even after `commit`. So a pool of one link can't
   go on past its first.

@@ -37,7 +37,7 @@ since another may take it for one of its own. demo/main.stet is a whole search t
 | `extend(from, word, cost)` | Adds a link to a new candidate, and returns it. |
 | `join(from, to, word, cost)` | Adds another link into a candidate that hasn't yet been the `from` of an `extend` or a `join`. |
 | `retire(candidate)` | Gives up a candidate, unless it's the last. |
-| `sweep()` | Frees each link with no route within the margin of the best route to the same candidate. Returns the opening words that all remaining routes share, and frees their links. |
+| `sweep()` | Frees each link with no route within the margin of the best route to the same candidate. Returns the opening words that all remaining routes share, and frees their links. Merges each chain of silent links into one. |
 | `settle()` | Keeps only the cheapest route to each candidate, and sweeps. |
 | `commit(candidate)` | Retires all the others, and returns the rest of this one's words. |
 | `best()`, `has(candidate)`, `score(candidate)` | The cheapest candidate, whether one is current, and its exact score since the stream began. |
@@ -51,8 +51,13 @@ A call that can't be done fails with a `Refusal`. Scores may be negative, and re
 Sweep every so often, such as every 25 frames. **A long stream also needs `settle`.** When "their" and
 "there" rejoin within the margin, no later speech separates them, so a sweep has to keep both and
 every later word waits. Settle when too many words are pending. If a call fails with `:pool_full`,
-try `sweep`, then `settle`, and last `commit(best())`, which leaves at most one link in use. The pool can
-also fill while few words are pending, as in a long silence after a word that the candidates dispute.
+try `sweep`, then `settle`, and last `commit(best())`, which leaves at most one link in use.
+
+A *silent* link is one with no word. After `sweep`, `settle` or `commit`, two of them in a row have
+become one, unless the node between them has another link or is a current candidate's. `links` shows the
+whole chain as one link, with the exact sum of its costs. **Silent routes that keep crossing within the
+margin may still need `settle`,** so the pool can fill while few words are pending. After `settle`, the
+silent links number at most the links with words plus twice the candidates, however long the silence was.
 
 The pool takes about 75 bytes a link, all allocated at the start. A sweep's time is in proportion to
 the links in use, plus the most candidates that there have been at once. If routes of different lengths

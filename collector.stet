@@ -24,6 +24,7 @@ pub type Collector {
   node_slack: List<Slack>,
   new_ids: List<NodeId>,
   is_needed: List<Bool>,
+  has_exit: List<Bool>,
   surveyor: Surveyor,
 }
 
@@ -33,6 +34,7 @@ pub fn Collector.new(max_links: Size) -> Collector {
     node_slack: List.filled(max_links + 1, Slack(0)),
     new_ids: List.filled(max_links + 1, origin),
     is_needed: List.filled(max_links + 1, false),
+    has_exit: List.filled(max_links + 1, false),
     surveyor: Surveyor(max_links),
   }
 }
@@ -220,6 +222,51 @@ fn mark_needed(edit is_needed: [Bool], counts: [WordCount], aligned: Size, ends:
 
   for node, count in counts { is_needed[node] = count.most > aligned }
   ends.each_node(node => { is_needed[node] = true })
+}
+
+// Makes one link of each chain of silent links in a pruned pool. The last of the chain is the one
+// that stays, since its place among the links into its node decides a tie.
+pub fn Collector.merge_silences(edit self, edit graph: Pool, edit ends: Candidates) {
+  mark_all_but_mid_silence(edit @is_needed, edit @has_exit, graph, ends)
+  kept_count = bypass_and_list(edit @kept, edit graph, @is_needed)
+  _ = @keep_only(0, kept_count, edit graph, edit ends)
+}
+
+// A node is needed unless it has just one link in and one out, both silent, and isn't a
+// candidate's.
+fn mark_all_but_mid_silence(
+  edit is_needed: [Bool],
+  edit has_exit: [Bool],
+  graph: Pool,
+  ends: Candidates,
+) {
+  is_needed[..graph.node_count].fill(false)
+  has_exit[..graph.node_count].fill(false)
+  is_needed[origin] = true
+
+  // Where routes fork is hard to predict, so this loop doesn't branch on it.
+  for id, link in graph.links() {
+    has_word = link.word is not none
+    is_needed[link.from] |= has_word | has_exit[link.from]
+    is_needed[link.to] |= has_word | (graph.best_link(link.to) != id)
+    has_exit[link.from] = true
+  }
+
+  ends.each_node(node => { is_needed[node] = true })
+}
+
+// Makes each link begin at a needed node, lists the links into those, and returns how many there
+// are. The link before has had its turn, so one step back is enough.
+fn bypass_and_list(edit kept: [LinkId], edit graph: Pool, is_needed: [Bool]) -> Size {
+  var kept_count = 0
+  for id in 0..graph.link_count {
+    link = graph.links()[id]
+    if not is_needed[link.from] { graph.skip_back(u32(id)) }
+    kept[kept_count] = u32(id)
+    kept_count += Int(is_needed[link.to])
+  }
+
+  kept_count
 }
 
 // Begins with the shared words that the last `reclaim` found.

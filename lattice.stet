@@ -187,6 +187,9 @@ pub fn Lattice.retire(edit self, candidate: Candidate) fails Refusal {
 // Frees each link that has no route within the margin of the best route to the same candidate.
 // Then releases the opening words that all the remaining routes share, and frees their links too.
 // Each word is returned once, in a buffer that the next call reuses.
+//
+// Two silent links in a row also become one, unless the node between them has another link or is a
+// candidate's.
 pub fn Lattice.sweep(edit self) -> edit [Word] {
   (first, end) = @collect()
   @collector.words()[first..end]
@@ -206,6 +209,7 @@ fn Lattice.collect(edit self) -> (Size, Size) {
   @collector.prune(edit @pool, edit @candidates, @margin)
   spec (pruned, pruned_ends) = (@pool, @candidates)
   agreement = @collector.reclaim(edit @pool, edit @candidates)
+  @collector.merge_silences(edit @pool, edit @candidates)
   first_new = @repeated_words
   @repeated_words = agreement.shared - agreement.aligned
   spec shared = @collector.words()[..agreement.shared]

@@ -118,6 +118,14 @@ pub fn Pool.add_link(edit self, link: Link, margin: Int) {
 
 pub fn Pool.erase_word(edit self, link: LinkId) { @link_slots[link].word = none }
 
+// Makes a link begin one step further back on the cheapest route to it. Its score stays, so its
+// cost now includes that of the link which it skips.
+pub fn Pool.skip_back(edit self, id: LinkId) {
+  proved require id < @link_count, @link_slots[id].from != origin
+
+  @link_slots[id].from = @link_slots[@best_link(@link_slots[id].from)].from
+}
+
 // Frees every link but those in `kept`, which is in rising order, and writes each node's new id.
 // The kept links are added again from the front of the pool, so they never overtake one that's
 // still to be read. A node that's left with no link into it becomes the origin.

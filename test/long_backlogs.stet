@@ -10,7 +10,7 @@ fn new_lattice() -> Lattice {
   Lattice(max_links: 4 * length, max_candidates: 4, margin: 10)
 }
 
-fn advance(edit routes: Lattice, from: Candidate, word: Word) -> Candidate {
+fn advance(edit routes: Lattice, from: Candidate, word: Word?) -> Candidate {
   next = routes.extend(from, word, 1)
   routes.retire(from)
   next
@@ -126,6 +126,21 @@ fn stutter() {
   if routes.settle() != [7] or routes.link_count() != 1 { panic("stutter: wrong last word") }
 }
 
+// Two candidates dispute a word, and silence fills the rest of the pool.
+fn silence() {
+  var routes = new_lattice()
+  var left = routes.extend(routes.start, 1, 1), right = routes.extend(routes.start, 2, 1)
+  routes.retire(routes.start)
+  for _ in 1..2 * length {
+    left = advance(edit routes, left, none)
+    right = advance(edit routes, right, none)
+  }
+
+  if not routes.sweep().is_empty() or routes.link_count() != 4 or routes.score(left) != 2 * length {
+    panic("silence: wrong links")
+  }
+}
+
 fn sweep_every_shape() {
   for is_crossing_first in [true, false] {
     ladder(is_crossing_first)
@@ -136,6 +151,7 @@ fn sweep_every_shape() {
 
   disputes()
   stutter()
+  silence()
 }
 
 // They take a few seconds in all, so this limit only stops a sweep that would take hours.
