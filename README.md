@@ -95,6 +95,10 @@ These hold for any margin, costs and capacities, and are about calls that return
 - What `sweep` returns also comes next on every route that was within the margin.
 - Afterward, the remaining routes don't all begin with any word that hasn't been released.
 
+**A silence takes little room.**
+- After `sweep`, `settle` or `commit`, no two silent links are left in a row, unless the node between them
+  has another link or is a current candidate's. All that's above holds with the merging included.
+
 **The calls themselves.**
 - A retired candidate is never current again, whatever calls follow.
 - A candidate counts as extended once an `extend` or a `join` from it is accepted, and not before.
@@ -115,6 +119,7 @@ finds at least as many shared words as `repeated_words`.
 ## What's only tested
 - That a sweep makes up no rival route, and no lower cost for one, and that `links` and `node_of` report
   what's stored.
+- That nothing else is merged, and that a merge leaves a later tie as it would have been.
 - That the links of released words are freed, and that `repeated_words` is 0 unless routes of different
   lengths have rejoined.
 - That `settle` drops every rival, and that `commit` leaves no word pending and at most one link.

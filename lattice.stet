@@ -6,7 +6,7 @@ pub module
 
 part terms, proofs/lattice
 
-import ./agreement { all_begin_with, share_at_most }
+import ./agreement { all_begin_with, needed_links_lead_on, share_at_most }
 import ./candidates { Candidates }
 import ./collector { Collector, keeps_routes }
 import ./pool { NodeId, Pool, Route, as_words, without_first }
@@ -200,7 +200,7 @@ pub fn Lattice.sweep(edit self) -> edit [Word] {
 // newly released words are.
 fn Lattice.collect(edit self) -> (Size, Size) {
   claim result.1 <= @collector.words().size, @has_same_candidates(old self)
-  claim @needs_every_link(), @has_nothing_to_release()
+  claim @needs_every_link(), @has_nothing_to_release(), @has_merged_silences()
   claim if result.0 <= result.1 {
     released = @collector.words()[result.0..result.1]
     @keeps_cheapest_words(old self, released) and @keeps_close_routes(old self, released)
@@ -209,7 +209,12 @@ fn Lattice.collect(edit self) -> (Size, Size) {
   @collector.prune(edit @pool, edit @candidates, @margin)
   spec (pruned, pruned_ends) = (@pool, @candidates)
   agreement = @collector.reclaim(edit @pool, edit @candidates)
+  spec (reclaimed, reclaimed_ends) = (@pool, @candidates)
+  proof needed_links_lead_on(@pool, @candidates, @margin)
   @collector.merge_silences(edit @pool, edit @candidates)
+  proof collector.routes_stay_kept(
+    pruned, pruned_ends, reclaimed, reclaimed_ends, @pool, @candidates, @margin, agreement.aligned,
+  )
   first_new = @repeated_words
   @repeated_words = agreement.shared - agreement.aligned
   spec shared = @collector.words()[..agreement.shared]

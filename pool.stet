@@ -238,14 +238,18 @@ pub spec fn Pool.is_compacted(self, before: Pool, kept: [LinkId], new_ids: [Node
   }
 }
 
-// Nothing has changed but the words on the links.
-pub spec fn Pool.has_same_shape(self, before: Pool) -> Bool {
+// The nodes are as they were, and there are as many links.
+pub spec fn Pool.has_same_nodes(self, before: Pool) -> Bool {
   @link_count == before.link_count
     and @node_count == before.node_count
     and @node_slots == before.node_slots
-    and every id in 0..@link_count {
-      @link_slots[id] == Link { ..before.link_slots[id], word: @link_slots[id].word }
-    }
+}
+
+// Nothing has changed but the words on the links.
+pub spec fn Pool.has_same_shape(self, before: Pool) -> Bool {
+  @has_same_nodes(before) and every id in 0..@link_count {
+    @link_slots[id] == Link { ..before.link_slots[id], word: @link_slots[id].word }
+  }
 }
 
 spec fn Pool.keeps_best_routes(self, before: Pool, except: NodeId) -> Bool {

@@ -1,4 +1,4 @@
-// Puts the two halves of a sweep together. `pruned` and `ends` are the state between them.
+// Puts the steps of a sweep together. `pruned` and `ends` are the state after the first.
 
 part of lattice
 
