@@ -98,6 +98,8 @@ These hold for any margin, costs and capacities, and are about calls that return
 **A silence takes little room.**
 - After `sweep`, `settle` or `commit`, no two silent links are left in a row, unless the node between them
   has another link or is a current candidate's. All that's above holds with the merging included.
+- After `settle`, each candidate has just one route, and the silent links number at most the links with
+  words plus twice the candidates.
 
 **The calls themselves.**
 - A retired candidate is never current again, whatever calls follow.
@@ -122,7 +124,7 @@ finds at least as many shared words as `repeated_words`.
 - That nothing else is merged, and that a merge leaves a later tie as it would have been.
 - That the links of released words are freed, and that `repeated_words` is 0 unless routes of different
   lengths have rejoined.
-- That `settle` drops every rival, and that `commit` leaves no word pending and at most one link.
+- That `commit` leaves no word pending and at most one link.
 - Which `Refusal` a call fails with, and that a full pool accepts a `join` that's beyond the margin.
 - That `has` and `score` look up the right candidate. The claims are written in terms of them.
 - That `best` chooses the oldest candidate on a tie.

@@ -1,6 +1,8 @@
 // The table of current candidates. Nodes move when the pool is compacted, so the caller holds a
 // slot in this table, and the slot says where the node is now.
 
+part proofs/counting
+
 import ./pool { Link, NodeId, Pool, Route }
 
 type Serial = Int where it >= 1

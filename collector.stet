@@ -46,6 +46,7 @@ pub fn Collector.prune(edit self, edit graph: Pool, edit ends: Candidates, margi
   claim keeps_routes(old graph, old ends, graph, ends, margin, erased: 0)
   claim every link in graph.links() { graph.excess(link) <= margin }
   claim ends.need_every_link(graph, margin)
+  claim if (old graph).has_no_rivals() { graph.has_no_rivals() }
   claim if ends.count() >= 1 { is_pruned(graph, ends) }
 
   first_kept = @list_within_margin(graph, ends, margin)
@@ -103,6 +104,7 @@ fn Collector.list_within_margin(edit self, graph: Pool, ends: Candidates, margin
 pub fn Collector.drop_rivals(edit self, edit graph: Pool, edit ends: Candidates) {
   proved require ends.fit(graph)
   claim keeps_routes(old graph, old ends, graph, ends, only_the_cheapest, erased: 0)
+  claim graph.has_no_rivals()
 
   var kept_count = 0
   for id, link in graph.links() {
@@ -144,6 +146,7 @@ pub fn Collector.reclaim(edit self, edit graph: Pool, edit ends: Candidates) -> 
   }
 
   claim every link in graph.links() { graph.excess(link) <= max_score }
+  claim if (old graph).has_no_rivals() { graph.has_no_rivals() }
   claim result.aligned <= result.shared <= @words().size
   claim all_begin_with(old graph, old ends, @words()[..result.shared])
   claim share_at_most(graph, ends, result.shared - result.aligned)
@@ -243,6 +246,7 @@ pub fn Collector.merge_silences(edit self, edit graph: Pool, edit ends: Candidat
   }
 
   claim ends.have_merged_silences(graph), @words() == (old self).words()
+  claim if (old graph).has_no_rivals() { graph.has_no_rivals() }
 
   mark_all_but_mid_silence(edit @is_needed, edit @has_exit, graph, ends)
   kept_count = bypass_and_list(edit @kept, edit graph, @is_needed)

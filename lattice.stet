@@ -201,6 +201,7 @@ pub fn Lattice.sweep(edit self) -> edit [Word] {
 fn Lattice.collect(edit self) -> (Size, Size) {
   claim result.1 <= @collector.words().size, @has_same_candidates(old self)
   claim @needs_every_link(), @has_nothing_to_release(), @has_merged_silences()
+  claim if (old self).has_no_rivals() { @has_no_rivals() and @has_few_silent_links() }
   claim if result.0 <= result.1 {
     released = @collector.words()[result.0..result.1]
     @keeps_cheapest_words(old self, released) and @keeps_close_routes(old self, released)
@@ -222,6 +223,11 @@ fn Lattice.collect(edit self) -> (Size, Size) {
     pruned, pruned_ends, @pool, @candidates, @margin, shared, agreement.aligned,
   )
   proof sweep_keeps_routes(old self, pruned, pruned_ends, self, shared, agreement.aligned)
+  prove if @has_no_rivals() { @has_few_silent_links() } by {
+    needed_links_lead_on(@pool, @candidates, @margin)
+    candidates.tree_has_few_silences(@candidates, @pool)
+  }
+
   (first_new, agreement.shared)
 }
 
@@ -236,7 +242,9 @@ pub fn Lattice.settle(edit self) -> edit [Word] {
 }
 
 fn Lattice.drop_rivals(edit self) {
-  claim @has_same_candidates(old self), @keeps_cheapest_words(old self, released: [])
+  claim @has_same_candidates(old self),
+    @keeps_cheapest_words(old self, released: []),
+    @has_no_rivals()
 
   @collector.drop_rivals(edit @pool, edit @candidates)
 }

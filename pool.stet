@@ -179,6 +179,11 @@ pub spec fn Pool.is_leaf(self, node: NodeId) -> Bool {
   every id in 0..@link_count { @link_slots[id].from != node }
 }
 
+// Each node has just one link into it, so no routes rejoin.
+pub spec fn Pool.has_no_rivals(self) -> Bool {
+  every id, link in @links() { @best_link(link.to) == id }
+}
+
 // A link into or out of this node has a word, or two links enter it, or two leave it.
 pub spec fn Pool.has_word_or_fork_at(self, node: Int) -> Bool {
   links = @links()

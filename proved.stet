@@ -28,6 +28,7 @@ pub fn settle(edit lattice: Lattice) -> Released {
   claim lattice.has_same_candidates(old lattice)
   claim lattice.keeps_cheapest_words(old lattice, released: result)
   claim lattice.needs_every_link(), lattice.has_nothing_to_release(), lattice.has_merged_silences()
+  claim lattice.has_no_rivals(), lattice.has_few_silent_links()
 
   words = lattice.settle()
   proof_only(words)

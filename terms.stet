@@ -143,3 +143,12 @@ pub spec fn Lattice.has_nothing_to_release(self) -> Bool {
 
 // No two silent links in a row are left to merge.
 pub spec fn Lattice.has_merged_silences(self) -> Bool { @candidates.have_merged_silences(@pool) }
+
+// Each candidate has just one route.
+pub spec fn Lattice.has_no_rivals(self) -> Bool { @pool.has_no_rivals() }
+
+// The silent links are fewer than the links with words plus twice the candidates.
+pub spec fn Lattice.has_few_silent_links(self) -> Bool {
+  @pool.links().count(link => link.word is none)
+    < @pool.links().count(link => link.word is not none) + 2 * @candidate_count()
+}
