@@ -20,6 +20,7 @@ pub type Slot { serial: Int, pub readonly node: NodeId, pub readonly is_extended
 const vacant_serial = 0
 
 pub type Candidates {
+  pub readonly lattice_id: u32,
   pub readonly slots: List<Slot>,
   used: Size = 0,  // The slots from here on have never held a candidate.
   vacant: List<u32>,
@@ -42,8 +43,9 @@ pub type Candidates {
   }
   claim @used - @vacant_count == @slots.count(slot => slot.is_current())
 
-pub fn Candidates.new(capacity: Size) -> Candidates {
+pub fn Candidates.new(capacity: Size, lattice_id: u32) -> Candidates {
   Candidates {
+    lattice_id,
     slots: List.filled(capacity, Slot { serial: vacant_serial, node: 0 }),
     vacant: List.filled(capacity, u32(0)),
   }

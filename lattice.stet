@@ -19,6 +19,9 @@ pub type Word = pool.Word
 // Links, nodes and candidates are numbered in 32 bits.
 pub type Capacity = Int where 1 <= it < 0xffff_ffff
 
+// Tells one lattice's candidates from another's.
+pub type Id = Int where 0 <= it <= 0xffff_ffff
+
 // Why a call was refused. The lattice is then as it was before the call.
 pub type Refusal =
   | pool_full
@@ -27,6 +30,7 @@ pub type Refusal =
   | last_candidate
   | already_extended
   | score_out_of_range
+  | foreign_candidate
 
 Refusal is Shown {
   fn text(self) -> Text {
@@ -37,6 +41,7 @@ Refusal is Shown {
       :last_candidate => "the last candidate can't be retired"
       :already_extended => "a link can't join a candidate that it or another link leaves"
       :score_out_of_range => "the score would be more than 2^60 from zero"
+      :foreign_candidate => "the candidate is from a lattice with another id"
     }
   }
 }
@@ -67,13 +72,18 @@ pub type Lattice {
   }
 
 // Allocates all the memory that the lattice will use.
-pub fn Lattice.new(max_links: Capacity, max_candidates: Capacity, margin: Margin) -> Lattice {
+pub fn Lattice.new(
+  max_links: Capacity,
+  max_candidates: Capacity,
+  margin: Margin,
+  id: Id = 0,
+) -> Lattice {
   claim result.limits() == (max_links, max_candidates, margin)
   claim result.link_count() == 0, result.candidate_count() == 1
   claim result.score(result.start) == 0, result.pending(result.start).is_empty()
   claim not result.is_extended(result.start)
 
-  var table = Candidates(max_candidates)
+  var table = Candidates(max_candidates, lattice_id: u32(id))
   start = table.add(pool.origin)
   Lattice {
     pool: Pool(max_links),

@@ -406,3 +406,33 @@ test "a merged silence has its exact cost, even across the whole range of scores
   expect lattice.sweep().is_empty() and lattice.score(end) == far
   expect lattice.links().map(link => link.cost) == [-far, 2 * far]
 }
+
+fn lattice_with_id(id: Id) -> Lattice {
+  Lattice(max_links: 200, max_candidates: 8, margin: 5, id: id)
+}
+
+test "a candidate from a lattice with another id is refused" {
+  var first = lattice_with_id(1), second = lattice_with_id(2)
+  x = first.extend(first.start, 7, 1)
+  y = second.extend(second.start, 8, 2)
+  expect second.commit(x) fails :foreign_candidate
+  expect x != y and first.start != second.start
+  expect not second.has(x)
+  expect second.extend(x, 9, 0) fails :foreign_candidate
+  expect second.retire(x) fails :foreign_candidate
+  expect second.score(x) fails :foreign_candidate
+  expect second.pending_words(x) fails :foreign_candidate
+  expect second.node_of(x) fails :foreign_candidate
+  expect second.join(x, y, 9, 0) fails :foreign_candidate
+  expect second.join(second.start, x, 9, 0) fails :foreign_candidate
+  second.retire(second.start)
+  expect second.join(second.start, x, 9, 0) fails :foreign_candidate
+  expect second.commit(y) == [8] and second.score(y) == 2
+}
+
+test "an id is 0 if it's left out, and has 32 bits" {
+  start = small_lattice().start
+  expect lattice_with_id(0).has(start)
+  expect not lattice_with_id(each(1, 1 << 16, 1 << 31, 0xffff_ffff)).has(start)
+  expect Id.of(each(-1, 1 << 32)) is none
+}
