@@ -78,7 +78,7 @@ pub fn Lattice.new(
   margin: Margin,
   id: Id = 0,
 ) -> Lattice {
-  claim result.limits() == (max_links, max_candidates, margin)
+  claim result.limits() == (max_links, max_candidates, margin), result.id() == id
   claim result.link_count() == 0, result.candidate_count() == 1
   claim result.score(result.start) == 0, result.pending(result.start).is_empty()
   claim not result.is_extended(result.start)

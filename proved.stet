@@ -68,7 +68,11 @@ pub type Call =
 
 // Makes any one call that edits a lattice, and returns the words that it released.
 fn make_call(edit lattice: Lattice, call: Call) -> Released {
-  claim lattice.limits() == (old lattice).limits()
+  claim lattice.limits() == (old lattice).limits(), lattice.id() == (old lattice).id()
+  claim every candidate: Candidate {
+    if (old lattice).has_issued(candidate) { lattice.has_issued(candidate) }
+  }
+
   claim every candidate: Candidate {
     if (old lattice).has_retired(candidate) { lattice.has_retired(candidate) }
   }
@@ -151,6 +155,43 @@ pub fn source_stays_fixed(
       or (lattice.is_extended(from) and lattice.has_same_score(old lattice, from))
 
     _ = make_call(edit lattice, call)
+  }
+}
+
+// Lattices with different ids never issue equal candidates, and neither answers for the other's.
+pub proof fn knows_no_foreign_candidate(lattice: Lattice, other: Lattice, candidate: Candidate) {
+  require other.id() != lattice.id(), other.has_issued(candidate)
+  claim not lattice.has(candidate), not lattice.has_issued(candidate)
+  claim lattice.score(candidate) fails :foreign_candidate
+  claim lattice.pending_words(candidate) fails :foreign_candidate
+  claim lattice.node_of(candidate) fails :foreign_candidate
+}
+
+// A call that takes another lattice's candidate is refused for that, whatever else is wrong with
+// it. No other call is.
+pub fn refuses_foreign_candidate(edit lattice: Lattice, other: Lattice, call: Call) {
+  claim if other.id() != lattice.id() and call.candidates().any(taken => other.has_issued(taken)) {
+    fails :foreign_candidate and identical(lattice, old lattice)
+  }
+
+  claim if fails :foreign_candidate {
+    call.candidates().any(taken => not (old lattice).has_issued(taken))
+  }
+
+  match call {
+    :extend(from, word, cost) => _ = lattice.extend(from, word, cost)
+    :join(from, to, word, cost) => lattice.join(from, to, word, cost)
+    :retire(candidate) => lattice.retire(candidate)
+    :commit(candidate) => _ = lattice.commit(candidate)
+    :sweep | :settle => {}
+  }
+}
+
+spec fn Call.candidates(self) -> [Candidate] {
+  match self {
+    :extend(candidate, _, _) | :retire(candidate) | :commit(candidate) => [candidate]
+    :join(from, to, _, _) => [from, to]
+    :sweep | :settle => []
   }
 }
 

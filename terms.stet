@@ -6,7 +6,14 @@ pub spec fn Lattice.has_retired(self, candidate: Candidate) -> Bool {
   @candidates.has_issued(candidate) and @candidates.get(candidate) is none
 }
 
-// The arguments that the lattice was made with.
+// The candidate came from this lattice, whether or not it's still current.
+pub spec fn Lattice.has_issued(self, candidate: Candidate) -> Bool {
+  @has(candidate) or @has_retired(candidate)
+}
+
+pub spec fn Lattice.id(self) -> Int { @candidates.lattice_id }
+
+// The other arguments that the lattice was made with.
 pub spec fn Lattice.limits(self) -> (Int, Int, Int) {
   (@pool.capacity(), @candidates.slots.size, @margin)
 }
