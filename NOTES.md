@@ -8,11 +8,6 @@ and forbids releasing either word, so every later word waits and the pool fills.
 dispute. The caller can, by `settle` or `commit`, which are the only calls that drop a link within
 the margin. Should the package settle by itself after some delay?
 
-**Should a lattice refuse another lattice's candidate?** It doesn't know one from its own. Two lattices
-that are fed in step, as for two speakers, issue equal candidates, so a mix-up silently extends or
-commits the wrong words. To tell them apart, `Lattice.new` would need an id from the caller, or a random
-one, which takes a port.
-
 ## Rules that must always hold
 1. The cheapest route to every current candidate survives, with its words and its exact score.
 2. A sweep drops a link when, and only when, no route through it comes within the margin of the best
@@ -23,6 +18,7 @@ one, which takes a port.
 6. A call that's refused changes nothing, and a retired candidate is never mistaken for a new one.
 7. A sweep's time grows about in proportion to the links and candidates, whatever the routes say.
 8. Merging a silence changes no candidate's score or words, and loses no route that's within the margin.
+9. A candidate from a lattice with another id is always refused, and the call changes nothing.
 
 ## Other rules
 - Routes agree if their words do, even on different links. A link with no word doesn't count.

@@ -29,8 +29,7 @@ fn main() {
 ```
 
 A *candidate* is the end of some routes that your search may still extend. You choose which to retire,
-and the lattice chooses which links to free. Use a candidate only with the lattice that it came from,
-since another may take it for one of its own. demo/main.stet is a whole search to start from.
+and the lattice chooses which links to free. demo/main.stet is a whole search to start from.
 
 | Call | What it does |
 |-|-|
@@ -46,6 +45,13 @@ since another may take it for one of its own. demo/main.stet is a whole search t
 | `link_count()`, `candidate_count()` | How much is in use. |
 
 A call that can't be done fails with a `Refusal`. Scores may be negative, and reach 2^60 either way.
+
+## Several lattices
+**If you have several lattices, give each its own `id`,** from 0 to 2^32 - 1, as in
+`Lattice(max_links: 1_000, max_candidates: 80, margin: 5, id: 2)`. It's 0 if you leave it out. For a
+candidate from a lattice with another id, `has` is false, and every other call fails with
+`:foreign_candidate`, ahead of any other refusal. Lattices with the same id, such as a lattice and its
+copy, can't be told apart, so one may silently take the other's candidate for one of its own.
 
 ## Running for hours
 Sweep every so often, such as every 25 frames. **A long stream also needs `settle`.** When "their" and
@@ -103,13 +109,16 @@ These hold for any margin, costs and capacities, and are about calls that return
 
 **The calls themselves.**
 - A retired candidate is never current again, whatever calls follow.
+- Candidates from lattices with different ids are never equal. For one from a lattice with another id,
+  current there or not, `has` is false, and every other call fails with `:foreign_candidate` and changes
+  nothing. A lattice never refuses its own candidates as foreign.
 - A candidate counts as extended once an `extend` or a `join` from it is accepted, and not before.
   A `join` into it is refused from then on.
 - `extend` and `join` accept any call that has room, current candidates and a score in range, if a
   `join` is into another candidate that isn't extended.
 - A refused `extend`, `join`, `retire` or `commit` changes nothing.
-- `extend`, `join`, `retire`, `sweep`, `settle` and `commit` never allocate, or change the capacities or
-  the margin. The last three always end.
+- `extend`, `join`, `retire`, `sweep`, `settle` and `commit` never allocate, or change the capacities,
+  the margin or the id. The last three always end.
 
 The claims are in lattice.stet and proved.stet, their terms in terms.stet and routes.stet, and the
 lemmas in proofs/. `stet doc FILE --code` prints a file without its proofs.
@@ -125,7 +134,7 @@ finds at least as many shared words as `repeated_words`.
 - That the links of released words are freed, and that `repeated_words` is 0 unless routes of different
   lengths have rejoined.
 - That `commit` leaves no word pending and at most one link.
-- Which `Refusal` a call fails with, and that a full pool accepts a `join` that's beyond the margin.
+- Which other `Refusal` a call fails with, and that a full pool accepts a `join` that's beyond the margin.
 - That `has` and `score` look up the right candidate. The claims are written in terms of them.
 - That `best` chooses the oldest candidate on a tie.
 - That the work of `sweep`, `settle` and `commit` is about in proportion to the links.

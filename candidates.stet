@@ -7,14 +7,14 @@ import ./pool { Link, NodeId, Pool, Route }
 
 type Serial = Int where it >= 1
 
-// Stands for every route that ends at one point of the search. Use it only with the lattice that
-// it came from.
-pub type Candidate { slot: u32, serial: Serial }
+// Stands for every route that ends at one point of the search. A lattice with another id refuses
+// it.
+pub type Candidate { lattice_id: u32, slot: u32, serial: Serial }
 
 Candidate is Equal
 
-// No two candidates have the same serial number. It takes 64 bits, since a busy slot could be
-// reused 2^32 times in a few hours.
+// No two of a lattice's candidates have the same serial number. It takes 64 bits, since a busy slot
+// could be reused 2^32 times in a few hours.
 pub type Slot { serial: Int, pub readonly node: NodeId, pub readonly is_extended: Bool = false }
 
 const vacant_serial = 0
@@ -55,7 +55,12 @@ pub fn Candidates.count(self) -> Int { @used - @vacant_count }
 
 pub fn Candidates.is_full(self) -> Bool { @count() == @slots.size }
 
+pub fn Candidates.is_foreign(self, candidate: Candidate) -> Bool {
+  candidate.lattice_id != @lattice_id
+}
+
 pub fn Candidates.get(self, candidate: Candidate) -> Slot? {
+  if @is_foreign(candidate) { return none }
   slot = try @slots.get(candidate.slot)
   if slot.serial == candidate.serial { slot } else { none }
 }
@@ -73,7 +78,7 @@ pub fn Candidates.add(edit self, node: NodeId) -> Candidate {
 
   @last_serial += 1
   @slots[slot] = Slot { serial: @last_serial, node }
-  Candidate { slot, serial: @last_serial }
+  Candidate { lattice_id: @lattice_id, slot, serial: @last_serial }
 }
 
 pub fn Candidates.mark_extended(edit self, candidate: Candidate) {
@@ -98,7 +103,7 @@ pub fn Candidates.remove_all_but(edit self, kept: Candidate) {
   for index in 0..@used {
     serial = @slots[index].serial
     if serial != vacant_serial and serial != kept.serial {
-      @remove(Candidate { slot: u32(index), serial })
+      @remove(Candidate { lattice_id: @lattice_id, slot: u32(index), serial })
     }
   }
 }
@@ -115,7 +120,7 @@ pub fn Candidates.min_by(self, key: fn(NodeId) -> Int) -> Candidate? {
     if slot.serial == vacant_serial { continue }
     rank = (key(slot.node), slot.serial)
     if best is none or rank < lowest {
-      best = Candidate { slot: u32(index), serial: slot.serial }
+      best = Candidate { lattice_id: @lattice_id, slot: u32(index), serial: slot.serial }
       lowest = rank
     }
   }
@@ -141,19 +146,21 @@ pub spec fn Slot.is_current(self) -> Bool { @serial != vacant_serial }
 
 // Whether a candidate's serial number has been used, so that `add` can never return it again.
 pub spec fn Candidates.has_issued(self, candidate: Candidate) -> Bool {
-  candidate.serial <= @last_serial
+  not @is_foreign(candidate) and candidate.serial <= @last_serial
 }
 
 // Nothing has changed, except that some candidates may have been removed.
 pub spec fn Candidates.is_part_of(self, before: Candidates) -> Bool {
-  @last_serial == before.last_serial
+  @lattice_id == before.lattice_id
+    and @last_serial == before.last_serial
     and @slots.size == before.slots.size
     and every index, slot in @slots { not slot.is_current() or slot == before.slots[index] }
 }
 
 // Nothing has changed, except that the candidates' nodes may have moved.
 pub spec fn Candidates.are_same_as(self, before: Candidates) -> Bool {
-  @last_serial == before.last_serial
+  @lattice_id == before.lattice_id
+    and @last_serial == before.last_serial
     and @count() == before.count()
     and @slots.size == before.slots.size
     and every index, slot in @slots { slot == Slot { ..before.slots[index], node: slot.node } }

@@ -71,7 +71,8 @@ pub type Lattice {
     if slot.is_current() { @pool.best_route(slot.node).words().size >= @repeated_words }
   }
 
-// Allocates all the memory that the lattice will use.
+// Allocates all the memory that the lattice will use. If you have several lattices, give each its
+// own id, since those with the same id may take each other's candidates for their own.
 pub fn Lattice.new(
   max_links: Capacity,
   max_candidates: Capacity,
@@ -160,6 +161,8 @@ pub fn Lattice.join(edit self, from: Candidate, to: Candidate, word: Word?, cost
     }
   }
 
+  // A foreign `to` is refused as such, even if `from` is retired.
+  @refuse_if_foreign(to)
   source = @node(from)
   target = @candidates.get(to) else fail :retired
 
@@ -187,6 +190,7 @@ pub fn Lattice.retire(edit self, candidate: Candidate) fails Refusal {
   claim @leaves_others_alone(old self, except: candidate)
   claim identical(@pool, old @pool)
 
+  @refuse_if_foreign(candidate)
   if not @has(candidate) { fail :retired }
 
   // With no candidate there would be nothing to extend, and the waiting words would be lost.
@@ -279,11 +283,13 @@ fn Lattice.retire_all_but(edit self, candidate: Candidate) fails Refusal {
       and @pending(candidate) == (old self).pending(candidate)
   }
 
+  @refuse_if_foreign(candidate)
   if not @has(candidate) { fail :retired }
   @candidates.remove_all_but(candidate)
 }
 
-// Whether a candidate is current, which it is until it's retired.
+// Whether a candidate is current, which it is until it's retired. One from a lattice with another
+// id never is.
 pub fn Lattice.has(self, candidate: Candidate) -> Bool { @candidates.get(candidate) is not none }
 
 // The score of the cheapest route to a candidate, counted from the start of the stream.
@@ -330,7 +336,12 @@ pub fn Lattice.link_count(self) -> Int { @pool.link_count }
 pub fn Lattice.candidate_count(self) -> Int { @candidates.count() }
 
 fn Lattice.node(self, candidate: Candidate) -> NodeId fails Refusal {
+  @refuse_if_foreign(candidate)
   @candidates.get(candidate)?.node else fail :retired
+}
+
+fn Lattice.refuse_if_foreign(self, candidate: Candidate) fails Refusal {
+  if @candidates.is_foreign(candidate) { fail :foreign_candidate }
 }
 
 fn add_cost(score: Score, cost: Int) -> Score fails Refusal {

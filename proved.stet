@@ -167,6 +167,13 @@ pub proof fn knows_no_foreign_candidate(lattice: Lattice, other: Lattice, candid
   claim lattice.node_of(candidate) fails :foreign_candidate
 }
 
+pub proof fn knows_its_own_candidate(lattice: Lattice, candidate: Candidate) {
+  require lattice.has_issued(candidate)
+  claim not lattice.score(candidate) fails :foreign_candidate
+  claim not lattice.pending_words(candidate) fails :foreign_candidate
+  claim not lattice.node_of(candidate) fails :foreign_candidate
+}
+
 // A call that takes another lattice's candidate is refused for that, whatever else is wrong with
 // it. No other call is.
 pub fn refuses_foreign_candidate(edit lattice: Lattice, other: Lattice, call: Call) {
