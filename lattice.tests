@@ -436,3 +436,24 @@ test "an id is 0 if it's left out, and has 32 bits" {
   expect not lattice_with_id(each(1, 1 << 16, 1 << 31, 0xffff_ffff)).has(start)
   expect Id.of(each(-1, 1 << 32)) is none
 }
+
+// Extends the one candidate and commits the new one, a thousand times.
+fn commit_word_by_word(max_links: Capacity, max_candidates: Capacity) {
+  var lattice = Lattice(max_links, max_candidates, margin: 5)
+  var end = lattice.start
+  for word in 1..=1_000 {
+    end = lattice.extend(end, Word(word), 1)
+    expect lattice.commit(end) == [Word(word)]
+  }
+
+  expect lattice.score(end) == 1_000
+}
+
+test "the smallest capacities that are accepted can go on after every commit" {
+  smallest = [0, 1, 2].filter_map(size => Capacity.of(size))[0]
+  commit_word_by_word(max_links: each(smallest, 2), max_candidates: each(smallest, 2))
+}
+
+test "a capacity of 1 is turned away, as 0 is" {
+  expect Capacity.of(each(0, 1)) is none and Capacity.of(2) is not none
+}
