@@ -100,6 +100,7 @@ These hold for any margin, costs and capacities, and are about calls that return
   words, and the rest stay as they were. So no word is lost, changed or handed out twice.
 - What `sweep` returns also comes next on every route that was within the margin.
 - Afterward, the remaining routes don't all begin with any word that hasn't been released.
+- `commit` leaves no word pending, and at most one link.
 
 **A silence takes little room.**
 - After `sweep`, `settle` or `commit`, no two silent links are left in a row, unless the node between them
@@ -133,7 +134,6 @@ finds at least as many shared words as `repeated_words`.
 - That nothing else is merged, and that a merge leaves a later tie as it would have been.
 - That the links of released words are freed, and that `repeated_words` is 0 unless routes of different
   lengths have rejoined.
-- That `commit` leaves no word pending and at most one link.
 - Which other `Refusal` a call fails with, and that a full pool accepts a `join` that's beyond the margin.
 - That `has` and `score` look up the right candidate. The claims are written in terms of them.
 - That `best` chooses the oldest candidate on a tie.

@@ -41,6 +41,7 @@ pub fn Surveyor.new(max_links: Size) -> Surveyor {
 pub fn Surveyor.survey(edit self, graph: Pool, ends: Candidates) -> Agreement {
   proved require is_pruned(graph, ends)
   claim result.aligned <= result.shared
+  claim if graph.has_no_rivals() { result.aligned == result.shared }
   claim are_counted(graph, @counts, graph.link_count),
     are_aligned(graph, @counts, result.aligned, graph.link_count)
   claim result.shared <= min(@words.size, graph.link_count)
@@ -71,6 +72,7 @@ pub fn Surveyor.survey(edit self, graph: Pool, ends: Candidates) -> Agreement {
 fn Surveyor.compare_forward(edit self, graph: Pool, ends: Candidates) -> Agreement {
   proved require is_pruned(graph, ends)
   claim result.aligned <= result.shared
+  claim if graph.has_no_rivals() { result.aligned == result.shared }
   claim are_counted(graph, @counts, graph.link_count),
     are_aligned(graph, @counts, result.aligned, graph.link_count)
   claim result.shared <= min(@words.size, graph.link_count)
@@ -89,6 +91,16 @@ fn Surveyor.compare_forward(edit self, graph: Pool, ends: Candidates) -> Agreeme
     invariant is_fewest_earned(graph, counts, _done), words_seen <= min(_done, @words.size)
     invariant every count in counts {
       count.fewest == unbounded or min(count.fewest, shared) <= words_seen
+    }
+
+    // If no routes rejoin, each node is reached once, and so has just one position.
+    invariant if graph.has_no_rivals() {
+      aligned == unbounded and every node, count in counts {
+        count.most <= count.fewest
+          and (node == origin
+            or graph.best_link(u32(node)) < _done
+            or count == WordCount { fewest: unbounded, most: 0 })
+      }
     }
 
     // `shared` is the first position where two links have been seen to disagree.

@@ -99,6 +99,7 @@ pub fn Candidates.remove_all_but(edit self, kept: Candidate) {
   proved require @get(kept) is not none
   claim @is_part_of(old self) and @get(kept) == (old self).get(kept)
   claim every other: Candidate { other == kept or @get(other) is none }
+  claim @count() == 1
 
   for index in 0..@used {
     serial = @slots[index].serial
@@ -106,6 +107,8 @@ pub fn Candidates.remove_all_but(edit self, kept: Candidate) {
       @remove(Candidate { lattice_id: @lattice_id, slot: u32(index), serial })
     }
   }
+
+  proof count_differs_at(@slots, kept.slot, slot => slot.is_current(), _ => false)
 }
 
 // The candidate whose node has the lowest key, or the oldest of them if there's a tie.

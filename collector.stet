@@ -146,7 +146,7 @@ pub fn Collector.reclaim(edit self, edit graph: Pool, edit ends: Candidates) -> 
   }
 
   claim every link in graph.links() { graph.excess(link) <= max_score }
-  claim if (old graph).has_no_rivals() { graph.has_no_rivals() }
+  claim if (old graph).has_no_rivals() { graph.has_no_rivals() and result.aligned == result.shared }
   claim result.aligned <= result.shared <= @words().size
   claim all_begin_with(old graph, old ends, @words()[..result.shared])
   claim share_at_most(graph, ends, result.shared - result.aligned)

@@ -215,7 +215,10 @@ pub fn Lattice.sweep(edit self) -> edit [Word] {
 fn Lattice.collect(edit self) -> (Size, Size) {
   claim result.1 <= @collector.words().size, @has_same_candidates(old self)
   claim @needs_every_link(), @has_nothing_to_release(), @has_merged_silences()
-  claim if (old self).has_no_rivals() { @has_no_rivals() and @has_few_silent_links() }
+  claim if (old self).has_no_rivals() {
+    @has_no_rivals() and @has_few_silent_links() and @repeated_words == 0
+  }
+
   claim if result.0 <= result.1 {
     released = @collector.words()[result.0..result.1]
     @keeps_cheapest_words(old self, released) and @keeps_close_routes(old self, released)
@@ -275,7 +278,7 @@ fn Lattice.retire_all_but(edit self, candidate: Candidate) fails Refusal {
   claim if fails {
     identical(self, old self)
   } else {
-    every other: Candidate { @has(other) == (other == candidate) }
+    @candidate_count() == 1 and every other: Candidate { @has(other) == (other == candidate) }
   }
 
   claim if succeeds {

@@ -1,7 +1,7 @@
 // Claims about the calls that return a place, which can't have claims of their own, and about a
 // series of calls.
 
-import ./lattice { Candidate, Lattice, Word }
+import ./lattice { Candidate, Lattice, Word, one_route_takes_one_link }
 
 // The words that a call returned. A real copy of them would allocate.
 pub type Released = ProofOnly<List<Word>>
@@ -54,8 +54,24 @@ pub fn commit(edit lattice: Lattice, candidate: Candidate) -> Released {
       and lattice.has_merged_silences()
   }
 
+  claim if succeeds {
+    lattice.pending(candidate).is_empty()
+      and lattice.link_count() <= 1
+      and lattice.candidate_count() == 1
+  }
+
   words = lattice.commit(candidate)
+  proof one_route_takes_one_link(lattice, candidate)
   proof_only(words)
+}
+
+// After a commit there's always room to extend, so only a score that's out of range can stop it.
+pub fn goes_on_after_commit(edit lattice: Lattice, candidate: Candidate, word: Word?, cost: Int) {
+  claim succeeds
+    == ((old lattice).score(candidate) returns score and -(1 << 60) <= score + cost <= 1 << 60)
+
+  _ = commit(edit lattice, candidate)
+  _ = lattice.extend(candidate, word, cost)
 }
 
 pub type Call =

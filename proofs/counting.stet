@@ -97,3 +97,17 @@ pub spec fn Candidates.is_merged_tree(self, graph: Pool) -> Bool {
     and @have_merged_silences(graph)
     and every link in graph.links() { @has_node(link.to) or not graph.is_leaf(link.to) }
 }
+
+pub proof fn has_just_one_node(ends: Candidates, candidate: Candidate) {
+  require ends.count() == 1, ends.get(candidate) is not none
+  claim every index, slot in ends.slots { index == candidate.slot or not slot.is_current() } by {
+    if index != candidate.slot and slot.is_current() {
+      two_are_counted(
+        ends.slots,
+        other => other.is_current(),
+        min(index, Int(candidate.slot)),
+        max(index, Int(candidate.slot)),
+      )
+    }
+  }
+}

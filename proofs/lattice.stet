@@ -104,3 +104,33 @@ proof fn sweep_keeps_routes(
     sweep_keeps_route(was, pruned, ends, now, shared, aligned, candidate, route)
   }
 }
+
+// With just one route, every word was shared and has been released. What's left is one silence.
+pub proof fn one_route_takes_one_link(lattice: Lattice, candidate: Candidate) {
+  require lattice.has(candidate), lattice.candidate_count() == 1, lattice.repeated_words == 0
+  require lattice.has_no_rivals(), lattice.has_few_silent_links()
+  require lattice.needs_every_link(), lattice.has_nothing_to_release()
+  claim lattice.pending(candidate).is_empty(), lattice.link_count() <= 1
+
+  (graph, ends) = (lattice.pool, lattice.candidates)
+  end = ends.get(candidate)?.node else never
+  candidates.has_just_one_node(ends, candidate)
+  words = graph.best_route(end).words()
+  prove every route: Route {
+    if ends.has_route(graph, route) { route.words() == words }
+  } by {
+    pool.only_route_is_best(graph, route)
+  }
+
+  prove words.is_empty() by {
+    if not words.is_empty() { prove all_begin_with(graph, ends, [words[0]]) }
+  }
+
+  prove every link in graph.links() { link.word is none } by {
+    prove every route: Route {
+      if ends.has_route(graph, route) and route.has(link) { link.word is none }
+    } by {
+      pool.wordless_route_is_silent(route, link)
+    }
+  }
+}

@@ -149,3 +149,17 @@ pub proof fn offer_is_kept(
   require was.offers(words, old_end, detour), detour <= margin
   claim now.offers(without_first(words, erased), end, detour)
 }
+
+pub proof fn only_route_is_best(graph: Pool, route: Route) {
+  require graph.has_no_rivals(), graph.has_route(route)
+  claim route == graph.best_route(route.end())
+
+  if route is :step(before, _) { only_route_is_best(graph, before) }
+}
+
+pub proof fn wordless_route_is_silent(route: Route, link: Link) {
+  require route.words().is_empty(), route.has(link)
+  claim link.word is none
+
+  if route is :step(before, last) and last != link { wordless_route_is_silent(before, link) }
+}
