@@ -19,6 +19,7 @@ the margin. Should the package settle by itself after some delay?
 7. A sweep's time grows about in proportion to the links and candidates, whatever the routes say.
 8. Merging a silence changes no candidate's score or words, and loses no route that's within the margin.
 9. A candidate from a lattice with another id is always refused, and the call changes nothing.
+10. After `commit`, there's always room to extend the candidate that's left.
 
 ## Other rules
 - Routes agree if their words do, even on different links. A link with no word doesn't count.
@@ -32,5 +33,4 @@ the margin. Should the package settle by itself after some delay?
   `repeated_words` counts those, and `settle` frees them.
 - Links with no word are reclaimed once no unreleased word comes before them.
 - A merged silence takes the place of its last link, in `links` and in a tie.
-- Each candidate but `start` keeps at least one link, even after `commit`. So a pool of one link can't
-  go on past its first.
+- Each candidate but `start` keeps at least one link, even after `commit`.

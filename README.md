@@ -45,6 +45,7 @@ and the lattice chooses which links to free. demo/main.stet is a whole search to
 | `link_count()`, `candidate_count()` | How much is in use. |
 
 A call that can't be done fails with a `Refusal`. Scores may be negative, and reach 2^60 either way.
+`max_links` and `max_candidates` are each at least 2.
 
 ## Several lattices
 **If you have several lattices, give each its own `id`,** from 0 to 2^32 - 1, as in
@@ -117,6 +118,7 @@ These hold for any margin, costs and capacities, and are about calls that return
   A `join` into it is refused from then on.
 - `extend` and `join` accept any call that has room, current candidates and a score in range, if a
   `join` is into another candidate that isn't extended.
+- After `commit`, there's always room to extend the candidate that's left.
 - A refused `extend`, `join`, `retire` or `commit` changes nothing.
 - `extend`, `join`, `retire`, `sweep`, `settle` and `commit` never allocate, or change the capacities,
   the margin or the id. The last three always end.

@@ -16,8 +16,9 @@ pub type Margin = collector.Margin
 pub type Score = pool.Score
 pub type Word = pool.Word
 
-// Links, nodes and candidates are numbered in 32 bits.
-pub type Capacity = Int where 1 <= it < 0xffff_ffff
+// A commit leaves one candidate and up to one link, and going on takes another of each. Links,
+// nodes and candidates are numbered in 32 bits.
+pub type Capacity = Int where 2 <= it < 0xffff_ffff
 
 // Tells one lattice's candidates from another's.
 pub type Id = Int where 0 <= it <= 0xffff_ffff
@@ -67,6 +68,7 @@ pub type Lattice {
   pub readonly repeated_words: Size = 0,
 }
   claim @candidates.fit(@pool), @candidates.count() >= 1
+  claim @pool.capacity() >= 2, @candidates.slots.size >= 2
   claim every slot in @candidates.slots {
     if slot.is_current() { @pool.best_route(slot.node).words().size >= @repeated_words }
   }

@@ -40,11 +40,12 @@ test "a retired candidate isn't mistaken for the one that takes its slot" {
 }
 
 test "a retired candidate stays retired, however often its slot is reused" {
-  var lattice = Lattice(max_links: 1, max_candidates: 2, margin: 10)
+  var lattice = Lattice(max_links: 2, max_candidates: 2, margin: 10)
   gone = lattice.extend(lattice.start, cat, 1)
   lattice.retire(gone)
   for _ in 0..70_000 {
     _ = lattice.sweep()
+    expect lattice.link_count() == 0
     current = lattice.extend(lattice.start, cap, 2)
     expect not lattice.has(gone)
     lattice.retire(current)
@@ -273,7 +274,7 @@ test "a commit empties a full pool, and the search goes on" {
 }
 
 test "a lattice with no links has nothing to release" {
-  var lattice = Lattice(max_links: 1, max_candidates: 1, margin: 0)
+  var lattice = Lattice(max_links: 2, max_candidates: 2, margin: 0)
   expect lattice.sweep().is_empty() and lattice.commit(lattice.start).is_empty()
   expect lattice.score(lattice.start) == 0
 }
@@ -437,9 +438,8 @@ test "an id is 0 if it's left out, and has 32 bits" {
   expect Id.of(each(-1, 1 << 32)) is none
 }
 
-// Extends the one candidate and commits the new one, a thousand times.
-fn commit_word_by_word(max_links: Capacity, max_candidates: Capacity) {
-  var lattice = Lattice(max_links, max_candidates, margin: 5)
+test "the smallest capacities that are accepted can go on after every commit" {
+  var lattice = Lattice(max_links: 2, max_candidates: 2, margin: 5)
   var end = lattice.start
   for word in 1..=1_000 {
     end = lattice.extend(end, Word(word), 1)
@@ -447,11 +447,6 @@ fn commit_word_by_word(max_links: Capacity, max_candidates: Capacity) {
   }
 
   expect lattice.score(end) == 1_000
-}
-
-test "the smallest capacities that are accepted can go on after every commit" {
-  smallest = [0, 1, 2].filter_map(size => Capacity.of(size))[0]
-  commit_word_by_word(max_links: each(smallest, 2), max_candidates: each(smallest, 2))
 }
 
 test "a capacity of 1 is turned away, as 0 is" {

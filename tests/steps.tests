@@ -180,7 +180,7 @@ fn Pair.run(edit self, steps: [Step]) {
 }
 
 test "it agrees with the model on any steps" (steps: Steps, margin: Margin, scale: Scale) {
-  var pair = Pair(max_links: each(4, 30), margin: margin, scale: each(0, scale))
+  var pair = Pair(max_links: each(2, 4, 30), margin: margin, scale: each(0, scale))
   pair.run(steps)
 }
 
