@@ -1,17 +1,12 @@
 # Notes
 
 ## Open questions
-**What should end a dispute that more speech can't?** If "their" and "there" rejoin within the
-margin, nothing that's said later changes the gap between them. SPEC.md forbids dropping either link,
-and forbids releasing either word, so every later word waits and the pool fills. That conflicts with
-"keeping memory small through hours of speech". We keep the guarantee: `sweep` never decides such a
-dispute. The caller can, by `settle` or `commit`, which are the only calls that drop a link within
-the margin. Should the package settle by itself after some delay?
+None.
 
 ## Rules that must always hold
 1. The cheapest route to every current candidate survives, with its words and its exact score.
 2. A sweep drops a link when, and only when, no route through it comes within the margin of the best
-   route to the same candidate.
+   route to the same candidate. Merging links, or freeing those of released words, drops no route.
 3. A sweep releases exactly the opening words that all remaining routes share.
 4. A released word is never retracted or handed out twice.
 5. Memory is fixed when the lattice is made, and what's dropped or released can be used again.
@@ -28,6 +23,8 @@ the margin. Should the package settle by itself after some delay?
   candidates, the oldest is.
 - A `join` that's already beyond the margin succeeds and stores nothing, even if the pool is full. Its
   source still counts as extended.
+- The package never settles by itself. A `sweep` keeps the margin's promise, and only the caller may have
+  a dispute decided, by `settle` or `commit`.
 - Nothing sweeps by itself, so a full pool refuses a link even if a sweep would make room.
 - A released word stays in the pool while its link is also a later word of another route.
   `repeated_words` counts those, and `settle` frees them.
