@@ -258,7 +258,6 @@ pub fn Collector.merge_silences(edit self, edit graph: Pool, edit ends: Candidat
   }
 
   new_ids = @keep_only(0, kept_count, edit graph, edit ends)
-  prove bypass.leads_to(old ends, graph, ends, new_ids)
   prove every margin: Margin {
     keeps_routes(old graph, old ends, graph, ends, margin, erased: 0)
   } by {
@@ -303,11 +302,7 @@ fn mark_all_but_mid_silence(
 
   // Where routes fork is hard to predict, so this loop doesn't branch on it.
   for id, link in graph.links() {
-    invariant only_skips_silence(graph, is_needed, id), graph.node_count <= has_exit.size
-    invariant every node in 1..graph.node_count {
-      if is_needed[node] { graph.has_word_or_fork_at(node) }
-    }
-
+    // So if a link finds has_exit set, it's the second out of its node.
     invariant every node in 0..graph.node_count {
       if has_exit[node] {
         any i in 0..id { graph.links()[i].from == node }
@@ -332,9 +327,6 @@ fn bypass_and_list(edit kept: [LinkId], edit graph: Pool, is_needed: [Bool]) -> 
 
   var kept_count = 0
   for id in 0..graph.link_count {
-    invariant is_bypassed(old graph, graph, is_needed, id)
-    invariant kept_count <= kept.size and lists_needed(kept[..kept_count], old graph, is_needed, id)
-
     link = graph.links()[id]
     if not is_needed[link.from] { graph.skip_back(u32(id)) }
     kept[kept_count] = u32(id)

@@ -2,15 +2,6 @@
 
 part of candidates
 
-proof fn two_are_counted<T: Exact>(items: [T], test: fn(T) -> Bool, i: Int, j: Int) {
-  require 0 <= i < j < items.size, test(items[i]), test(items[j])
-  claim items.count(test) >= 2
-
-  prove items[..j].count(test) >= 1 and items[j..].count(test) >= 1
-
-  count_join(items[..j], items[j..], test)
-}
-
 // Each silent link leads to a word, to a candidate, or to a fork that's paid for by another branch.
 proof fn silence_is_paid_for(ends: Candidates, graph: Pool, node: Int) {
   links = graph.links()
@@ -26,18 +17,14 @@ proof fn silence_is_paid_for(ends: Candidates, graph: Pool, node: Int) {
   best = graph.best_link(u32(node))
   count_differs_at(links, best, link => link.to == node, _ => false)
   count_differs_at(links, best, link => link.to == node and link.word is none, _ => false)
-  prove links[best].to == node
   prove every j, second in links {
     every i in 0..j {
       if links[i].from == second.from == node { links.count(link => link.from == node) >= 2 }
     }
-  } by {
-    two_are_counted(links, link => link.from == node, i, j)
   }
 
   count_range(links, link => link.from == node)
   count_range(links, link => link.from == node and link.word is not none)
-  count_range(ends.slots, slot => slot.node == node and slot.is_current())
 }
 
 // The items that pass a test, and whose node is before `end`, are those before the last such node
@@ -96,18 +83,4 @@ pub spec fn Candidates.is_merged_tree(self, graph: Pool) -> Bool {
     and graph.has_no_rivals()
     and @have_merged_silences(graph)
     and every link in graph.links() { @has_node(link.to) or not graph.is_leaf(link.to) }
-}
-
-pub proof fn has_just_one_node(ends: Candidates, candidate: Candidate) {
-  require ends.count() == 1, ends.get(candidate) is not none
-  claim every index, slot in ends.slots { index == candidate.slot or not slot.is_current() } by {
-    if index != candidate.slot and slot.is_current() {
-      two_are_counted(
-        ends.slots,
-        other => other.is_current(),
-        min(index, Int(candidate.slot)),
-        max(index, Int(candidate.slot)),
-      )
-    }
-  }
 }

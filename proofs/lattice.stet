@@ -71,7 +71,6 @@ proof fn sweep_keeps_route(
   end = now.candidates.get(candidate)?.node else never
   (words, detour) = (route.words(), was.pool.detour(route))
   pool.offer_is_kept(was.pool, route.end(), pruned, middle, was.margin, 0, words, detour)
-  prove pruned.offers(words, middle, detour) and ends.has_node(middle)
   shared_words_split_off(words, shared, was.repeated_words, aligned, now.repeated_words)
   pool.offer_is_kept(pruned, middle, now.pool, end, was.margin, aligned, words, detour)
 }
@@ -114,7 +113,6 @@ pub proof fn one_route_takes_one_link(lattice: Lattice, candidate: Candidate) {
 
   (graph, ends) = (lattice.pool, lattice.candidates)
   end = ends.get(candidate)?.node else never
-  candidates.has_just_one_node(ends, candidate)
   words = graph.best_route(end).words()
   prove every route: Route {
     if ends.has_route(graph, route) { route.words() == words }

@@ -281,14 +281,6 @@ proof fn merging_keeps_word_or_fork(
   claim now.has_word_or_fork_at(new_ids[node])
 
   prove every j, link in was.links() {
-    if (link.from == node or link.to == node) and link.word is not none {
-      now.has_word_or_fork_at(new_ids[node])
-    }
-  } by {
-    prove bypass.kept.has(u32(j))
-  }
-
-  prove every j, link in was.links() {
     every i in 0..j {
       if was.links()[i].to == link.to == node { now.has_word_or_fork_at(new_ids[node]) }
     }
@@ -327,7 +319,6 @@ proof fn merging_leaves_no_chain(
     ends.has_node(moved) or now.has_word_or_fork_at(moved)
   } by {
     node = bypass.was.links()[bypass.kept[now.best_link(u32(moved))]].to
-    prove new_ids[node] == moved and bypass.is_needed[node]
     if not old_ends.has_node(node) {
       merging_keeps_word_or_fork(bypass, old_ends, now, ends, new_ids, node)
     }
@@ -360,18 +351,8 @@ pub proof fn routes_stay_kept(
         last.offers(without_first(route.words(), erased), slot.node, first.detour(route))
       }
     } by {
-      (words, detour) = (route.words(), first.detour(route))
-      pool.offer_is_kept(first, start, middle, between, margin, erased, words, detour)
-      pool.offer_is_kept(
-        middle,
-        between,
-        last,
-        slot.node,
-        margin,
-        0,
-        without_first(words, erased),
-        detour,
-      )
+      (words, detour) = (without_first(route.words(), erased), first.detour(route))
+      pool.offer_is_kept(middle, between, last, slot.node, margin, 0, words, detour)
     }
   }
 }

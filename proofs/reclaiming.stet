@@ -205,7 +205,6 @@ proof fn reclaiming_keeps_links_needed(
     } by {
       if old_ends.has_node(link.to) {
         detour_includes_link(erasure.was, route, link)
-        prove now.excess(moved) <= margin
         prove ends.has_route(now, :step(now.best_route(moved.from), moved))
       } else {
         reclaiming_keeps_link(erasure, now, new_ids, route, link)
