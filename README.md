@@ -72,8 +72,8 @@ rejoin just before a repeated word, it makes a few more passes over the links, a
 of a million words.
 
 bench/ runs a made-up search with 100 frames a second. Three hours with 4,000 candidates made 8.6
-billion links, held at most 178,000 at once, and took 21 MB. On one core that was 11 ns a link to grow
-and 7 ns to sweep, and the longest sweep took 6 ms.
+billion links, held at most 167,000 at once, and took 21 MB. On one core that was 6 ns a link to grow
+and 3 ns to sweep, and the longest sweep took 3 ms.
 
     stet build bench/main.stet -o tmp/bench && tmp/bench 180 4000
 
@@ -88,7 +88,7 @@ These hold for any margin, costs and capacities, and are about calls that return
 - `extend`, `join` and `retire` leave every other candidate current, with its score and pending words.
 - `sweep` and `settle` keep every candidate and its score. `commit` keeps just the one, and its score.
 
-**A link goes only if it's beyond the margin.**
+**A link is dropped only if it's beyond the margin.**
 - `extend` stores its link, and so does `join` unless it's already beyond the margin.
   Neither drops a link, and nor does `retire`.
 - After a `join`, its source's score never changes, so a link that it left out can't become a good one.
@@ -133,7 +133,8 @@ finds at least as many shared words as `repeated_words`.
 ## What's only tested
 - That a sweep makes up no rival route, and no lower cost for one, and that `links` and `node_of` report
   what's stored.
-- That nothing else is merged, and that a merge leaves a later tie as it would have been.
+- That a merged link shows the exact sum of its costs, that a link with a word and the links at a fork
+  aren't merged, and that a merge leaves a later tie as it would have been.
 - That the links of released words are freed, and that `repeated_words` is 0 unless routes of different
   lengths have rejoined.
 - Which other `Refusal` a call fails with, and that a full pool accepts a `join` that's beyond the margin.
@@ -143,4 +144,4 @@ finds at least as many shared words as `repeated_words`.
 
 tests/ compares the lattice with a model that spells out every route, with costs and margins of up to
 about 2^55. bench/ checks long searches against a plain one, and test/ sweeps backlogs of a million
-words. The times and the memory above are only measured.
+words, and a silence of two million frames. The times and the memory above are only measured.
