@@ -15,6 +15,12 @@ None.
 8. Merging a silence changes no candidate's score or words, and loses no route that's within the margin.
 9. A candidate from a lattice with another id is always refused, and the call changes nothing.
 10. After `commit`, there's always room to extend the candidate that's left.
+11. After `catch_up`, the best candidate has no pending word stamped at or before the deadline.
+12. `catch_up` keeps the best candidate, and every other whose pending words begin with the due words.
+    Each keeps its exact score and its cheapest words.
+13. Every released word has one time, and those times never go backward.
+14. The clock never goes backward, and a link's stamp never changes.
+15. `catch_up` allocates nothing, and ends with a sweep, so all that holds after a sweep holds after it.
 
 ## Other rules
 - Routes agree if their words do, even on different links. A link with no word doesn't count.
@@ -23,11 +29,14 @@ None.
   candidates, the oldest is.
 - A `join` that's already beyond the margin succeeds and stores nothing, even if the pool is full. Its
   source still counts as extended.
-- The package never settles by itself. A `sweep` keeps the margin's promise, and only the caller may have
-  a dispute decided, by `settle` or `commit`.
+- The package never settles or catches up by itself. A `sweep` keeps the margin's promise, and only the
+  caller may have a dispute decided, by `catch_up`, `settle` or `commit`.
+- If no word is due, `catch_up` retires nobody and spares every rival that's stamped after the deadline,
+  even one whose route is still short of the `repeated_words`.
 - Nothing sweeps by itself, so a full pool refuses a link even if a sweep would make room.
 - A released word stays in the pool while its link is also a later word of another route.
   `repeated_words` counts those, and `settle` frees them.
+- A link whose word has been released keeps its stamp, if it stays as a silent one.
 - Links with no word are reclaimed once no unreleased word comes before them.
-- A merged silence takes the place of its last link, in `links` and in a tie.
+- A merged silence takes the place of its last link, in `links`, in a tie and against a deadline.
 - Each candidate but `start` keeps at least one link, even after `commit`.
