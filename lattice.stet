@@ -14,6 +14,7 @@ import ./pool { NodeId, Pool, Route, as_words, without_first }
 pub type Candidate = candidates.Candidate
 pub type Margin = collector.Margin
 pub type Score = pool.Score
+pub type Time = pool.Time
 pub type Word = pool.Word
 
 // A commit leaves one candidate and up to one link, and going on takes another of each. Links,
@@ -32,6 +33,7 @@ pub type Refusal =
   | already_extended
   | score_out_of_range
   | foreign_candidate
+  | earlier_time
 
 Refusal is Shown {
   fn text(self) -> Text {
@@ -43,13 +45,14 @@ Refusal is Shown {
       :already_extended => "a link can't join a candidate that it or another link leaves"
       :score_out_of_range => "the score would be more than 2^60 from zero"
       :foreign_candidate => "the candidate is from a lattice with another id"
+      :earlier_time => "the clock can't be set to an earlier time"
     }
   }
 }
 
 // A link as `links` reports it. Every route begins at node 0, and the cost of a link from there
-// includes what has been released before it.
-pub data Link { from: Int, to: Int, word: Word?, cost: Int }
+// includes what has been released before it. A merged silence has the stamp of its last link.
+pub data Link { from: Int, to: Int, word: Word?, cost: Int, stamp: Time = 0 }
 
 pub type Lattice {
   pool: Pool,
@@ -61,6 +64,9 @@ pub type Lattice {
 
   // The first candidate, which has no words and a score of 0. Retire it like any other.
   pub readonly start: Candidate,
+
+  // Each link is stamped with this when it's added. Only `set_clock` moves it.
+  pub readonly clock: Time = 0,
 
   // Every route in `links` begins with this many words that have been released already. It's 0
   // unless routes of different lengths have rejoined, and the word after that repeats one of
@@ -97,6 +103,12 @@ pub fn Lattice.new(
   }
 }
 
+// Moves the clock on, or leaves it where it is. Its unit is yours to choose.
+pub fn Lattice.set_clock(edit self, time: Time) fails Refusal {
+  if time < @clock { fail :earlier_time }
+  @clock = time
+}
+
 // Returns a new candidate, whose routes are those of `from` with one more link. A link may have no
 // word, as for a pause. `from` stays a candidate until it's retired.
 pub fn Lattice.extend(edit self, from: Candidate, word: Word?, cost: Int) -> Candidate
@@ -126,7 +138,7 @@ pub fn Lattice.extend(edit self, from: Candidate, word: Word?, cost: Int) -> Can
   if @candidates.is_full() { fail :too_many_candidates }
 
   @candidates.mark_extended(from)
-  @candidates.add(@pool.add_node(node, word, score))
+  @candidates.add(@pool.add_node(node, word, @clock, score))
 }
 
 // Adds a link between two candidates, so that routes rejoin. Make all the links into a candidate
@@ -176,7 +188,7 @@ pub fn Lattice.join(edit self, from: Candidate, to: Candidate, word: Word?, cost
 
   // A link that's already beyond the margin would go at the next sweep, so it takes no room.
   if not @pool.is_full() {
-    @pool.add_link(pool.Link { from: source, to: target.node, word, score }, @margin)
+    @pool.add_link(pool.Link { from: source, to: target.node, word, stamp: @clock, score }, @margin)
   } else if score - @pool.score(target.node) <= @margin {
     fail :pool_full
   }
@@ -312,6 +324,13 @@ pub fn Lattice.pending_words(self, candidate: Candidate) -> List<Word> fails Ref
   words
 }
 
+// The stamp of each of a candidate's pending words.
+pub fn Lattice.pending_stamps(self, candidate: Candidate) -> List<Time> fails Refusal {
+  var stamps = @pool.best_stamps(@node(candidate))
+  stamps.remove_range(0, @repeated_words)
+  stamps
+}
+
 // The candidate with the lowest score, or the oldest of them if there's a tie.
 pub fn Lattice.best(self) -> Candidate {
   claim @has(result)
@@ -330,6 +349,7 @@ pub fn Lattice.links(self) -> List<Link> {
     to: link.to,
     word: link.word,
     cost: link.score - @pool.score(link.from),
+    stamp: link.stamp,
   })
 }
 

@@ -12,6 +12,9 @@ pub type Word = u32
 pub const max_score = 1 << 60
 pub type Score = Int where -max_score <= it <= max_score
 
+// A reading of the caller's clock. It's an Int, so that the clock less a delay may be negative.
+pub type Time = Int where 0 <= it <= 0xffff_ffff
+
 pub type NodeId = u32
 pub type LinkId = u32
 
@@ -19,7 +22,7 @@ pub type LinkId = u32
 pub const origin: NodeId = 0
 
 // The score is that of the cheapest route that ends with this link, and not the link's own cost.
-pub data Link { from: NodeId, to: NodeId, word: Word?, score: Score }
+pub data Link { from: NodeId, to: NodeId, word: Word?, stamp: Time, score: Score }
 
 // The cheapest route to a node ends with best_link. The origin has no such link.
 pub data Node { score: Score, best_link: LinkId }
@@ -56,8 +59,9 @@ pub type Pool {
 pub fn Pool.new(max_links: Size) -> Pool {
   proved require max_links < 0xffff_ffff
 
+  blank = Link { from: origin, to: origin, word: none, stamp: 0, score: 0 }
   Pool {
-    link_slots: List.filled(max_links, Link { from: origin, to: origin, word: none, score: 0 }),
+    link_slots: List.filled(max_links, blank),
 
     // Each node but the origin has a link into it, so the links run out first.
     node_slots: List.filled(max_links + 1, Node { score: 0, best_link: 0 }),
@@ -73,7 +77,7 @@ pub fn Pool.best_link(self, node: NodeId) -> LinkId { @node_slots[node].best_lin
 pub fn Pool.is_full(self) -> Bool { @link_count == @link_slots.size }
 
 // Adds a link to a new node, and returns that node.
-pub fn Pool.add_node(edit self, from: NodeId, word: Word?, score: Score) -> NodeId {
+pub fn Pool.add_node(edit self, from: NodeId, word: Word?, stamp: Time, score: Score) -> NodeId {
   require not @is_full()
   proved require from < @node_count
   claim @keeps_best_routes(old self, except: result)
@@ -82,7 +86,7 @@ pub fn Pool.add_node(edit self, from: NodeId, word: Word?, score: Score) -> Node
   to = u32(@node_count)
   @node_slots[to] = Node { score, best_link: u32(@link_count) }
   @node_count += 1
-  @link_slots[@link_count] = Link { from, to, word, score }
+  @link_slots[@link_count] = Link { from, to, word, stamp, score }
   @link_count += 1
   proof growth_keeps_best_routes(old self, self, to)
   to
@@ -146,7 +150,7 @@ pub fn Pool.compact(edit self, kept: [LinkId], edit new_ids: [NodeId]) {
     from = new_ids[link.from]
     to = new_ids[link.to]
     if to == origin {
-      new_ids[link.to] = @add_node(from, link.word, link.score)
+      new_ids[link.to] = @add_node(from, link.word, link.stamp, link.score)
     } else {
       @add_link(Link { ..link, from, to }, margin: max_score)
     }
@@ -170,6 +174,21 @@ pub fn Pool.best_words(self, end: NodeId) -> List<Word> {
 
   words.reverse()
   words
+}
+
+// The stamps of those words.
+pub fn Pool.best_stamps(self, end: NodeId) -> List<Time> {
+  proved require end < @node_count
+
+  var stamps = List<Time>(), node = end
+  while node != origin {
+    link = @link_slots[@best_link(node)]
+    if link.word is not none { stamps.push(link.stamp) }
+    node = link.from
+  }
+
+  stamps.reverse()
+  stamps
 }
 
 pub spec fn Pool.capacity(self) -> Int { @link_slots.size }

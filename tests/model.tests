@@ -2,7 +2,7 @@
 // code with the package.
 
 // A link on a route, with the node that it leads to and how many words the route has by then.
-pub data Hop { link: Int, from: Int, node: Int, has_word: Bool, word_count: Int }
+pub data Hop { link: Int, stamp: Int, from: Int, node: Int, has_word: Bool, word_count: Int }
 
 // A route keeps all its words, even those that have been released.
 pub data Route { hops: List<Hop>, words: List<u32>, score: Int }
@@ -14,7 +14,10 @@ pub data Model {
   margin: Int,
   endings: List<Ending> = [Ending { node: -1, routes: [Route { hops: [], words: [], score: 0 }] }],
   links_made: Int = 0,
+  clock: Int = 0,
 }
+
+pub fn Route.stamps(self) -> List<Int> { @hops.filter(hop => hop.has_word).map(hop => hop.stamp) }
 
 pub fn Ending.cheapest(self) -> Route {
   @routes.min_by(route => route.score) else panic("a candidate has a route")
@@ -33,6 +36,7 @@ pub fn Model.join(edit self, from: Int, to: Int, word: u32?, cost: Int) {
     words = if word is some(said) { route.words + [said] } else { route.words }
     hop = Hop {
       link,
+      stamp: @clock,
       from: @endings[from].node,
       node: @endings[to].node,
       has_word: word is not none,

@@ -10,6 +10,9 @@ type Label = silent | yes | no | fresh
 type Cost = Int where -2 <= it <= 4
 type Margin = Int where 0 <= it <= 6
 
+// How far a time is from the clock.
+type Offset = Int where -6 <= it <= 3
+
 // Costs and the margin are multiplied by 2 to this power, so that ties happen at every size. The
 // longest route then still has a score in range.
 type Scale = Int where 0 <= it <= 53
@@ -22,6 +25,7 @@ type Step =
   | sweep
   | settle
   | commit(u8)
+  | set_clock(Offset)
 
 // The model's routes can double with each step.
 type Steps = List<Step> where it.size <= 30
@@ -84,6 +88,15 @@ fn Pair.retire(edit self, at: Int) {
   } else {
     @lattice.retire(@candidates.remove(at))
     @model.endings.remove(at)
+  }
+}
+
+fn Pair.set_clock(edit self, time: Int) {
+  if time < @model.clock {
+    expect @lattice.set_clock(time) fails :earlier_time
+  } else {
+    @lattice.set_clock(time)
+    @model.clock = time
   }
 }
 
@@ -151,11 +164,12 @@ fn Pair.expect_same_routes(self) {
 }
 
 fn Pair.expect_same_cheapest(self) {
-  expect @lattice.candidate_count() == @candidates.size
+  expect @lattice.candidate_count() == @candidates.size and @lattice.clock == @model.clock
   for at, candidate in @candidates {
     cheapest = @model.endings[at].cheapest()
     expect @lattice.score(candidate) == cheapest.score
     expect @released + @lattice.pending_words(candidate) == cheapest.words
+    expect @lattice.pending_stamps(candidate) == cheapest.stamps()[@released.size..]
   }
 
   best = @model.endings.find_min_by(ending => ending.cheapest().score) else panic("no candidates")
@@ -171,6 +185,7 @@ fn Pair.run(edit self, steps: [Step]) {
       :sweep => @sweep()
       :settle => @settle()
       :commit(at) => @commit(@pick(at))
+      :set_clock(offset) => @set_clock(max(0, @model.clock + offset))
     }
 
     @expect_same_cheapest()
@@ -192,8 +207,10 @@ fn search_steps(edit rng: random.Rng, frames: Int) -> List<Step> {
   for _ in 0..frames {
     next_width = rng.between(1, min(3, max_candidates - width))
     for to in width..width + next_width {
+      steps.push(:set_clock(rng.between(0, 2)))
       steps.push(:extend(u8(rng.below(width)), labels[rng.below(labels.size)], rng.between(-2, 4)))
       if rng.chance(0.5) {
+        steps.push(:set_clock(rng.between(0, 1)))
         label = labels[rng.below(labels.size)]
         steps.push(:join(u8(rng.below(to)), u8(to), label, rng.between(-2, 4)))
       }
