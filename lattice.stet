@@ -10,6 +10,7 @@ import ./agreement { all_begin_with, needed_links_lead_on, share_at_most }
 import ./candidates { Candidates }
 import ./collector { Collector, keeps_routes }
 import ./pool { NodeId, Pool, Route, as_words, without_first }
+import ./transcript { Transcript }
 
 pub type Candidate = candidates.Candidate
 pub type Margin = collector.Margin
@@ -58,6 +59,7 @@ pub type Lattice {
   pool: Pool,
   candidates: Candidates,
   collector: Collector,
+  transcript: Transcript,
 
   // A route may cost this much more than the best one to the same candidate, and be kept.
   pub readonly margin: Margin,
@@ -98,6 +100,7 @@ pub fn Lattice.new(
     pool: Pool(max_links),
     candidates: table,
     collector: Collector(max_links),
+    transcript: Transcript(max_links),
     margin,
     start,
   }
@@ -238,6 +241,8 @@ fn Lattice.collect(edit self) -> (Size, Size) {
     @keeps_cheapest_words(old self, released) and @keeps_close_routes(old self, released)
   }
 
+  // This comes first, since a released word's link may be freed, and its stamp with it.
+  @transcript.follow(@pool, @best_node())
   @collector.prune(edit @pool, edit @candidates, @margin)
   spec (pruned, pruned_ends) = (@pool, @candidates)
   agreement = @collector.reclaim(edit @pool, edit @candidates)
@@ -259,6 +264,7 @@ fn Lattice.collect(edit self) -> (Size, Size) {
     candidates.tree_has_few_silences(@candidates, @pool)
   }
 
+  @transcript.release(first_new, agreement.shared)
   (first_new, agreement.shared)
 }
 
@@ -304,6 +310,11 @@ fn Lattice.retire_all_but(edit self, candidate: Candidate) fails Refusal {
   if not @has(candidate) { fail :retired }
   @candidates.remove_all_but(candidate)
 }
+
+// A time for each word that the last accepted `sweep`, `settle` or `commit` returned. It's the
+// word's stamp on the cheapest route to the best candidate, or the time of the word that was
+// released before it, if that's later.
+pub fn Lattice.released_times(self) -> [Time] { @transcript.released_times() }
 
 // Whether a candidate is current, which it is until it's retired. One from a lattice with another
 // id never is.
@@ -363,6 +374,10 @@ pub fn Lattice.candidate_count(self) -> Int { @candidates.count() }
 fn Lattice.node(self, candidate: Candidate) -> NodeId fails Refusal {
   @refuse_if_foreign(candidate)
   @candidates.get(candidate)?.node else fail :retired
+}
+
+fn Lattice.best_node(self) -> NodeId {
+  @candidates.get(@best())?.node else panic("the best candidate is current")
 }
 
 fn Lattice.refuse_if_foreign(self, candidate: Candidate) fails Refusal {

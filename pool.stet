@@ -191,6 +191,27 @@ pub fn Pool.best_stamps(self, end: NodeId) -> List<Time> {
   stamps
 }
 
+// Writes those words and their stamps without allocating, and returns how many there are.
+pub fn Pool.spell_best_route(self, end: NodeId, edit words: [Word], edit stamps: [Time]) -> Size {
+  proved require end < @node_count
+
+  var size = 0, node = end
+  while node != origin {
+    link = @link_slots[@best_link(node)]
+    if link.word is some(word) {
+      words[size] = word
+      stamps[size] = link.stamp
+      size += 1
+    }
+
+    node = link.from
+  }
+
+  words[..size].reverse()
+  stamps[..size].reverse()
+  size
+}
+
 pub spec fn Pool.capacity(self) -> Int { @link_slots.size }
 
 // No link leaves this node.

@@ -40,7 +40,12 @@ test "links and words are stamped, and a merged silence has its last link's stam
 
   expect routes.pending_stamps(c) == [10, 30]
   routes.retire(routes.start)
-  expect routes.sweep() == [1, 2]
+  expect routes.sweep() == [1, 2] and routes.released_times() == [10, 30]
+  expect routes.set_clock(29) fails :earlier_time
+  expect routes.clock == 30
+  routes.set_clock(30)
+  expect routes.released_times() == [10, 30]
+  expect routes.sweep().is_empty() and routes.released_times().is_empty()
 }
 
 test "a word that wins by a join has the join's stamp" {
@@ -62,4 +67,35 @@ test "the stamps are refused where the words are" {
   routes.retire(routes.start)
   expect routes.pending_stamps(routes.start) fails :retired
   expect routes.pending_stamps(other.start) fails :foreign_candidate
+}
+
+test "a time is the best candidate's stamp, or the committed one's, but never runs backward" {
+  var routes = new_lattice()
+  routes.set_clock(10)
+  a = routes.extend(routes.start, 1, 5)
+  routes.set_clock(20)
+  b = routes.extend(a, 2, 0)
+  routes.set_clock(30)
+  _ = routes.extend(routes.start, 1, 1)
+  retire_each(edit routes, [routes.start, a])
+  var unswept = copy routes
+  expect unswept.commit(b) == [1, 2] and unswept.released_times() == [10, 20]
+  expect routes.sweep() == [1] and routes.released_times() == [30]
+  expect routes.pending_stamps(b) == [20]
+  expect routes.commit(b) == [2] and routes.released_times() == [30]
+}
+
+test "the times can be read beside the words, and outlast a commit that's refused" {
+  var routes = new_lattice()
+  expect routes.released_times().is_empty()
+  routes.set_clock(10)
+  end = routes.extend(routes.start, 1, 0)
+  routes.retire(routes.start)
+  words = routes.settle()
+  times = routes.released_times()
+  expect words == [1] and times == [10]
+  routes.set_clock(20)
+  _ = routes.extend(end, 2, 0)
+  expect routes.commit(routes.start) fails :retired
+  expect routes.released_times() == [10]
 }

@@ -23,6 +23,11 @@ pub fn Ending.cheapest(self) -> Route {
   @routes.min_by(route => route.score) else panic("a candidate has a route")
 }
 
+// The cheapest route to the best candidate.
+pub fn Model.best(self) -> Route {
+  @endings.map(ending => ending.cheapest()).min_by(route => route.score) else panic("no candidates")
+}
+
 pub fn Model.extend(edit self, from: Int, word: u32?, cost: Int) {
   @endings.push(Ending { node: @links_made, routes: [] })
   @join(from, @endings.size - 1, word, cost)

@@ -37,6 +37,8 @@ type Pair {
   candidates: List<Candidate>,
   model: Model,
   released: List<Word> = [],
+  times: List<Int> = [],   // The model's time for each released word.
+  earlier_words: Int = 0,  // How many were released before the last call that could release any.
 }
 
 const max_candidates = 5
@@ -121,8 +123,16 @@ fn Pair.commit(edit self, at: Int) {
   expect @lattice.link_count() <= 1
 }
 
-fn Pair.expect_same_after_sweep(self) {
+fn Pair.time_new_words(edit self) {
+  @earlier_words = @times.size
+  for stamp in @model.best().stamps()[@earlier_words..@released.size] {
+    @times.push(max(stamp, @times.last() else 0))
+  }
+}
+
+fn Pair.expect_same_after_sweep(edit self) {
   expect @released == @model.shared_words()
+  @time_new_words()
   @expect_same_routes()
   expect @lattice.link_count() == @model.links_needed(@reclaimed().size)
   expect @lattice.repeated_words == 0 or @model.has_uneven_join()
@@ -174,6 +184,7 @@ fn Pair.expect_same_cheapest(self) {
 
   best = @model.endings.find_min_by(ending => ending.cheapest().score) else panic("no candidates")
   expect @lattice.best() == @candidates[best]
+  expect @lattice.released_times().map(time => Int(time)) == @times[@earlier_words..]
 }
 
 fn Pair.run(edit self, steps: [Step]) {
