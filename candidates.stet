@@ -111,6 +111,16 @@ pub fn Candidates.remove_all_but(edit self, kept: Candidate) {
   proof count_differs_at(@slots, kept.slot, slot => slot.is_current(), _ => false)
 }
 
+// Removes each candidate whose node fails a test.
+pub fn Candidates.retain(edit self, is_kept: fn(NodeId) -> Bool) {
+  for index in 0..@used {
+    slot = @slots[index]
+    if slot.serial != vacant_serial and not is_kept(slot.node) {
+      @remove(Candidate { lattice_id: @lattice_id, slot: u32(index), serial: slot.serial })
+    }
+  }
+}
+
 // The candidate whose node has the lowest key, or the oldest of them if there's a tie.
 pub fn Candidates.min_by(self, key: fn(NodeId) -> Int) -> Candidate? {
   var best: Candidate? = none, lowest = (0, 0)

@@ -7,6 +7,7 @@ import ./agreement {
   counts_bound_route, is_pruned, share_at_most, needed_links_lead_on,
 }
 import ./candidates { Candidates }
+import ./due { Due, Owed }
 import ./pool {
   Link, LinkId, NodeId, Pool, Route, Word, is_rising, max_score, origin, without_first,
 }
@@ -25,6 +26,7 @@ pub type Collector {
   new_ids: List<NodeId>,
   is_needed: List<Bool>,
   has_exit: List<Bool>,
+  owed: List<Owed>,
   surveyor: Surveyor,
 }
 
@@ -35,6 +37,7 @@ pub fn Collector.new(max_links: Size) -> Collector {
     new_ids: List.filled(max_links + 1, origin),
     is_needed: List.filled(max_links + 1, false),
     has_exit: List.filled(max_links + 1, false),
+    owed: List.filled(max_links + 1, Owed(0)),
     surveyor: Surveyor(max_links),
   }
 }
@@ -128,6 +131,22 @@ pub fn Collector.drop_rivals(edit self, edit graph: Pool, edit ends: Candidates)
   } by {
     settling_keeps_best_route(old graph, graph, @kept[..kept_count], new_ids, slot.node)
   }
+}
+
+// Retires the candidates that don't say the due words, and frees the rivals that aren't spared.
+// Every route to a candidate then says them.
+pub fn Collector.enforce(edit self, edit graph: Pool, edit ends: Candidates, due: Due) {
+  proved require ends.fit(graph)
+
+  due.find_owed(graph, edit @owed)
+  ends.retain(node => @owed[node] == 0)
+  var kept_count = 0
+  for id, link in graph.links() {
+    @kept[kept_count] = u32(id)
+    kept_count += Int(graph.best_link(link.to) == id or due.spares(link, @owed))
+  }
+
+  _ = @keep_only(0, kept_count, edit graph, edit ends)
 }
 
 // Finds the opening words that all the routes of a pruned pool share, and erases the aligned ones.

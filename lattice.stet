@@ -268,6 +268,24 @@ fn Lattice.collect(edit self) -> (Size, Size) {
   (first_new, agreement.shared)
 }
 
+// Decides the disputes that are as old as a deadline, such as the clock less two seconds, and then
+// sweeps. The best candidate's pending words that are stamped at or before it are due, and the
+// released words begin with them.
+//
+// It retires each candidate whose pending words don't begin with the due ones. A rival is any link
+// into a node but the best. One is kept only if it's stamped after the deadline, and the cheapest
+// route that ends with it has all the due words. The other candidates keep their scores and words.
+pub fn Lattice.catch_up(edit self, deadline: Int) -> edit [Word] {
+  @enforce_deadline(deadline)
+  @sweep()
+}
+
+fn Lattice.enforce_deadline(edit self, deadline: Int) {
+  @transcript.follow(@pool, @best_node())
+  due = @transcript.due_by(deadline, @repeated_words)
+  @collector.enforce(edit @pool, edit @candidates, due)
+}
+
 // Keeps only the cheapest route to each candidate, whatever the margin, and then sweeps.
 //
 // Once routes with different words have rejoined, more speech can't change the gap between them. If
@@ -311,9 +329,9 @@ fn Lattice.retire_all_but(edit self, candidate: Candidate) fails Refusal {
   @candidates.remove_all_but(candidate)
 }
 
-// A time for each word that the last accepted `sweep`, `settle` or `commit` returned. It's the
-// word's stamp on the cheapest route to the best candidate, or the time of the word that was
-// released before it, if that's later.
+// A time for each word that the last accepted `sweep`, `catch_up`, `settle` or `commit` returned.
+// It's the word's stamp on the cheapest route to the best candidate, or the time of the word that
+// was released before it, if that's later.
 pub fn Lattice.released_times(self) -> [Time] { @transcript.released_times() }
 
 // Whether a candidate is current, which it is until it's retired. One from a lattice with another

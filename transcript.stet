@@ -1,5 +1,6 @@
 // The best candidate's words as they stand before a sweep, and the times of those that it releases.
 
+import ./due { Due }
 import ./pool { NodeId, Pool, Time, Word }
 
 pub type Transcript {
@@ -21,6 +22,14 @@ pub fn Transcript.follow(edit self, graph: Pool, end: NodeId) {
 
   @size = graph.spell_best_route(end, edit @words, edit @times)
   (@first_released, @end_released) = (0, 0)
+}
+
+// The words after the released ones that are stamped at or before a deadline. Stamps never fall
+// along a route, so these come first.
+pub fn Transcript.due_by(self, deadline: Int, released: Size) -> Due {
+  var end = released
+  while end < @size and @times[end] <= deadline { end += 1 }
+  Due { deadline, released, words: @words[released..end] }
 }
 
 // Gives each of the words in first..end its time.

@@ -1,6 +1,6 @@
 // Examples of the clock, the stamps and what's built on them.
 
-import lattice { Candidate, Lattice, Link, Time }
+import lattice { Candidate, Lattice, Link, Time, Word }
 
 fn new_lattice() -> Lattice { Lattice(max_links: 200, max_candidates: 8, margin: 5) }
 
@@ -81,6 +81,7 @@ test "a time is the best candidate's stamp, or the committed one's, but never ru
   var unswept = copy routes
   expect unswept.commit(b) == [1, 2] and unswept.released_times() == [10, 20]
   expect routes.sweep() == [1] and routes.released_times() == [30]
+  expect routes.catch_up(25).is_empty()
   expect routes.pending_stamps(b) == [20]
   expect routes.commit(b) == [2] and routes.released_times() == [30]
 }
@@ -98,4 +99,112 @@ test "the times can be read beside the words, and outlast a commit that's refuse
   _ = routes.extend(end, 2, 0)
   expect routes.commit(routes.start) fails :retired
   expect routes.released_times() == [10]
+}
+
+fn linked_words(routes: Lattice) -> List<Word?> { routes.links().map(link => link.word) }
+
+test "catching up decides an old dispute, and leaves a newer one its margin" {
+  var routes = new_lattice()
+  routes.set_clock(10)
+  a = routes.extend(routes.start, 1, 1)
+  routes.join(routes.start, a, 2, 3)
+  routes.set_clock(20)
+  b = routes.extend(a, 3, 1)
+  routes.set_clock(30)
+  c = routes.extend(b, 4, 1)
+  routes.join(b, c, 5, 2)
+  retire_each(edit routes, [routes.start, a, b])
+  for deadline in [Int.min_value(), routes.clock - 2_000, -1, 9] {
+    expect routes.catch_up(deadline).is_empty() and routes.link_count() == 5
+  }
+
+  expect routes.catch_up(10) == [1, 3] and routes.released_times() == [10, 20]
+  expect linked_words(routes) == [4, 5]
+  expect routes.catch_up(each(99, 1 << 32, Int.max_value())) == [4]
+  expect routes.released_times() == [30] and routes.clock == 30 and routes.score(c) == 3
+}
+
+test "catching up retires the candidates that haven't said the due words, at whatever time" {
+  var routes = new_lattice()
+  routes.set_clock(10)
+  a = routes.extend(routes.start, 1, 1)
+  b = routes.extend(routes.start, 2, 2)
+  s = routes.extend(routes.start, none, 3)
+  p = routes.extend(routes.start, none, 2)
+  routes.set_clock(12)
+  q = routes.extend(p, 1, 0)
+  routes.set_clock(20)
+  c = routes.extend(a, 3, 0)
+  retire_each(edit routes, [routes.start, a, p])
+  expect routes.catch_up(10) == [1] and routes.released_times() == [10]
+  expect not routes.has(b) and not routes.has(s)
+  expect routes.score(c) == 1 and routes.pending_words(c) == [3]
+  expect routes.score(q) == 2 and routes.pending_words(q).is_empty()
+  expect routes.pending_stamps(b) fails :retired
+}
+
+test "a candidate and a later rival are each judged by their cheapest route" {
+  var routes = new_lattice()
+  routes.set_clock(10)
+  a = routes.extend(routes.start, 1, 1)
+  b = routes.extend(routes.start, 2, 2)
+  routes.set_clock(20)
+  c = routes.extend(a, 3, 1)
+  routes.join(b, c, 3, 1)
+  routes.join(a, c, 4, 3)
+  d = routes.extend(b, 5, 1)
+  routes.join(a, d, 5, 3)
+  retire_each(edit routes, [routes.start, a, b])
+  expect routes.catch_up(10) == [1] and routes.released_times() == [10]
+  expect not routes.has(d) and routes.score(c) == 2 and linked_words(routes) == [3, 4]
+}
+
+test "a released word that's still on a link isn't due again" {
+  var routes = new_lattice()
+  routes.set_clock(10)
+  a = routes.extend(routes.start, none, 0)
+  routes.join(routes.start, a, 7, 1)
+  routes.set_clock(20)
+  b = routes.extend(a, 7, 1)
+  retire_each(edit routes, [routes.start, a])
+  expect routes.sweep() == [7] and routes.released_times() == [20]
+  routes.set_clock(30)
+  _ = routes.extend(b, 8, 1)
+  routes.retire(b)
+  expect routes.sweep().is_empty() and routes.catch_up(9).is_empty()
+  expect routes.catch_up(10) == [8] and routes.released_times() == [30]
+}
+
+test "with nothing due, a later rival stays even if it's short of the released words" {
+  var routes = new_lattice()
+  routes.set_clock(10)
+  a = routes.extend(routes.start, 7, 0)
+  routes.join(routes.start, a, none, 1)
+  _ = routes.extend(a, 7, 1)
+  retire_each(edit routes, [routes.start, a])
+  expect routes.sweep() == [7] and routes.repeated_words == 1
+  expect routes.catch_up(9).is_empty() and routes.link_count() == 3
+  expect routes.catch_up(10) == [7]
+}
+
+test "a rival in every frame takes little room, in speech or in a noisy pause" {
+  is_pause = each(false, true)
+  var routes = new_lattice()
+  var end = routes.start
+  for n in 1..=100_000 {
+    routes.set_clock(n)
+    next = routes.extend(end, if is_pause { none } else { some(Word(2 * n)) }, 1)
+    routes.join(end, next, Word(2 * n + 1), 2)
+    routes.retire(end)
+    end = next
+    if is_pause or n <= 3 {
+      expect routes.catch_up(n - 3).is_empty()
+    } else {
+      expect routes.catch_up(n - 3) == [Word(2 * (n - 3))] and routes.released_times() == [n - 3]
+    }
+
+    expect routes.link_count() == 2 * min(n, 3)
+  }
+
+  expect routes.score(end) == 100_000
 }
