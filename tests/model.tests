@@ -1,8 +1,16 @@
 // A slow model, written from SPEC.md and NOTES.md. It spells out every route in full, and shares no
 // code with the package.
 
-// A link on a route, with the node that it leads to and how many words the route has by then.
-pub data Hop { link: Int, stamp: Int, from: Int, node: Int, has_word: Bool, word_count: Int }
+// A link on a route, with the node that it leads to and the route's words and score by then.
+pub data Hop {
+  link: Int,
+  stamp: Int,
+  from: Int,
+  node: Int,
+  has_word: Bool,
+  word_count: Int,
+  score: Int,
+}
 
 // A route keeps all its words, even those that have been released.
 pub data Route { hops: List<Hop>, words: List<u32>, score: Int }
@@ -46,6 +54,7 @@ pub fn Model.join(edit self, from: Int, to: Int, word: u32?, cost: Int) {
       node: @endings[to].node,
       has_word: word is not none,
       word_count: words.size,
+      score: route.score + cost,
     }
 
     @endings[to].routes.push(Route { hops: route.hops + [hop], words, score: route.score + cost })
@@ -70,6 +79,45 @@ pub fn Model.sweep(edit self) {
 
 pub fn Model.keep_only_cheapest(edit self) {
   for edit ending in @endings { ending.routes = [ending.cheapest()] }
+}
+
+pub fn Model.due_words(self, deadline: Int, released: Int) -> List<u32> {
+  best = @best()
+  var words = List<u32>()
+  for at, stamp in best.stamps() {
+    if at >= released and stamp <= deadline { words.push(best.words[at]) }
+  }
+
+  words
+}
+
+// Each hop of each route, with the route's words up to there.
+fn Model.openings(self) -> List<(Hop, List<u32>)> {
+  @routes().flat_map(route => route.hops.map(hop => (hop, copy route.words[..hop.word_count])))
+}
+
+// Drops each rival that's as old as the deadline, or whose cheapest route lacks a due word.
+pub fn Model.drop_rivals(edit self, deadline: Int, released: Int, due: [u32]) {
+  var cheapest = Map<Int, (Hop, List<u32>)>(), best_into = Map<Int, (Int, Int)>()
+  for (hop, words) in @openings() {
+    if cheapest.get(hop.link) is not some((known, _)) or hop.score < known.score {
+      cheapest[hop.link] = (hop, words)
+    }
+
+    rank = (hop.score, hop.link)
+    if best_into.get(hop.node) is not some(best) or rank < best { best_into[hop.node] = rank }
+  }
+
+  var dropped = Set<Int>()
+  for link, (hop, words) in cheapest {
+    is_rival = best_into[hop.node].1 != link
+    has_due_words = words[min(released, words.size)..].starts_with(due)
+    if is_rival and (hop.stamp <= deadline or not has_due_words) { dropped.add(link) }
+  }
+
+  for edit ending in @endings {
+    ending.routes.retain(route => not route.hops.any(hop => dropped.has(hop.link)))
+  }
 }
 
 pub fn Model.routes(self) -> List<Route> { @endings.flat_map(ending => ending.routes) }

@@ -26,6 +26,7 @@ type Step =
   | settle
   | commit(u8)
   | set_clock(Offset)
+  | catch_up(Offset)
 
 // The model's routes can double with each step.
 type Steps = List<Step> where it.size <= 30
@@ -35,6 +36,7 @@ type Pair {
   max_links: Int,
   unit: Int,
   candidates: List<Candidate>,
+  retired: List<Candidate> = [],  // Those that a catch-up retired.
   model: Model,
   released: List<Word> = [],
   times: List<Int> = [],   // The model's time for each released word.
@@ -108,6 +110,24 @@ fn Pair.sweep(edit self) {
   @expect_same_after_sweep()
 }
 
+fn Pair.catch_up(edit self, deadline: Int) {
+  earlier = @released.size
+  due = @model.due_words(deadline, earlier)
+  for at in reverse 0..@candidates.size {
+    if not @model.endings[at].cheapest().words[earlier..].starts_with(due) {
+      @retired.push(@candidates.remove(at))
+      @model.endings.remove(at)
+    }
+  }
+
+  @model.drop_rivals(deadline, earlier, due)
+  @model.sweep()
+  @released.extend(@lattice.catch_up(deadline))
+  @expect_same_after_sweep()
+  expect @released[earlier..].starts_with(due)
+  expect @lattice.pending_stamps(@lattice.best()).all(stamp => stamp > deadline)
+}
+
 fn Pair.settle(edit self) {
   @released.extend(@lattice.settle())
   @model.keep_only_cheapest()
@@ -175,6 +195,7 @@ fn Pair.expect_same_routes(self) {
 
 fn Pair.expect_same_cheapest(self) {
   expect @lattice.candidate_count() == @candidates.size and @lattice.clock == @model.clock
+  expect not @retired.any(candidate => @lattice.has(candidate))
   for at, candidate in @candidates {
     cheapest = @model.endings[at].cheapest()
     expect @lattice.score(candidate) == cheapest.score
@@ -187,13 +208,14 @@ fn Pair.expect_same_cheapest(self) {
   expect @lattice.released_times().map(time => Int(time)) == @times[@earlier_words..]
 }
 
-fn Pair.run(edit self, steps: [Step]) {
+fn Pair.take_steps(edit self, steps: [Step]) {
   for step in steps {
     match step {
       :extend(from, label, cost) => @extend(@pick(from), @word(label), cost * @unit)
       :join(from, to, label, cost) => @join(@pick(from), @pick(to), @word(label), cost * @unit)
       :retire(at) => @retire(@pick(at))
       :sweep => @sweep()
+      :catch_up(offset) => @catch_up(@model.clock + offset)
       :settle => @settle()
       :commit(at) => @commit(@pick(at))
       :set_clock(offset) => @set_clock(max(0, @model.clock + offset))
@@ -201,7 +223,10 @@ fn Pair.run(edit self, steps: [Step]) {
 
     @expect_same_cheapest()
   }
+}
 
+fn Pair.run(edit self, steps: [Step]) {
+  @take_steps(steps)
   @sweep()
 }
 
@@ -210,25 +235,35 @@ test "it agrees with the model on any steps" (steps: Steps, margin: Margin, scal
   pair.run(steps)
 }
 
-// Generated steps seldom go deep, so these move forward as a search does. Each frame makes a few
+fn draw_labels(edit rng: random.Rng) -> List<Label> {
+  List.filled_by(rng.between(1, 4), _ => Label.all[rng.below(Label.all.size)])
+}
+
+// Generated steps seldom go deep, so these move forward as a search does. A frame makes a few
 // candidates, joins more links to them and retires the ones before.
+fn frame_steps(edit rng: random.Rng, labels: [Label], width: Int, next_width: Int) -> List<Step> {
+  var steps = List<Step>()
+  for to in width..width + next_width {
+    steps.push(:set_clock(rng.between(0, 2)))
+    steps.push(:extend(u8(rng.below(width)), labels[rng.below(labels.size)], rng.between(-2, 4)))
+    if rng.chance(0.5) {
+      steps.push(:set_clock(rng.between(0, 1)))
+      label = labels[rng.below(labels.size)]
+      steps.push(:join(u8(rng.below(to)), u8(to), label, rng.between(-2, 4)))
+    }
+  }
+
+  for _ in 0..width { steps.push(:retire(0)) }
+  if rng.chance(0.4) { steps.push(:sweep) }
+  steps
+}
+
 fn search_steps(edit rng: random.Rng, frames: Int) -> List<Step> {
-  labels = List.filled_by(rng.between(1, 4), _ => Label.all[rng.below(Label.all.size)])
+  labels = draw_labels(edit rng)
   var steps = List<Step>(), width = 1
   for _ in 0..frames {
     next_width = rng.between(1, min(3, max_candidates - width))
-    for to in width..width + next_width {
-      steps.push(:set_clock(rng.between(0, 2)))
-      steps.push(:extend(u8(rng.below(width)), labels[rng.below(labels.size)], rng.between(-2, 4)))
-      if rng.chance(0.5) {
-        steps.push(:set_clock(rng.between(0, 1)))
-        label = labels[rng.below(labels.size)]
-        steps.push(:join(u8(rng.below(to)), u8(to), label, rng.between(-2, 4)))
-      }
-    }
-
-    for _ in 0..width { steps.push(:retire(0)) }
-    if rng.chance(0.4) { steps.push(:sweep) }
+    steps.append(frame_steps(edit rng, labels, width, next_width))
     if rng.chance(0.1) { steps.push(:settle) }
     width = next_width
   }
@@ -244,6 +279,21 @@ test "it agrees with the model on searches that split and rejoin" (seed: u32) {
     for scale in [0, rng.between(1, 53)] {
       var pair = Pair(max_links: 100, margin: margin, scale: scale)
       pair.run(steps)
+    }
+  }
+}
+
+// A catch-up may retire candidates, so each frame is drawn for those that are left.
+test "it agrees with the model on searches that catch up" (seed: u32) {
+  var rng = random.new(seed)
+  for _ in 0..10 {
+    var pair = Pair(max_links: 100, margin: rng.between(0, 6), scale: 0)
+    labels = draw_labels(edit rng)
+    for _ in 0..10 {
+      width = pair.candidates.size
+      next_width = rng.between(1, min(3, max_candidates - width))
+      pair.take_steps(frame_steps(edit rng, labels, width, next_width))
+      if rng.chance(0.6) { pair.take_steps([:catch_up(rng.between(-6, 0))]) }
     }
   }
 }
