@@ -1,7 +1,7 @@
 // Fills a pool of millions of links with no sweep on the way, in shapes that would take hours if a
 // sweep went over the links once for each word that it releases.
 
-import lattice { Candidate, Lattice, Word }
+import lattice { Candidate, Lattice, Time, Word }
 import tasks
 
 const length = 1_000_000
@@ -141,6 +141,30 @@ fn silence() {
   }
 }
 
+// Each word has a rival that rejoins at once, and a candidate that stops there. Comparing each of
+// those with the due words in turn would take hours.
+fn overdue_disputes() {
+  var routes = Lattice(max_links: 2 * length, max_candidates: length + 1, margin: 10)
+  var end = routes.start
+  for at in 0..length {
+    routes.set_clock(at)
+    next = routes.extend(end, Word(at), -1)
+    routes.join(end, next, Word(at + 1), 0)
+    end = next
+  }
+
+  half = length / 2
+  var released = copy routes.catch_up(half - 1), times = copy routes.released_times()
+  if routes.candidate_count() != half + 1 or routes.link_count() != length + 1 {
+    panic("overdue disputes: the wrong ones were decided")
+  }
+
+  released.extend(routes.catch_up(length))
+  times.extend(routes.released_times())
+  check_words("overdue disputes", released, at => Word(at))
+  if times != List.filled_by(length, at => Time(at)) { panic("overdue disputes: wrong times") }
+}
+
 fn sweep_every_shape() {
   for is_crossing_first in [true, false] {
     ladder(is_crossing_first)
@@ -152,6 +176,7 @@ fn sweep_every_shape() {
   disputes()
   stutter()
   silence()
+  overdue_disputes()
 }
 
 // They take a few seconds in all, so this limit only stops a sweep that would take hours.

@@ -26,6 +26,7 @@ fn add_frame(
   frame: [List<Arrival>],
   word: Word,
 ) -> List<Candidate> {
+  routes.set_clock(routes.clock + 1)
   var next = List<Candidate>()
   for to, arrivals in frame {
     for arrival in arrivals {
@@ -74,6 +75,22 @@ test "a sweep's work is in proportion to the links, whatever the routes say" (se
   })
 
   expect released == words
+}
+
+test "a catch-up's work is in proportion to the links, wherever the deadline falls" (seed: u32) {
+  var rng = random.new(seed)
+  routes = draw_backlog(edit rng)
+  best = routes.best()
+  deadline = rng.between(-1, routes.clock)
+  limits = tasks.Limits { cpu: :total(1ms + 1us * routes.link_count()) }
+  (released, after) = tasks.isolated(limits: limits, () => {
+    var caught_up = copy routes
+    words = copy caught_up.catch_up(deadline)
+    (words, caught_up)
+  })
+
+  expect released + after.pending_words(best) == routes.pending_words(best)
+  expect after.pending_stamps(best).all(stamp => stamp > deadline)
 }
 
 test "a settled silence takes little room, however long it is and whatever came before" (
