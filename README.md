@@ -1,7 +1,7 @@
 # lattice
 A collector for a streaming search, such as a live captioner's. It stores competing word sequences
 as scored links in a fixed pool, frees those that are too costly to matter, and hands out the opening
-words once every surviving route agrees on them.
+words, with their times, once every surviving route agrees on them or a deadline has passed.
 
 Add it to a program with `stet add DIR captions/lattice`, where DIR is this folder.
 
@@ -29,7 +29,8 @@ fn main() {
 ```
 
 A *candidate* is the end of some routes that your search may still extend. You choose which to retire,
-and the lattice chooses which links to free. demo/main.stet is a whole search to start from.
+and the lattice chooses which links to free. demo/main.stet is a whole search with timed captions, to
+start from.
 
 | Call | What it does |
 |-|-|
@@ -37,10 +38,13 @@ and the lattice chooses which links to free. demo/main.stet is a whole search to
 | `join(from, to, word, cost)` | Adds another link into a candidate that hasn't yet been the `from` of an `extend` or a `join`. |
 | `retire(candidate)` | Gives up a candidate, unless it's the last. |
 | `sweep()` | Frees each link with no route within the margin of the best route to the same candidate. Returns the opening words that all remaining routes share, and frees their links. Merges each chain of silent links into one. |
+| `set_clock(time)`, `clock` | Sets and reads the time that new links are stamped with. It starts at 0, and an earlier time fails with `:earlier_time`. |
+| `catch_up(deadline)` | Decides the disputes that are as old as the deadline, which may retire candidates, and sweeps. |
 | `settle()` | Keeps only the cheapest route to each candidate, and sweeps. |
 | `commit(candidate)` | Retires all the others, and returns the rest of this one's words. |
+| `released_times()` | A time for each word that the last accepted `sweep`, `catch_up`, `settle` or `commit` returned. |
 | `best()`, `has(candidate)`, `score(candidate)` | The cheapest candidate, whether one is current, and its exact score since the stream began. |
-| `pending_words(candidate)` | The words on its cheapest route that aren't released yet. |
+| `pending_words(candidate)`, `pending_stamps(candidate)` | The words on its cheapest route that aren't released yet, and their stamps. |
 | `links()`, `node_of(candidate)`, `repeated_words` | The surviving graph, for rescoring or showing alternatives. |
 | `link_count()`, `candidate_count()` | How much is in use. |
 
@@ -55,16 +59,40 @@ candidate from a lattice with another id, `has` is false, and every other call f
 copy, can't be told apart, so one may silently take the other's candidate for one of its own.
 
 ## Running for hours
-Sweep every so often, such as every 25 frames. **A long stream also needs `settle`.** When "their" and
-"there" rejoin within the margin, no later speech separates them, so a sweep has to keep both and
-every later word waits. Settle when too many words are pending. If a call fails with `:pool_full`,
+Sweeping alone isn't enough. When "their" and "there" rejoin within the margin, no later speech
+separates them, so a sweep has to keep both and every later word waits. **Give the lattice a deadline.**
+Set the clock as speech arrives, and every so often, such as every 25 frames, catch up in place of a sweep:
+
+```stet
+routes.set_clock(now_ms)  // Before the frame's links, since each is stamped as it's added.
+// Extend, join and retire.
+words = routes.catch_up(routes.clock - 2_000)
+times = routes.released_times()  // When each word was spoken.
+current.retain(candidate => routes.has(candidate))  // Catching up may retire some.
+```
+
+The clock runs from 0 to 2^32 - 1 in a unit of your choosing, which is 49 days of milliseconds. A
+deadline may be any Int. `catch_up` decides the old disputes, and newer ones keep their margin:
+1. The *due* words are the best candidate's pending words that are stamped at or before the deadline.
+2. It retires each candidate whose pending words don't begin with all of them, whatever their stamps.
+3. A *rival* is any link into a node but its best. It drops each one that's stamped at or before the
+   deadline, and each later one unless the cheapest route that ends with it begins, after the words
+   already released, with all the due words.
+4. It sweeps, which releases the due words and any more that the remaining routes share.
+
+**An old word that only some other candidate has isn't due until that candidate is the best.** So it may
+appear later than the deadline, and it takes room until then. If a call still fails with `:pool_full`,
 try `sweep`, then `settle`, and last `commit(best())`, which leaves at most one link in use.
 
-A *silent* link is one with no word. After `sweep`, `settle` or `commit`, two of them in a row have
-become one, unless the node between them has another link or is a current candidate's. `links` shows the
-whole chain as one link, with the exact sum of its costs. **Silent routes that keep crossing within the
-margin may still need `settle`,** so the pool can fill while few words are pending. After `settle`, the
-silent links number at most the links with words plus twice the candidates, however long the silence was.
+A released word's time is its stamp on the cheapest route to the best candidate, or for `commit`, to the
+committed one. If the word before it had a later time, it takes that, so captions never run backward.
+
+A *silent* link is one with no word. After `sweep`, `catch_up`, `settle` or `commit`, two of them in a row
+have become one, unless the node between them has another link or is a current candidate's. `links` shows
+the whole chain as one link, with the exact sum of its costs and its last link's stamp. **Silent routes
+that keep crossing within the margin need `catch_up` or `settle`,** or the pool can fill while few words
+are pending. After `settle`, the silent links number at most the links with words plus twice the
+candidates, however long the silence was.
 
 The pool takes about 75 bytes a link, all allocated at the start. A sweep's time is in proportion to
 the links in use, plus the most candidates that there have been at once. If routes of different lengths

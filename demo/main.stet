@@ -1,7 +1,7 @@
-// Captions one sentence. At each step the recognizer hears one word or several that sound alike,
-// and a toy language model makes some pairs of words cheaper.
+// Captions one sentence, on a deadline. At each step the recognizer hears one word or several that
+// sound alike, and a toy language model makes some pairs of words cheaper.
 
-import lattice { Candidate, Lattice, Word }
+import lattice { Candidate, Lattice, Time, Word }
 
 const vocabulary: List<Text> = [
   "we", "wee", "sail", "sell", "to", "two", "their", "there", "harbor", "at", "night", "knight",
@@ -30,7 +30,9 @@ const likely_pairs: List<(Text, Text, Int)> = [
   ("at", "night", 1),
 ]
 
-const max_waiting_words = 2
+// The clock counts milliseconds.
+const step_length = 500
+const max_delay = 1_000
 
 // The search keeps one candidate for each word that the speech so far might end with.
 type Hypothesis { last_word: Str, candidate: Candidate }
@@ -43,7 +45,14 @@ fn id_of(text: Str) -> Word {
   Word(vocabulary.find_where(known => known == text) else panic("a guess is in the vocabulary"))
 }
 
-fn spell(words: [Word]) -> Text { words.map(word => vocabulary[word]).join(" ") }
+fn seconds(time: Time) -> Text { "{(F64(time) / 1000.0).to_fixed(1)} s" }
+
+// Prints each word with the time when it was spoken, if there are any.
+fn show(words: [Word], times: [Time], now: Time) {
+  if words.is_empty() { return }
+  timed = List.filled_by(words.size, at => "{vocabulary[words[at]]} ({seconds(times[at])})")
+  Console.print("At {seconds(now)}: {timed.join(", ")}")
+}
 
 // Links every current hypothesis to one new candidate for this guess.
 fn follow(edit routes: Lattice, current: [Hypothesis], text: Str, cost: Int) -> Candidate {
@@ -59,8 +68,8 @@ fn follow(edit routes: Lattice, current: [Hypothesis], text: Str, cost: Int) -> 
 fn main() {
   var routes = Lattice(max_links: 32, max_candidates: 4, margin: 3)
   var current: List<Hypothesis> = [Hypothesis { last_word: "", candidate: routes.start }]
-  var caption = List<Word>()
   for guesses in speech {
+    routes.set_clock(routes.clock + step_length)
     var next = List<Hypothesis>()
     for (text, cost) in guesses {
       next.push(Hypothesis { last_word: text, candidate: follow(edit routes, current, text, cost) })
@@ -73,22 +82,16 @@ fn main() {
       if routes.score(hypothesis.candidate) > limit { routes.retire(hypothesis.candidate) }
     }
 
+    // "their" and "there" rejoin within the margin, so only the deadline will choose between them.
+    words = routes.catch_up(routes.clock - max_delay)
+    show(words, routes.released_times(), routes.clock)
+
+    // Catching up may have retired some candidates too.
     current = next.filter(hypothesis => routes.has(hypothesis.candidate))
-    caption.extend(routes.sweep())
-
-    // "their" and "there" rejoin within the margin, so no sweep will ever choose between them.
-    if routes.pending_words(routes.best()).size > max_waiting_words {
-      caption.extend(routes.settle())
-      Console.print("(settled)")
-    }
-
-    waiting = spell(routes.pending_words(routes.best()))
-    Console.print(
-      "{routes.link_count().with_noun("link", "links").pad_start(8)}: {spell(caption)} [{waiting}]"
-    )
   }
 
   best = routes.best()
-  caption.extend(routes.commit(best))
-  Console.print("\"{spell(caption)}\", with a score of {routes.score(best)}")
+  words = routes.commit(best)
+  show(words, routes.released_times(), routes.clock)
+  Console.print("The score is {routes.score(best)}.")
 }

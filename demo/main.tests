@@ -1,18 +1,14 @@
 import system { FakeLog, FakeStdout }
 
-test "the caption grows as the guesses agree" {
+test "each word appears with its time, once the guesses agree or it's a second old" {
   var stdout = FakeStdout.new()
   code = with Console = edit stdout, Log = FakeLog.new() { main() }
   expect code == 0
   expect stdout.out.utf8_lossy().lines() == [
-    " 2 links:  [we]",
-    " 2 links: we [sail]",
-    "  1 link: we sail to []",
-    " 2 links: we sail to [their]",
-    " 4 links: we sail to [their harbor]",
-    "(settled)",
-    "  1 link: we sail to their harbor at []",
-    "  1 link: we sail to their harbor at night []",
-    "\"we sail to their harbor at night\", with a score of 37",
+    "At 1.0 s: we (0.5 s)",
+    "At 1.5 s: sail (1.0 s), to (1.5 s)",
+    "At 3.0 s: their (2.0 s), harbor (2.5 s), at (3.0 s)",
+    "At 3.5 s: night (3.5 s)",
+    "The score is 37.",
   ]
 }
