@@ -113,7 +113,17 @@ pub fn Candidates.remove_all_but(edit self, kept: Candidate) {
 
 // Removes each candidate whose node fails a test.
 pub fn Candidates.retain(edit self, is_kept: fn(NodeId) -> Bool) {
+  claim @is_part_of(old self)
+  claim every index, slot in (old self).slots {
+    @slots[index].is_current() == (slot.is_current() and is_kept(slot.node))
+  }
+
   for index in 0..@used {
+    invariant @is_part_of(old self), @used == old @used
+    invariant every i, slot in (old self).slots {
+      @slots[i].is_current() == (slot.is_current() and (i >= index or is_kept(slot.node)))
+    }
+
     slot = @slots[index]
     if slot.serial != vacant_serial and not is_kept(slot.node) {
       @remove(Candidate { lattice_id: @lattice_id, slot: u32(index), serial: slot.serial })

@@ -7,7 +7,7 @@ import ./agreement {
   counts_bound_route, is_pruned, share_at_most, needed_links_lead_on,
 }
 import ./candidates { Candidates }
-import ./due { Due, Owed }
+import ./due { Due, Owed, owing_nothing_is_saying_all }
 import ./pool {
   Link, LinkId, NodeId, Pool, Route, Word, is_rising, max_score, origin, without_first,
 }
@@ -133,20 +133,59 @@ pub fn Collector.drop_rivals(edit self, edit graph: Pool, edit ends: Candidates)
   }
 }
 
-// Retires the candidates that don't say the due words, and frees the rivals that aren't spared.
-// Every route to a candidate then says them.
-pub fn Collector.enforce(edit self, edit graph: Pool, edit ends: Candidates, due: Due) {
+// Retires the candidates whose cheapest routes don't say the due words.
+pub fn Collector.retire_astray(edit self, graph: Pool, edit ends: Candidates, due: Due) {
   proved require ends.fit(graph)
-
-  due.find_owed(graph, edit @owed)
-  ends.retain(node => @owed[node] == 0)
-  var kept_count = 0
-  for id, link in graph.links() {
-    @kept[kept_count] = u32(id)
-    kept_count += Int(graph.best_link(link.to) == id or due.spares(link, @owed))
+  claim due.are_owed(graph, @owed), ends.is_part_of(old ends), ends.fit(graph)
+  claim every index, slot in (old ends).slots {
+    ends.slots[index].is_current()
+      == (slot.is_current() and due.is_said(graph.best_route(slot.node).words()))
   }
 
-  _ = @keep_only(0, kept_count, edit graph, edit ends)
+  due.find_owed(graph, edit @owed)
+  prove every node in 0..graph.node_count {
+    (@owed[node] == 0) == due.is_said(graph.best_route(u32(node)).words())
+  } by {
+    owing_nothing_is_saying_all(due, @owed[node], graph.best_route(u32(node)).words())
+  }
+
+  ends.retain(node => @owed[node] == 0)
+}
+
+// Then frees the rivals that the deadline doesn't spare. Those beyond the margin go too, as they
+// would in the sweep that follows, since `compact` can't keep one at any distance.
+pub fn Collector.drop_overdue(
+  edit self,
+  edit graph: Pool,
+  edit ends: Candidates,
+  due: Due,
+  margin: Margin,
+) {
+  proved require ends.fit(graph), due.are_owed(graph, @owed)
+  claim keeps_routes(old graph, old ends, graph, ends, only_the_cheapest, erased: 0)
+
+  var kept_count = 0
+  for id, link in graph.links() {
+    invariant is_rising(@kept[..kept_count])
+    invariant every i in @kept[..kept_count] { i < id and graph.excess(graph.links()[i]) <= margin }
+
+    invariant every i in 0..id {
+      if graph.best_link(graph.links()[i].to) == i { @kept[..kept_count].has(u32(i)) }
+    }
+
+    is_close = link.score - graph.score(link.to) <= margin
+    @kept[kept_count] = u32(id)
+    kept_count += Int(graph.best_link(link.to) == id or (is_close and due.spares(link, @owed)))
+  }
+
+  new_ids = @keep_only(0, kept_count, edit graph, edit ends)
+  prove every slot in (old ends).slots {
+    if slot.is_current() {
+      graph.keeps_routes(new_ids[slot.node], old graph, slot.node, only_the_cheapest, 0)
+    }
+  } by {
+    settling_keeps_best_route(old graph, graph, @kept[..kept_count], new_ids, slot.node)
+  }
 }
 
 // Finds the opening words that all the routes of a pruned pool share, and erases the aligned ones.

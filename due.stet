@@ -1,6 +1,6 @@
 // Finds which cheapest routes begin with the words that are due, in one pass for all of them.
 
-import ./pool { Link, Pool, Word, origin }
+import ./pool { Link, Pool, Word, as_words, origin, without_first }
 
 // What a deadline asks of a route. It has to say `words` next, after those already `released`.
 pub data Due { deadline: Int, released: Size, words: [Word] }
@@ -14,10 +14,17 @@ const astray: Owed = 0xffff_ffff
 // Sets what the cheapest route to each node owes.
 pub fn Due.find_owed(self, graph: Pool, edit owed: [Owed]) {
   require @released + @words.size < astray
+  claim @are_owed(graph, owed)
 
   // With nothing due, even a route that's still short of the released words owes none.
   owed[origin] = if @words.is_empty() { 0 } else { Owed(@released + @words.size) }
   for id, link in graph.links() {
+    invariant every node in 0..graph.node_count {
+      if node == origin or graph.best_link(u32(node)) < id {
+        node < owed.size and @is_owed(owed[node], graph.best_route(u32(node)).words())
+      }
+    }
+
     if graph.best_link(link.to) == id { owed[link.to] = @owed_after(owed[link.from], link.word) }
   }
 }
@@ -28,8 +35,35 @@ pub fn Due.spares(self, rival: Link, owed: [Owed]) -> Bool {
 }
 
 fn Due.owed_after(self, before: Owed, word: Word?) -> Owed {
-  said = word else return before
+  claim every said: List<Word> {
+    if @is_owed(before, said) { @is_owed(result, said + as_words(word)) }
+  }
+
+  next = word else return before
   if before == 0 or before == astray { return before }
   is_released = before > @words.size
-  if is_released or said == @words[@words.size - before] { before - 1 } else { astray }
+  if is_released or next == @words[@words.size - before] { before - 1 } else { astray }
+}
+
+// A route with these words has said all the due ones.
+pub spec fn Due.is_said(self, said: [Word]) -> Bool {
+  @words.is_prefix_of(without_first(said, @released))
+}
+
+spec fn Due.is_owed(self, owed: Owed, said: [Word]) -> Bool {
+  end = @released + @words.size
+  if @words.is_empty() { return owed == 0 }
+  agrees = every at in @released..min(said.size, end) { said[at] == @words[at - @released] }
+  end < astray and owed == if agrees { max(end - said.size, 0) } else { astray }
+}
+
+pub spec fn Due.are_owed(self, graph: Pool, owed: [Owed]) -> Bool {
+  every node in 0..graph.node_count {
+    node < owed.size and @is_owed(owed[node], graph.best_route(u32(node)).words())
+  }
+}
+
+pub proof fn owing_nothing_is_saying_all(due: Due, owed: Owed, said: [Word]) {
+  require due.is_owed(owed, said)
+  claim (owed == 0) == due.is_said(said)
 }

@@ -283,7 +283,9 @@ pub fn Lattice.catch_up(edit self, deadline: Int) -> edit [Word] {
 fn Lattice.enforce_deadline(edit self, deadline: Int) {
   @transcript.follow(@pool, @best_node())
   due = @transcript.due_by(deadline, @repeated_words)
-  @collector.enforce(edit @pool, edit @candidates, due)
+  prove due.is_said(@pool.best_route(@best_node()).words())
+  @collector.retire_astray(@pool, edit @candidates, due)
+  @collector.drop_overdue(edit @pool, edit @candidates, due, @margin)
 }
 
 // Keeps only the cheapest route to each candidate, whatever the margin, and then sweeps.

@@ -194,9 +194,14 @@ pub fn Pool.best_stamps(self, end: NodeId) -> List<Time> {
 // Writes those words and their stamps without allocating, and returns how many there are.
 pub fn Pool.spell_best_route(self, end: NodeId, edit words: [Word], edit stamps: [Time]) -> Size {
   proved require end < @node_count
+  claim result <= words.size and words[..result] == @best_route(end).words()
 
   var size = 0, node = end
   while node != origin {
+    invariant node < @node_count, 0 <= size <= words.size
+    invariant @best_route(node).words() + words[..size].reversed() == @best_route(end).words()
+    decreases if node == origin { 0 } else { @best_link(node) + 1 }
+
     link = @link_slots[@best_link(node)]
     if link.word is some(word) {
       words[size] = word

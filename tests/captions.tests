@@ -208,3 +208,12 @@ test "a rival in every frame takes little room, in speech or in a noisy pause" {
 
   expect routes.score(end) == 100_000
 }
+
+test "catching up drops a later rival that's beyond the margin, by the widest gap in scores" {
+  var routes = new_lattice()
+  end = routes.extend(routes.start, 1, 1 << 60)
+  routes.join(routes.start, end, 2, (1 << 60) - 1)
+  routes.join(routes.start, end, 3, -(1 << 60))
+  expect routes.catch_up(-1).is_empty() and linked_words(routes) == [3]
+  expect routes.score(end) == -(1 << 60)
+}
