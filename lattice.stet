@@ -9,7 +9,7 @@ part terms, proofs/lattice
 import ./agreement { all_begin_with, needed_links_lead_on, share_at_most }
 import ./candidates { Candidates }
 import ./collector { Collector, keeps_routes }
-import ./pool { NodeId, Pool, Route, as_words, without_first }
+import ./pool { NodeId, Pool, Route, as_stamps, as_words, without_first }
 import ./transcript { Transcript }
 
 pub type Candidate = candidates.Candidate
@@ -80,6 +80,9 @@ pub type Lattice {
   claim every slot in @candidates.slots {
     if slot.is_current() { @pool.best_route(slot.node).words().size >= @repeated_words }
   }
+  claim every slot in @candidates.slots {
+    if slot.is_current() { are_in_order(@pool.best_route(slot.node).stamps(), @clock) }
+  }
 
 // Allocates all the memory that the lattice will use. If you have several lattices, give each its
 // own id, since those with the same id may take each other's candidates for their own.
@@ -92,7 +95,7 @@ pub fn Lattice.new(
   claim result.limits() == (max_links, max_candidates, margin), result.id() == id
   claim result.link_count() == 0, result.candidate_count() == 1
   claim result.score(result.start) == 0, result.pending(result.start).is_empty()
-  claim not result.is_extended(result.start)
+  claim not result.is_extended(result.start), result.clock == 0
 
   var table = Candidates(max_candidates, lattice_id: u32(id))
   start = table.add(pool.origin)
@@ -108,6 +111,10 @@ pub fn Lattice.new(
 
 // Moves the clock on, or leaves it where it is. Its unit is yours to choose.
 pub fn Lattice.set_clock(edit self, time: Time) fails Refusal {
+  claim never allocates
+  claim if time < old @clock { fails :earlier_time } else { succeeds }
+  claim identical(self, if fails { old self } else { Lattice { ..old self, clock: time } })
+
   if time < @clock { fail :earlier_time }
   @clock = time
 }
@@ -129,6 +136,7 @@ pub fn Lattice.extend(edit self, from: Candidate, word: Word?, cost: Int) -> Can
 
   claim if succeeds {
     @pending(result) == (old self).pending(from) + as_words(word)
+      and @stamps(result) == (old self).stamps(from) + as_stamps(word, @clock)
   }
 
   claim if succeeds { @leaves_others_alone(old self, except: result) }
@@ -166,6 +174,15 @@ pub fn Lattice.join(edit self, from: Candidate, to: Candidate, word: Word?, cost
         (old self).pending(from) + as_words(word)
       } else {
         (old self).pending(to)
+      }
+  }
+
+  claim if succeeds {
+    @stamps(to)
+      == if @score(to) < (old self).score(to) {
+        (old self).stamps(from) + as_stamps(word, @clock)
+      } else {
+        (old self).stamps(to)
       }
   }
 
@@ -323,7 +340,7 @@ fn Lattice.retire_all_but(edit self, candidate: Candidate) fails Refusal {
 
   claim if succeeds {
     @score(candidate) == (old self).score(candidate)
-      and @pending(candidate) == (old self).pending(candidate)
+      and @keeps_words_of(candidate, old self, released: [])
   }
 
   @refuse_if_foreign(candidate)
@@ -357,6 +374,13 @@ pub fn Lattice.pending_words(self, candidate: Candidate) -> List<Word> fails Ref
 
 // The stamp of each of a candidate's pending words.
 pub fn Lattice.pending_stamps(self, candidate: Candidate) -> List<Time> fails Refusal {
+  claim succeeds == @has(candidate)
+  claim if succeeds {
+    result == @stamps(candidate) and result.size == @pending(candidate).size
+  }
+
+  claim if succeeds { are_in_order(result, @clock) }
+
   var stamps = @pool.best_stamps(@node(candidate))
   stamps.remove_range(0, @repeated_words)
   stamps

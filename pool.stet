@@ -82,6 +82,8 @@ pub fn Pool.add_node(edit self, from: NodeId, word: Word?, stamp: Time, score: S
   proved require from < @node_count
   claim @keeps_best_routes(old self, except: result)
   claim @best_route(result).words() == (old self).best_route(from).words() + as_words(word)
+  claim @best_route(result).stamps()
+    == (old self).best_route(from).stamps() + as_stamps(word, stamp)
 
   to = u32(@node_count)
   @node_slots[to] = Node { score, best_link: u32(@link_count) }
@@ -106,6 +108,13 @@ pub fn Pool.add_link(edit self, link: Link, margin: Int) {
       (old self).best_route(link.from).words() + as_words(link.word)
     } else {
       (old self).best_route(link.to).words()
+    }
+
+  claim @best_route(link.to).stamps()
+    == if link.score < (old self).score(link.to) {
+      (old self).best_route(link.from).stamps() + as_stamps(link.word, link.stamp)
+    } else {
+      (old self).best_route(link.to).stamps()
     }
 
   id = u32(@link_count)
@@ -179,9 +188,13 @@ pub fn Pool.best_words(self, end: NodeId) -> List<Word> {
 // The stamps of those words.
 pub fn Pool.best_stamps(self, end: NodeId) -> List<Time> {
   proved require end < @node_count
+  claim result == @best_route(end).stamps()
 
   var stamps = List<Time>(), node = end
   while node != origin {
+    invariant node < @node_count
+    invariant @best_route(node).stamps() + stamps.reversed() == @best_route(end).stamps()
+
     link = @link_slots[@best_link(node)]
     if link.word is not none { stamps.push(link.stamp) }
     node = link.from
@@ -195,11 +208,13 @@ pub fn Pool.best_stamps(self, end: NodeId) -> List<Time> {
 pub fn Pool.spell_best_route(self, end: NodeId, edit words: [Word], edit stamps: [Time]) -> Size {
   proved require end < @node_count
   claim result <= words.size and words[..result] == @best_route(end).words()
+  claim result <= stamps.size and stamps[..result] == @best_route(end).stamps()
 
   var size = 0, node = end
   while node != origin {
-    invariant node < @node_count, 0 <= size <= words.size
+    invariant node < @node_count, 0 <= size <= min(words.size, stamps.size)
     invariant @best_route(node).words() + words[..size].reversed() == @best_route(end).words()
+    invariant @best_route(node).stamps() + stamps[..size].reversed() == @best_route(end).stamps()
     decreases if node == origin { 0 } else { @best_link(node) + 1 }
 
     link = @link_slots[@best_link(node)]

@@ -1,7 +1,7 @@
 // Claims about the calls that return a place, which can't have claims of their own, and about a
 // series of calls.
 
-import ./lattice { Candidate, Lattice, Word, one_route_takes_one_link }
+import ./lattice { Candidate, Lattice, Time, Word, one_route_takes_one_link }
 
 // The words that a call returned. A real copy of them would allocate.
 pub type Released = ProofOnly<List<Word>>
@@ -45,7 +45,7 @@ pub fn commit(edit lattice: Lattice, candidate: Candidate) -> Released {
 
   claim if succeeds { lattice.score(candidate) == (old lattice).score(candidate) }
   claim if succeeds {
-    (old lattice).pending(candidate) == result + lattice.pending(candidate)
+    lattice.keeps_words_of(candidate, old lattice, released: result)
   }
 
   claim if succeeds {
@@ -81,10 +81,14 @@ pub type Call =
   | sweep
   | settle
   | commit(Candidate)
+  | set_clock(Time)
 
 // Makes any one call that edits a lattice, and returns the words that it released.
 fn make_call(edit lattice: Lattice, call: Call) -> Released {
   claim lattice.limits() == (old lattice).limits(), lattice.id() == (old lattice).id()
+  claim lattice.clock
+    == if call is :set_clock(time) { max(time, (old lattice).clock) } else { (old lattice).clock }
+
   claim every candidate: Candidate {
     if (old lattice).has_issued(candidate) { lattice.has_issued(candidate) }
   }
@@ -118,6 +122,7 @@ fn make_call(edit lattice: Lattice, call: Call) -> Released {
     }
     :join(from, to, word, cost) => lattice.join(from, to, word, cost) catch _ {}
     :retire(candidate) => lattice.retire(candidate) catch _ {}
+    :set_clock(time) => lattice.set_clock(time) catch _ {}
     :sweep => return sweep(edit lattice)
     :settle => return settle(edit lattice)
     :commit(candidate) => return commit(edit lattice, candidate) catch _ { return proof_only([]) }
@@ -134,7 +139,8 @@ pub fn stays_retired(edit lattice: Lattice, candidate: Candidate, calls: [Call])
 }
 
 // For as long as a candidate is current and gains no link, its score stays the same, and all that's
-// released comes off the front of its pending words. So none is lost, changed or repeated.
+// released comes off the front of its pending words. So none is lost, changed or repeated, and the
+// rest keep their stamps.
 pub fn never_retracts(edit lattice: Lattice, calls: [Call]) -> Released {
   claim every candidate: Candidate {
     if (old lattice).has(candidate) and not calls.any(call => call.joins_into(candidate)) {
@@ -180,6 +186,7 @@ pub proof fn knows_no_foreign_candidate(lattice: Lattice, other: Lattice, candid
   claim not lattice.has(candidate), not lattice.has_issued(candidate)
   claim lattice.score(candidate) fails :foreign_candidate
   claim lattice.pending_words(candidate) fails :foreign_candidate
+  claim lattice.pending_stamps(candidate) fails :foreign_candidate
   claim lattice.node_of(candidate) fails :foreign_candidate
 }
 
@@ -187,6 +194,7 @@ pub proof fn knows_its_own_candidate(lattice: Lattice, candidate: Candidate) {
   require lattice.has_issued(candidate)
   claim not lattice.score(candidate) fails :foreign_candidate
   claim not lattice.pending_words(candidate) fails :foreign_candidate
+  claim not lattice.pending_stamps(candidate) fails :foreign_candidate
   claim not lattice.node_of(candidate) fails :foreign_candidate
 }
 
@@ -206,6 +214,7 @@ pub fn refuses_foreign_candidate(edit lattice: Lattice, other: Lattice, call: Ca
     :join(from, to, word, cost) => lattice.join(from, to, word, cost)
     :retire(candidate) => lattice.retire(candidate)
     :commit(candidate) => _ = lattice.commit(candidate)
+    :set_clock(time) => lattice.set_clock(time)
     :sweep | :settle => {}
   }
 }
@@ -214,7 +223,7 @@ spec fn Call.candidates(self) -> [Candidate] {
   match self {
     :extend(candidate, _, _) | :retire(candidate) | :commit(candidate) => [candidate]
     :join(from, to, _, _) => [from, to]
-    :sweep | :settle => []
+    :sweep | :settle | :set_clock(_) => []
   }
 }
 
@@ -233,5 +242,5 @@ spec fn is_retired_or_intact(
   released: [Word],
 ) -> Bool {
   if now.has_retired(candidate) { return true }
-  now.has_same_score(was, candidate) and was.pending(candidate) == released + now.pending(candidate)
+  now.has_same_score(was, candidate) and now.keeps_words_of(candidate, was, released)
 }

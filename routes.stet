@@ -18,6 +18,18 @@ pub spec fn Route.words(self) -> [Word] {
   before.words() + as_words(link.word)
 }
 
+// The stamp of each of a route's words.
+pub spec fn Route.stamps(self) -> [Time] {
+  claim result.size == @words().size
+
+  :step(before, link) = self else return []
+  before.stamps() + as_stamps(link.word, link.stamp)
+}
+
+pub spec fn as_stamps(word: Word?, stamp: Time) -> [Time] {
+  if word is none { [] } else { [stamp] }
+}
+
 pub spec fn Route.has(self, link: Link) -> Bool {
   self is :step(before, last) and (last == link or before.has(link))
 }
@@ -73,10 +85,13 @@ pub spec fn Pool.offers(self, words: [Word], end: NodeId, margin: Int) -> Bool {
   any route: Route { @is_within(route, end, margin) and route.words() == words }
 }
 
-pub spec fn without_first(words: [Word], count: Size) -> [Word] { words[min(count, words.size)..] }
+pub spec fn without_first<T: Exact>(items: [T], count: Size) -> [T] {
+  items[min(count, items.size)..]
+}
 
 // A node of an earlier pool is now `end`. Apart from some erased words at their start, its cheapest
-// route says what it did, and so does a route that's no worse for each that was within the margin.
+// route says what it did, with the same stamps. A route that's no worse has the words of each that
+// was within the margin.
 pub spec fn Pool.keeps_routes(
   self,
   end: NodeId,
@@ -89,9 +104,11 @@ pub spec fn Pool.keeps_routes(
 
   claim if result {
     @best_route(end).words() == without_first(was.best_route(old_end).words(), erased)
+      and @best_route(end).stamps() == without_first(was.best_route(old_end).stamps(), erased)
   }
 
   @best_route(end).words() == without_first(was.best_route(old_end).words(), erased)
+    and @best_route(end).stamps() == without_first(was.best_route(old_end).stamps(), erased)
     and every route: Route {
       if was.is_within(route, old_end, margin) {
         @offers(without_first(route.words(), erased), end, was.detour(route))

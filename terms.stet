@@ -55,6 +55,19 @@ pub spec fn Lattice.pending(self, candidate: Candidate) -> [Word] {
   @unreleased(@pool.best_route(slot.node))
 }
 
+// What `pending_stamps` returns.
+pub spec fn Lattice.stamps(self, candidate: Candidate) -> [Time] {
+  slot = @candidates.get(candidate) else return []
+  without_first(@pool.best_route(slot.node).stamps(), @repeated_words)
+}
+
+// No stamp is earlier than the one before it, or later than the clock.
+pub spec fn are_in_order(stamps: [Time], clock: Time) -> Bool {
+  every j, stamp in stamps {
+    stamp <= clock and every i in 0..j { stamps[i] <= stamp }
+  }
+}
+
 spec fn Lattice.has_route(self, route: Route, candidate: Candidate) -> Bool {
   @pool.has_route(route) and @candidates.get(candidate)?.node == route.end()
 }
@@ -73,6 +86,7 @@ spec fn Lattice.gains_link(
     and @candidates.get(from)?.node == link.from
     and @candidates.get(to)?.node == link.to
     and link.word == word
+    and link.stamp == before.clock
     and link.score == @pool.score(link.from) + cost
 }
 
@@ -82,11 +96,14 @@ pub spec fn Lattice.has_same_score(self, before: Lattice, candidate: Candidate) 
   @score(candidate) returns now and now == score
 }
 
-// Every other candidate is current just if it was before, with the same score and pending words.
+// Every other candidate is current just if it was before, with the same score, pending words and
+// stamps.
 spec fn Lattice.leaves_others_alone(self, before: Lattice, except: Candidate) -> Bool {
   @repeated_words == before.repeated_words and every other: Candidate {
     if other != except {
-      @has_same_score(before, other) and @pending(other) == before.pending(other)
+      @has_same_score(before, other)
+        and @pending(other) == before.pending(other)
+        and @stamps(other) == before.stamps(other)
     }
   }
 }
@@ -97,11 +114,22 @@ pub spec fn Lattice.has_same_candidates(self, before: Lattice) -> Bool {
     and every candidate: Candidate { @has_same_score(before, candidate) }
 }
 
-// Each candidate's pending words began with the released ones, and are now all the rest.
+// Each candidate's pending words began with the released ones, and are now all the rest, with the
+// stamps that they had.
 pub spec fn Lattice.keeps_cheapest_words(self, before: Lattice, released: [Word]) -> Bool {
   every candidate: Candidate {
-    if before.has(candidate) { before.pending(candidate) == released + @pending(candidate) }
+    if before.has(candidate) { @keeps_words_of(candidate, before, released) }
   }
+}
+
+pub spec fn Lattice.keeps_words_of(
+  self,
+  candidate: Candidate,
+  before: Lattice,
+  released: [Word],
+) -> Bool {
+  before.pending(candidate) == released + @pending(candidate)
+    and before.stamps(candidate)[released.size..] == @stamps(candidate)
 }
 
 // Each route that was within the margin of its candidate's score began with the released words. A

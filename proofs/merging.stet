@@ -53,7 +53,7 @@ proof fn bypassing_keeps_route(bypass: Bypass, route: Route) {
   require bypass.is_valid(), bypass.was.has_route(route)
 
   claim bypass.now.is_within(bypass.apply(route), end, bypass.was.detour(route))
-  claim bypass.apply(route).words() == route.words()
+  claim bypass.apply(route).words() == route.words(), bypass.apply(route).stamps() == route.stamps()
 
   if route is :step(before, _) { bypassing_keeps_route(bypass, before) }
 }
@@ -91,7 +91,7 @@ proof fn merging_keeps_route(bypass: Bypass, now: Pool, new_ids: [NodeId], route
   require bypass.was.has_route(route), bypass.is_needed[route.end()]
 
   claim now.is_within(after, new_ids[route.end()], bypass.was.detour(route))
-  claim after.words() == route.words()
+  claim after.words() == route.words(), after.stamps() == route.stamps()
 
   bypassing_keeps_route(bypass, route)
   merging_spares_route(bypass, now, new_ids, route)
@@ -110,7 +110,8 @@ proof fn merging_keeps_node(
   claim now.keeps_routes(new_ids[end], bypass.was, end, margin, erased: 0)
 
   was = bypass.was
-  prove now.best_route(new_ids[end]).words() == was.best_route(end).words() by {
+  prove now.best_route(new_ids[end]).words() == was.best_route(end).words()
+      and now.best_route(new_ids[end]).stamps() == was.best_route(end).stamps() by {
     bypassing_keeps_best_route(bypass, end)
     pool.compaction_keeps_best_route(bypass.now, now, bypass.kept, new_ids, end)
     merging_keeps_route(bypass, now, new_ids, was.best_route(end))

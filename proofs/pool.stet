@@ -87,6 +87,7 @@ pub proof fn compaction_keeps_route(
   require was.is_spared(route, kept, new_ids)
   claim now.is_within(route.renumbered(new_ids), new_ids[route.end()], was.detour(route))
   claim route.renumbered(new_ids).words() == route.words()
+  claim route.renumbered(new_ids).stamps() == route.stamps()
 
   if route is :step(before, link) and new_ids[link.to] != origin {
     compaction_keeps_route(was, now, kept, new_ids, before)

@@ -104,6 +104,7 @@ proof fn settling_keeps_best_route(
   require every node in 1..was.node_count { kept.has(was.best_link(u32(node))) }
   decreases if end == origin { 0 } else { was.best_link(end) + 1 }
   claim now.best_route(new_ids[end]).words() == was.best_route(end).words()
+  claim now.best_route(new_ids[end]).stamps() == was.best_route(end).stamps()
   claim now.keeps_routes(new_ids[end], was, end, only_the_cheapest, erased: 0)
 
   if end != origin {

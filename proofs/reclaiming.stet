@@ -56,6 +56,7 @@ proof fn erasing_keeps_route(erasure: Erasure, route: Route) {
   require erasure.is_valid(), erasure.was.has_route(route)
   claim erasure.now.is_within(erasure.apply(route), route.end(), erasure.was.detour(route))
   claim erasure.apply(route).words() == without_first(route.words(), erasure.aligned)
+  claim erasure.apply(route).stamps() == without_first(route.stamps(), erasure.aligned)
 
   if route is :step(before, link) {
     erasing_keeps_route(erasure, before)
@@ -98,7 +99,9 @@ proof fn reclaiming_keeps_node(
 
   was = erasure.was
   prove now.best_route(new_ids[end]).words()
-      == without_first(was.best_route(end).words(), erasure.aligned) by {
+        == without_first(was.best_route(end).words(), erasure.aligned)
+      and now.best_route(new_ids[end]).stamps()
+        == without_first(was.best_route(end).stamps(), erasure.aligned) by {
     erasing_keeps_best_route(erasure, end)
     pool.compaction_keeps_best_route(erasure.now, now, erasure.kept, new_ids, end)
     reclaiming_keeps_route(erasure, now, new_ids, was.best_route(end))
@@ -121,6 +124,7 @@ proof fn reclaiming_keeps_route(erasure: Erasure, now: Pool, new_ids: [NodeId], 
 
   claim now.is_within(after, new_ids[route.end()], erasure.was.detour(route))
   claim after.words() == without_first(route.words(), erasure.aligned)
+  claim after.stamps() == without_first(route.stamps(), erasure.aligned)
 
   erasing_keeps_route(erasure, route)
   reclaiming_spares_route(erasure, now, new_ids, route)
