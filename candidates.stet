@@ -140,6 +140,11 @@ pub fn Candidates.min_by(self, key: fn(NodeId) -> Int) -> Candidate? {
       if @slots[i].is_current() { best is not none and lowest.0 <= key(@slots[i].node) }
     }
 
+    invariant if best is some(found) { found.serial == lowest.1 }
+    invariant every i in 0..index {
+      if @slots[i].is_current() and key(@slots[i].node) == lowest.0 { lowest.1 <= @slots[i].serial }
+    }
+
     if slot.serial == vacant_serial { continue }
     rank = (key(slot.node), slot.serial)
     if best is none or rank < lowest {
@@ -164,6 +169,8 @@ pub fn Candidates.renumber_nodes(edit self, new_ids: [NodeId]) {
     if slot.serial != vacant_serial { slot.node = new_ids[slot.node] }
   }
 }
+
+pub spec fn Candidate.is_older_than(self, other: Candidate) -> Bool { @serial < other.serial }
 
 pub spec fn Slot.is_current(self) -> Bool { @serial != vacant_serial }
 

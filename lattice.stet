@@ -10,7 +10,7 @@ import ./agreement { all_begin_with, needed_links_lead_on, share_at_most }
 import ./candidates { Candidates }
 import ./collector { Collector, keeps_routes }
 import ./pool { NodeId, Pool, Route, as_stamps, as_words, without_first }
-import ./transcript { Transcript }
+import ./transcript { Transcript, are_timed, rise_between }
 
 pub type Candidate = candidates.Candidate
 pub type Margin = collector.Margin
@@ -96,6 +96,7 @@ pub fn Lattice.new(
   claim result.link_count() == 0, result.candidate_count() == 1
   claim result.score(result.start) == 0, result.pending(result.start).is_empty()
   claim not result.is_extended(result.start), result.clock == 0
+  claim result.released_times().is_empty(), result.last_time() == 0
 
   var table = Candidates(max_candidates, lattice_id: u32(id))
   start = table.add(pool.origin)
@@ -255,7 +256,9 @@ fn Lattice.collect(edit self) -> (Size, Size) {
 
   claim if result.0 <= result.1 {
     released = @collector.words()[result.0..result.1]
-    @keeps_cheapest_words(old self, released) and @keeps_close_routes(old self, released)
+    @keeps_cheapest_words(old self, released)
+      and @keeps_close_routes(old self, released)
+      and @has_timed_by_best(released, old self)
   }
 
   // This comes first, since a released word's link may be freed, and its stamp with it.
@@ -319,6 +322,7 @@ fn Lattice.drop_rivals(edit self) {
   claim @has_same_candidates(old self),
     @keeps_cheapest_words(old self, released: []),
     @has_no_rivals()
+  claim @has_same_best(old self)
 
   @collector.drop_rivals(edit @pool, edit @candidates)
 }
@@ -388,7 +392,7 @@ pub fn Lattice.pending_stamps(self, candidate: Candidate) -> List<Time> fails Re
 
 // The candidate with the lowest score, or the oldest of them if there's a tie.
 pub fn Lattice.best(self) -> Candidate {
-  claim @has(result)
+  claim @has(result), @is_best(result)
   claim every other: Candidate {
     if @has(other) { @score(result) <= @score(other) }
   }

@@ -2,6 +2,7 @@
 // series of calls.
 
 import ./lattice { Candidate, Lattice, Time, Word, one_route_takes_one_link }
+import ./transcript { rise_between }
 
 // The words that a call returned. A real copy of them would allocate.
 pub type Released = ProofOnly<List<Word>>
@@ -16,6 +17,7 @@ pub fn sweep(edit lattice: Lattice) -> Released {
   claim lattice.has_same_candidates(old lattice)
   claim lattice.keeps_cheapest_words(old lattice, released: result)
   claim lattice.keeps_close_routes(old lattice, released: result)
+  claim lattice.has_timed_by_best(result, old lattice)
   claim lattice.needs_every_link(), lattice.has_nothing_to_release(), lattice.has_merged_silences()
 
   words = lattice.sweep()
@@ -29,6 +31,7 @@ pub fn settle(edit lattice: Lattice) -> Released {
   claim lattice.keeps_cheapest_words(old lattice, released: result)
   claim lattice.needs_every_link(), lattice.has_nothing_to_release(), lattice.has_merged_silences()
   claim lattice.has_no_rivals(), lattice.has_few_silent_links()
+  claim lattice.has_timed_by_best(result, old lattice)
 
   words = lattice.settle()
   proof_only(words)
@@ -46,6 +49,7 @@ pub fn commit(edit lattice: Lattice, candidate: Candidate) -> Released {
   claim if succeeds { lattice.score(candidate) == (old lattice).score(candidate) }
   claim if succeeds {
     lattice.keeps_words_of(candidate, old lattice, released: result)
+      and lattice.has_timed(result, old lattice, candidate)
   }
 
   claim if succeeds {
@@ -116,6 +120,15 @@ fn make_call(edit lattice: Lattice, call: Call) -> Released {
     }
   }
 
+  claim if call.releases_words(old lattice) {
+    lattice.released_times().size == result.size
+      and rise_between((old lattice).last_time(), lattice.released_times(), lattice.last_time())
+  } else {
+    result.is_empty()
+      and lattice.released_times() == (old lattice).released_times()
+      and lattice.last_time() == (old lattice).last_time()
+  }
+
   match call {
     :extend(from, word, cost) => _ = lattice.extend(from, word, cost) catch _ {
       return proof_only([])
@@ -155,6 +168,35 @@ pub fn never_retracts(edit lattice: Lattice, calls: [Call]) -> Released {
   }
 
   released
+}
+
+// Over any calls, there's one time for each released word, and none is before an earlier word's.
+pub fn never_runs_backward(
+  edit lattice: Lattice,
+  calls: [Call],
+) -> (Released, ProofOnly<List<Time>>) {
+  claim result.0.size == result.1.size
+  claim rise_between((old lattice).last_time(), result.1, lattice.last_time())
+
+  var released: Released = proof_only([]), times: ProofOnly<List<Time>> = proof_only([])
+  for call in calls {
+    invariant released.size == times.size
+    invariant rise_between((old lattice).last_time(), times, lattice.last_time())
+
+    spec has_new_times = call.releases_words(lattice)
+    words = make_call(edit lattice, call)
+    released = proof_only(released + words)
+    times = proof_only(if has_new_times { times + lattice.released_times() } else { times })
+  }
+
+  (released, times)
+}
+
+pub fn released_times(lattice: Lattice) -> ProofOnly<List<Time>> {
+  claim never allocates
+
+  times = lattice.released_times()
+  proof_only(times)
 }
 
 // A join that's beyond the margin stores nothing, which would lose a good route if its source could
@@ -225,6 +267,11 @@ spec fn Call.candidates(self) -> [Candidate] {
     :join(from, to, _, _) => [from, to]
     :sweep | :settle | :set_clock(_) => []
   }
+}
+
+// It's a call that returns words, and this lattice accepts it.
+spec fn Call.releases_words(self, lattice: Lattice) -> Bool {
+  self is :sweep | :settle or (self is :commit(candidate) and lattice.has(candidate))
 }
 
 spec fn Call.links_from(self, candidate: Candidate) -> Bool {

@@ -168,6 +168,37 @@ pub spec fn Lattice.has_cheapest_route(self, candidate: Candidate) -> Bool {
   }
 }
 
+// Every other candidate is dearer than this one, or as cheap and newer.
+pub spec fn Lattice.is_best(self, candidate: Candidate) -> Bool {
+  slot = @candidates.get(candidate) else return false
+  every other: Candidate {
+    if other != candidate and @candidates.get(other) is some(rival) {
+      gap = @pool.score(rival.node) - @pool.score(slot.node)
+      gap > 0 or (gap == 0 and candidate.is_older_than(other))
+    }
+  }
+}
+
+pub spec fn Lattice.has_same_best(self, before: Lattice) -> Bool {
+  every candidate: Candidate { @is_best(candidate) == before.is_best(candidate) }
+}
+
+// The time of the last word that was ever released, or 0.
+pub spec fn Lattice.last_time(self) -> Time { @transcript.last_time }
+
+// Each released word has a time, which goes by its stamp on this candidate's cheapest route.
+pub spec fn Lattice.has_timed(self, released: [Word], before: Lattice, source: Candidate) -> Bool {
+  times = @released_times()
+  times.size == released.size
+    and are_timed(times, before.stamps(source), after: before.last_time())
+    and @last_time() == (times.last() else before.last_time())
+    and rise_between(before.last_time(), times, @last_time())
+}
+
+pub spec fn Lattice.has_timed_by_best(self, released: [Word], before: Lattice) -> Bool {
+  any best: Candidate { before.is_best(best) and @has_timed(released, before, best) }
+}
+
 // Every link is on a route that's within the margin of the best route to the same candidate.
 pub spec fn Lattice.needs_every_link(self) -> Bool { @candidates.need_every_link(@pool, @margin) }
 

@@ -1,7 +1,7 @@
 // The best candidate's words as they stand before a sweep, and the times of those that it releases.
 
 import ./due { Due }
-import ./pool { NodeId, Pool, Time, Word }
+import ./pool { NodeId, Pool, Route, Time, Word }
 
 pub type Transcript {
   words: List<Word>,
@@ -11,6 +11,7 @@ pub type Transcript {
   end_released: Size = 0,
   pub readonly last_time: Time = 0,  // That of the last word ever released.
 }
+  claim @first_released <= @end_released <= @size <= min(@words.size, @times.size)
 
 pub fn Transcript.new(max_links: Size) -> Transcript {
   Transcript { words: List.filled(max_links, Word(0)), times: List.filled(max_links, Time(0)) }
@@ -19,6 +20,7 @@ pub fn Transcript.new(max_links: Size) -> Transcript {
 // Starts again from the cheapest route to a node, with no word released.
 pub fn Transcript.follow(edit self, graph: Pool, end: NodeId) {
   proved require end < graph.node_count
+  claim @follows(graph.best_route(end))
 
   @size = graph.spell_best_route(end, edit @words, edit @times)
   (@first_released, @end_released) = (0, 0)
@@ -35,8 +37,20 @@ pub fn Transcript.due_by(self, deadline: Int, released: Size) -> Due {
 // Gives each of the words in first..end its time.
 pub fn Transcript.release(edit self, first: Size, end: Size) {
   require first <= end <= @size
+  claim @released_times().size == end - first
+  claim are_timed(@released_times(), (old @times)[first..], after: old @last_time)
+  claim @last_time == (@released_times().last() else old @last_time)
+  claim rise_between(old @last_time, @released_times(), @last_time)
 
   for at in first..end {
+    invariant @times.size == old @times.size
+    invariant rise_between(old @last_time, @times[first..at], @last_time)
+    invariant every i in at..@times.size { @times[i] == (old @times)[i] }
+    invariant @last_time == if at == first { old @last_time } else { @times[at - 1] }
+    invariant every i in first..at {
+      @times[i] == max((old @times)[i], if i == first { old @last_time } else { @times[i - 1] })
+    }
+
     @last_time = max(@last_time, @times[at])
     @times[at] = @last_time
   }
@@ -45,3 +59,21 @@ pub fn Transcript.release(edit self, first: Size, end: Size) {
 }
 
 pub fn Transcript.released_times(self) -> [Time] { @times[@first_released..@end_released] }
+
+pub spec fn Transcript.follows(self, route: Route) -> Bool {
+  @words[..@size] == route.words() and @times[..@size] == route.stamps()
+}
+
+// Each time is its word's stamp, or the time before it if that's later.
+pub spec fn are_timed(times: [Time], stamps: [Time], after: Time) -> Bool {
+  times.size <= stamps.size and every at, time in times {
+    time == max(stamps[at], if at == 0 { after } else { times[at - 1] })
+  }
+}
+
+// No time is earlier than one before it, or outside first..=last.
+pub spec fn rise_between(first: Time, times: [Time], last: Time) -> Bool {
+  first <= last and every j, time in times {
+    first <= time <= last and every i in 0..j { times[i] <= time }
+  }
+}
