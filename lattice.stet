@@ -249,6 +249,7 @@ pub fn Lattice.sweep(edit self) -> edit [Word] {
 // newly released words are.
 fn Lattice.collect(edit self) -> (Size, Size) {
   claim result.1 <= @collector.words().size, @has_same_candidates(old self)
+  claim @has_same_best(old self)
   claim @needs_every_link(), @has_nothing_to_release(), @has_merged_silences()
   claim if (old self).has_no_rivals() {
     @has_no_rivals() and @has_few_silent_links() and @repeated_words == 0
@@ -301,9 +302,21 @@ pub fn Lattice.catch_up(edit self, deadline: Int) -> edit [Word] {
 }
 
 fn Lattice.enforce_deadline(edit self, deadline: Int) {
-  @transcript.follow(@pool, @best_node())
+  claim @has_same_best(old self), @keeps_the_rest_intact(old self, released: [])
+  claim every best: Candidate {
+    if (old self).is_best(best) {
+      @keeps_just_those_with((old self).due_words(best, deadline), old self)
+    }
+  }
+
+  end = @best_node()
+  @transcript.follow(@pool, end)
   due = @transcript.due_by(deadline, @repeated_words)
-  prove due.is_said(@pool.best_route(@best_node()).words())
+  prove due.is_said(@pool.best_route(end).words())
+  prove every best: Candidate {
+    if (old self).is_best(best) { due.words == (old self).due_words(best, deadline) }
+  }
+
   @collector.retire_astray(@pool, edit @candidates, due)
   @collector.drop_overdue(edit @pool, edit @candidates, due, @margin)
 }

@@ -1,7 +1,7 @@
 // Claims about the calls that return a place, which can't have claims of their own, and about a
 // series of calls.
 
-import ./lattice { Candidate, Lattice, Time, Word, one_route_takes_one_link }
+import ./lattice { Candidate, Lattice, Time, Word, one_route_takes_one_link, only_one_is_best }
 import ./transcript { rise_between }
 
 // The words that a call returned. A real copy of them would allocate.
@@ -21,6 +21,22 @@ pub fn sweep(edit lattice: Lattice) -> Released {
   claim lattice.needs_every_link(), lattice.has_nothing_to_release(), lattice.has_merged_silences()
 
   words = lattice.sweep()
+  proof_only(words)
+}
+
+pub fn catch_up(edit lattice: Lattice, deadline: Int) -> Released {
+  spec best = (old lattice).best()
+  spec due = (old lattice).due_words(best, deadline)
+
+  claim never allocates
+  claim terminates
+  claim lattice.is_best(best), lattice.keeps_just_those_with(due, old lattice)
+  claim lattice.keeps_the_rest_intact(old lattice, released: result)
+  claim lattice.has_timed(result, old lattice, best)
+  claim lattice.needs_every_link(), lattice.has_nothing_to_release(), lattice.has_merged_silences()
+
+  words = lattice.catch_up(deadline)
+  proof only_one_is_best(old lattice, best)
   proof_only(words)
 }
 
@@ -86,6 +102,7 @@ pub type Call =
   | settle
   | commit(Candidate)
   | set_clock(Time)
+  | catch_up(Int)
 
 // Makes any one call that edits a lattice, and returns the words that it released.
 fn make_call(edit lattice: Lattice, call: Call) -> Released {
@@ -137,6 +154,7 @@ fn make_call(edit lattice: Lattice, call: Call) -> Released {
     :retire(candidate) => lattice.retire(candidate) catch _ {}
     :set_clock(time) => lattice.set_clock(time) catch _ {}
     :sweep => return sweep(edit lattice)
+    :catch_up(deadline) => return catch_up(edit lattice, deadline)
     :settle => return settle(edit lattice)
     :commit(candidate) => return commit(edit lattice, candidate) catch _ { return proof_only([]) }
   }
@@ -257,7 +275,7 @@ pub fn refuses_foreign_candidate(edit lattice: Lattice, other: Lattice, call: Ca
     :retire(candidate) => lattice.retire(candidate)
     :commit(candidate) => _ = lattice.commit(candidate)
     :set_clock(time) => lattice.set_clock(time)
-    :sweep | :settle => {}
+    :sweep | :settle | :catch_up(_) => {}
   }
 }
 
@@ -265,13 +283,13 @@ spec fn Call.candidates(self) -> [Candidate] {
   match self {
     :extend(candidate, _, _) | :retire(candidate) | :commit(candidate) => [candidate]
     :join(from, to, _, _) => [from, to]
-    :sweep | :settle | :set_clock(_) => []
+    :sweep | :settle | :set_clock(_) | :catch_up(_) => []
   }
 }
 
 // It's a call that returns words, and this lattice accepts it.
 spec fn Call.releases_words(self, lattice: Lattice) -> Bool {
-  self is :sweep | :settle or (self is :commit(candidate) and lattice.has(candidate))
+  self is :sweep | :settle | :catch_up(_) or (self is :commit(candidate) and lattice.has(candidate))
 }
 
 spec fn Call.links_from(self, candidate: Candidate) -> Bool {

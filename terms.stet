@@ -183,6 +183,32 @@ pub spec fn Lattice.has_same_best(self, before: Lattice) -> Bool {
   every candidate: Candidate { @is_best(candidate) == before.is_best(candidate) }
 }
 
+// Those of the best candidate's pending words that are stamped at or before the deadline.
+pub spec fn Lattice.due_words(self, best: Candidate, deadline: Int) -> [Word] {
+  claim every at, stamp in @stamps(best) { (stamp <= deadline) == (at < result.size) }
+
+  @pending(best)[..@stamps(best).find_where(stamp => stamp > deadline) else @stamps(best).size]
+}
+
+// Just those candidates are left whose pending words began with the due ones.
+pub spec fn Lattice.keeps_just_those_with(self, due: [Word], before: Lattice) -> Bool {
+  every candidate: Candidate {
+    @has(candidate) == (before.has(candidate) and due.is_prefix_of(before.pending(candidate)))
+  }
+}
+
+// Each candidate that's left is as it was, apart from the words that came off its front.
+pub spec fn Lattice.keeps_the_rest_intact(self, before: Lattice, released: [Word]) -> Bool {
+  every candidate: Candidate {
+    @has_issued(candidate) == before.has_issued(candidate)
+      and if @has(candidate) {
+        @has_same_score(before, candidate)
+          and @keeps_words_of(candidate, before, released)
+          and @is_extended(candidate) == before.is_extended(candidate)
+      }
+  }
+}
+
 // The time of the last word that was ever released, or 0.
 pub spec fn Lattice.last_time(self) -> Time { @transcript.last_time }
 

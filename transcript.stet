@@ -1,7 +1,7 @@
 // The best candidate's words as they stand before a sweep, and the times of those that it releases.
 
 import ./due { Due }
-import ./pool { NodeId, Pool, Route, Time, Word }
+import ./pool { NodeId, Pool, Route, Time, Word, without_first }
 
 pub type Transcript {
   words: List<Word>,
@@ -29,8 +29,24 @@ pub fn Transcript.follow(edit self, graph: Pool, end: NodeId) {
 // The words after the released ones that are stamped at or before a deadline. Stamps never fall
 // along a route, so these come first.
 pub fn Transcript.due_by(self, deadline: Int, released: Size) -> Due {
+  claim result.deadline == deadline, result.released == released
+  claim every route: Route {
+    if @follows(route) {
+      stamps = without_first(route.stamps(), released)
+      result.is_said(route.words())
+        and (every at in 0..result.words.size { stamps[at] <= deadline })
+        and (result.words.size == stamps.size or stamps[result.words.size] > deadline)
+    }
+  }
+
   var end = released
-  while end < @size and @times[end] <= deadline { end += 1 }
+  while end < @size and @times[end] <= deadline {
+    invariant every at in released..end { @times[at] <= deadline }
+    decreases @size - end
+
+    end += 1
+  }
+
   Due { deadline, released, words: @words[released..end] }
 }
 
