@@ -7,7 +7,7 @@ part proofs/forward, proofs/repeats
 
 import ./candidates { Candidates }
 import ./periods { find_period_starts, repeats_from }
-import ./pool { Link, NodeId, Pool, Route, Word, as_words, origin }
+import ./pool { Link, NodeId, Pool, Route, Word, as_words, origin, without_first }
 
 // More words than any route has.
 const unbounded: u32 = 0xffff_ffff
@@ -196,6 +196,13 @@ pub spec fn is_pruned(graph: Pool, ends: Candidates) -> Bool {
 pub spec fn all_begin_with(graph: Pool, ends: Candidates, words: [Word]) -> Bool {
   every route: Route {
     if ends.has_route(graph, route) { words.is_prefix_of(route.words()) }
+  }
+}
+
+// Every route to every candidate says these words next, after its first few.
+pub spec fn all_go_on_with(graph: Pool, ends: Candidates, skipped: Size, words: [Word]) -> Bool {
+  every route: Route {
+    if ends.has_route(graph, route) { words.is_prefix_of(without_first(route.words(), skipped)) }
   }
 }
 

@@ -1,15 +1,16 @@
 // Decides which links to free, and frees them.
 
-part proofs/merging, proofs/pruning, proofs/reclaiming
+part proofs/deadlines, proofs/merging, proofs/pruning, proofs/reclaiming
 
 import ./agreement {
-  Agreement, Surveyor, WordCount, all_begin_with, are_aligned, are_the_shared_words, are_counted,
-  counts_bound_route, is_pruned, share_at_most, needed_links_lead_on,
+  Agreement, Surveyor, WordCount, all_begin_with, all_go_on_with, includes_all_shared, are_aligned,
+  are_the_shared_words, are_counted, counts_bound_route, is_pruned, share_at_most,
+  needed_links_lead_on,
 }
 import ./candidates { Candidates }
-import ./due { Due, Owed, owing_nothing_is_saying_all }
+import ./due { Due, Owed, owing_nothing_is_saying_all, spares_just_those }
 import ./pool {
-  Link, LinkId, NodeId, Pool, Route, Word, is_rising, max_score, origin, without_first,
+  Link, LinkId, NodeId, Pool, Route, Word, is_rising, max_score, as_words, origin, without_first,
 }
 
 pub type Margin = Int where 0 <= it <= max_score
@@ -51,6 +52,7 @@ pub fn Collector.prune(edit self, edit graph: Pool, edit ends: Candidates, margi
   claim ends.need_every_link(graph, margin)
   claim if (old graph).has_no_rivals() { graph.has_no_rivals() }
   claim if ends.count() >= 1 { is_pruned(graph, ends) }
+  claim makes_up_no_route(old graph, old ends, graph, ends)
 
   first_kept = @list_within_margin(graph, ends, margin)
   spec kept = @kept[first_kept..graph.link_count]
@@ -67,6 +69,16 @@ pub fn Collector.prune(edit self, edit graph: Pool, edit ends: Candidates, margi
     kept_link_is_needed(old graph, old ends, graph, ends, kept, new_ids, @node_slack, margin, at)
   }
 
+  proof pruning_makes_up_no_route(
+    old graph,
+    old ends,
+    graph,
+    ends,
+    kept,
+    new_ids,
+    @node_slack,
+    margin,
+  )
   proof needed_links_lead_on(graph, ends, margin)
 }
 
@@ -163,16 +175,24 @@ pub fn Collector.drop_overdue(
 ) {
   proved require ends.fit(graph), due.are_owed(graph, @owed)
   claim keeps_routes(old graph, old ends, graph, ends, only_the_cheapest, erased: 0)
+  claim every route: Route {
+    if graph.has_route(route) {
+      route == graph.best_route(route.end()) or due.is_said(route.words())
+    }
+  }
 
   var kept_count = 0
   for id, link in graph.links() {
     invariant is_rising(@kept[..kept_count])
-    invariant every i in @kept[..kept_count] { i < id and graph.excess(graph.links()[i]) <= margin }
+    invariant every i in @kept[..kept_count] {
+      i < id and graph.excess(graph.links()[i]) <= margin and is_best_or_spared(graph, due, i)
+    }
 
     invariant every i in 0..id {
       if graph.best_link(graph.links()[i].to) == i { @kept[..kept_count].has(u32(i)) }
     }
 
+    proof spares_just_those(due, graph, @owed, link)
     is_close = link.score - graph.score(link.to) <= margin
     @kept[kept_count] = u32(id)
     kept_count += Int(graph.best_link(link.to) == id or (is_close and due.spares(link, @owed)))
@@ -185,6 +205,14 @@ pub fn Collector.drop_overdue(
     }
   } by {
     settling_keeps_best_route(old graph, graph, @kept[..kept_count], new_ids, slot.node)
+  }
+
+  prove every route: Route {
+    if graph.has_route(route) {
+      route == graph.best_route(route.end()) or due.is_said(route.words())
+    }
+  } by {
+    detours_say_due_words(old graph, graph, @kept[..kept_count], new_ids, due, route)
   }
 }
 
@@ -206,7 +234,7 @@ pub fn Collector.reclaim(edit self, edit graph: Pool, edit ends: Candidates) -> 
   claim every link in graph.links() { graph.excess(link) <= max_score }
   claim if (old graph).has_no_rivals() { graph.has_no_rivals() and result.aligned == result.shared }
   claim result.aligned <= result.shared <= @words().size
-  claim all_begin_with(old graph, old ends, @words()[..result.shared])
+  claim are_the_shared_words(old graph, old ends, @words()[..result.shared])
   claim share_at_most(graph, ends, result.shared - result.aligned)
 
   agreement = @surveyor.survey(graph, ends)
@@ -453,6 +481,22 @@ pub spec fn keeps_routes(
   keeps_scores(was, old_ends, now, ends) and every index, slot in ends.slots {
     if slot.is_current() {
       now.keeps_routes(slot.node, was, old_ends.slots[index].node, margin, erased)
+    }
+  }
+}
+
+// Each route to a candidate says what some route to it did before, and is no cheaper.
+pub spec fn makes_up_no_route(
+  was: Pool,
+  old_ends: Candidates,
+  now: Pool,
+  ends: Candidates,
+) -> Bool {
+  ends.are_same_as(old_ends) and every index, slot in ends.slots {
+    every route: Route {
+      if slot.is_current() and now.has_route(route) and route.end() == slot.node {
+        was.offers(route.words(), old_ends.slots[index].node, now.detour(route))
+      }
     }
   }
 }

@@ -6,7 +6,7 @@ pub module
 
 part terms, proofs/lattice
 
-import ./agreement { all_begin_with, needed_links_lead_on, share_at_most }
+import ./agreement { all_begin_with, all_go_on_with, needed_links_lead_on, share_at_most }
 import ./candidates { Candidates }
 import ./collector { Collector, keeps_routes }
 import ./pool { NodeId, Pool, Route, as_stamps, as_words, without_first }
@@ -262,6 +262,12 @@ fn Lattice.collect(edit self) -> (Size, Size) {
       and @has_timed_by_best(released, old self)
   }
 
+  claim every words: List<Word> {
+    if result.0 <= result.1 and (old self).agrees_on(words) {
+      words.is_prefix_of(@collector.words()[result.0..result.1])
+    }
+  }
+
   // This comes first, since a released word's link may be freed, and its stamp with it.
   @transcript.follow(@pool, @best_node())
   @collector.prune(edit @pool, edit @candidates, @margin)
@@ -280,6 +286,22 @@ fn Lattice.collect(edit self) -> (Size, Size) {
     pruned, pruned_ends, @pool, @candidates, @margin, shared, agreement.aligned,
   )
   proof sweep_keeps_routes(old self, pruned, pruned_ends, self, shared, agreement.aligned)
+  prove every words: List<Word> {
+    if first_new <= shared.size and (old self).agrees_on(words) {
+      words.is_prefix_of(shared[first_new..])
+    }
+  } by {
+    collector.shared_words_include(
+      old @pool,
+      old @candidates,
+      pruned,
+      pruned_ends,
+      shared,
+      first_new,
+      words,
+    )
+  }
+
   prove if @has_no_rivals() { @has_few_silent_links() } by {
     needed_links_lead_on(@pool, @candidates, @margin)
     candidates.tree_has_few_silences(@candidates, @pool)
@@ -305,7 +327,8 @@ fn Lattice.enforce_deadline(edit self, deadline: Int) {
   claim @has_same_best(old self), @keeps_the_rest_intact(old self, released: [])
   claim every best: Candidate {
     if (old self).is_best(best) {
-      @keeps_just_those_with((old self).due_words(best, deadline), old self)
+      due = (old self).due_words(best, deadline)
+      @keeps_just_those_with(due, old self) and @agrees_on(due)
     }
   }
 

@@ -30,6 +30,7 @@ pub fn catch_up(edit lattice: Lattice, deadline: Int) -> Released {
 
   claim never allocates
   claim terminates
+  claim due.is_prefix_of(result), every stamp in lattice.stamps(best) { stamp > deadline }
   claim lattice.is_best(best), lattice.keeps_just_those_with(due, old lattice)
   claim lattice.keeps_the_rest_intact(old lattice, released: result)
   claim lattice.has_timed(result, old lattice, best)

@@ -233,6 +233,11 @@ pub spec fn Lattice.has_nothing_to_release(self) -> Bool {
   share_at_most(@pool, @candidates, @repeated_words)
 }
 
+// Every route to every candidate says these words next.
+pub spec fn Lattice.agrees_on(self, words: [Word]) -> Bool {
+  words.size < 1 << 32 and all_go_on_with(@pool, @candidates, @repeated_words, words)
+}
+
 // No two silent links in a row are left to merge.
 pub spec fn Lattice.has_merged_silences(self) -> Bool { @candidates.have_merged_silences(@pool) }
 

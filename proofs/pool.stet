@@ -164,3 +164,42 @@ pub proof fn wordless_route_is_silent(route: Route, link: Link) {
 
   if route is :step(before, last) and last != link { wordless_route_is_silent(before, link) }
 }
+
+// If each link that's kept can still be reached, every route that's left was there before.
+pub proof fn compaction_makes_up_no_route(
+  was: Pool,
+  now: Pool,
+  kept: [LinkId],
+  new_ids: [NodeId],
+  end: NodeId,
+  route: Route,
+) {
+  require now.is_compacted(was, kept, new_ids), now.has_route(route)
+  require every id in kept {
+    from = was.link_slots[id].from
+    from == origin or new_ids[from] != origin
+  }
+
+  require end < was.node_count, new_ids[end] == route.end(), end == origin or new_ids[end] != origin
+  claim was.offers(route.words(), end, now.detour(route))
+
+  :step(before, last) = route else {
+    prove was.is_within(:empty, end, 0)
+    return
+  }
+
+  prove every at, moved in now.links() {
+    if moved == last { was.offers(route.words(), end, now.detour(route)) }
+  } by {
+    link = was.link_slots[kept[at]]
+    compaction_makes_up_no_route(was, now, kept, new_ids, link.from, before)
+    prove every earlier: Route {
+      if was.is_within(earlier, link.from, now.detour(before))
+          and earlier.words() == before.words() {
+        was.offers(route.words(), end, now.detour(route))
+      }
+    } by {
+      prove was.is_within(:step(earlier, link), end, now.detour(route))
+    }
+  }
+}

@@ -195,3 +195,38 @@ proof fn kept_link_is_needed(
     pool.compaction_keeps_route(was, now, kept, new_ids, route)
   }
 }
+
+proof fn pruning_makes_up_no_route(
+  was: Pool,
+  old_ends: Candidates,
+  now: Pool,
+  ends: Candidates,
+  kept: [LinkId],
+  new_ids: [NodeId],
+  node_slack: [Slack],
+  margin: Int,
+) {
+  require now.is_compacted(was, kept, new_ids), ends.is_renumbered(old_ends, new_ids)
+  require lists_within_margin(kept, was, node_slack, margin, 0), old_ends.fit(was), margin >= 0
+  require every slot in old_ends.slots {
+    if slot.is_current() { node_slack[slot.node] == 0 }
+  }
+
+  claim makes_up_no_route(was, old_ends, now, ends)
+
+  prove every node in 1..was.node_count {
+    if node_slack[node] <= margin { new_ids[node] != origin }
+  } by {
+    prove kept.has(was.best_link(u32(node)))
+  }
+
+  prove every index, slot in ends.slots {
+    every route: Route {
+      if slot.is_current() and now.has_route(route) and route.end() == slot.node {
+        was.offers(route.words(), old_ends.slots[index].node, now.detour(route))
+      }
+    }
+  } by {
+    pool.compaction_makes_up_no_route(was, now, kept, new_ids, old_ends.slots[index].node, route)
+  }
+}
