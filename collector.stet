@@ -181,6 +181,8 @@ pub fn Collector.drop_overdue(
     }
   }
 
+  claim keeps_spared_routes(old graph, old ends, graph, ends, due, margin)
+
   var kept_count = 0
   for id, link in graph.links() {
     invariant is_rising(@kept[..kept_count])
@@ -190,6 +192,13 @@ pub fn Collector.drop_overdue(
 
     invariant every i in 0..id {
       if graph.best_link(graph.links()[i].to) == i { @kept[..kept_count].has(u32(i)) }
+    }
+
+    invariant every i in 0..id {
+      rival = graph.links()[i]
+      if due.should_spare(graph, rival) and graph.excess(rival) <= margin {
+        @kept[..kept_count].has(u32(i))
+      }
     }
 
     proof spares_just_those(due, graph, @owed, link)
@@ -213,6 +222,17 @@ pub fn Collector.drop_overdue(
     }
   } by {
     detours_say_due_words(old graph, graph, @kept[..kept_count], new_ids, due, route)
+  }
+
+  prove keeps_spared_routes(old graph, old ends, graph, ends, due, margin) by {
+    prove every route: Route {
+      if (old graph).is_within(route, route.end(), margin) and due.spares_route(old graph, route) {
+        graph.offers(route.words(), new_ids[route.end()], (old graph).detour(route))
+      }
+    } by {
+      deadline_spares_route(old graph, graph, @kept[..kept_count], new_ids, due, margin, route)
+      pool.compaction_keeps_route(old graph, graph, @kept[..kept_count], new_ids, route)
+    }
   }
 }
 
@@ -496,6 +516,26 @@ pub spec fn makes_up_no_route(
     every route: Route {
       if slot.is_current() and now.has_route(route) and route.end() == slot.node {
         was.offers(route.words(), old_ends.slots[index].node, now.detour(route))
+      }
+    }
+  }
+}
+
+// Each candidate has a route that's no worse for each that was within the margin and is spared.
+pub spec fn keeps_spared_routes(
+  was: Pool,
+  old_ends: Candidates,
+  now: Pool,
+  ends: Candidates,
+  due: Due,
+  margin: Int,
+) -> Bool {
+  ends.are_same_as(old_ends) and every index, slot in ends.slots {
+    every route: Route {
+      if slot.is_current()
+          and was.is_within(route, old_ends.slots[index].node, margin)
+          and due.spares_route(was, route) {
+        now.offers(route.words(), slot.node, was.detour(route))
       }
     }
   }

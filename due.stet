@@ -1,6 +1,6 @@
 // Finds which cheapest routes begin with the words that are due, in one pass for all of them.
 
-import ./pool { Link, Pool, Word, as_words, origin, without_first }
+import ./pool { Link, Pool, Route, Word, as_words, origin, without_first }
 
 // What a deadline asks of a route. It has to say `words` next, after those already `released`.
 pub data Due { deadline: Int, released: Size, words: [Word] }
@@ -71,6 +71,14 @@ pub proof fn owing_nothing_is_saying_all(due: Due, owed: Owed, said: [Word]) {
 // The link is later than the deadline, and the cheapest route that ends with it has the due words.
 pub spec fn Due.should_spare(self, graph: Pool, link: Link) -> Bool {
   link.stamp > @deadline and @is_said(graph.best_route(link.from).words() + as_words(link.word))
+}
+
+// Each of the route's links is the best into its node, or should be spared.
+pub spec fn Due.spares_route(self, graph: Pool, route: Route) -> Bool {
+  :step(before, link) = route else return true
+  @spares_route(graph, before)
+    and (graph.best_route(link.to) == :step(graph.best_route(link.from), link)
+      or @should_spare(graph, link))
 }
 
 pub proof fn spares_just_those(due: Due, graph: Pool, owed: [Owed], link: Link) {

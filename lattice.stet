@@ -9,6 +9,7 @@ part terms, proofs/lattice
 import ./agreement { all_begin_with, all_go_on_with, needed_links_lead_on, share_at_most }
 import ./candidates { Candidates }
 import ./collector { Collector, keeps_routes }
+import ./due { Due }
 import ./pool { NodeId, Pool, Route, as_stamps, as_words, without_first }
 import ./transcript { Transcript, are_timed, rise_between }
 
@@ -328,7 +329,9 @@ fn Lattice.enforce_deadline(edit self, deadline: Int) {
   claim every best: Candidate {
     if (old self).is_best(best) {
       due = (old self).due_words(best, deadline)
-      @keeps_just_those_with(due, old self) and @agrees_on(due)
+      @keeps_just_those_with(due, old self)
+        and @agrees_on(due)
+        and @keeps_newer_routes(old self, deadline, due, released: [])
     }
   }
 
@@ -342,6 +345,15 @@ fn Lattice.enforce_deadline(edit self, deadline: Int) {
 
   @collector.retire_astray(@pool, edit @candidates, due)
   @collector.drop_overdue(edit @pool, edit @candidates, due, @margin)
+  prove @keeps_newer_routes(old self, deadline, due.words, released: []) by {
+    prove every route: Route {
+      if (old self).spares(route, deadline, due.words) { due.spares_route(old @pool, route) }
+    } by {
+      sparing_is_the_same(old self, due, route)
+    }
+  }
+
+  proof best_stays_best(old self, self, (old self).best())
 }
 
 // Keeps only the cheapest route to each candidate, whatever the margin, and then sweeps.

@@ -33,6 +33,7 @@ pub fn catch_up(edit lattice: Lattice, deadline: Int) -> Released {
   claim due.is_prefix_of(result), every stamp in lattice.stamps(best) { stamp > deadline }
   claim lattice.is_best(best), lattice.keeps_just_those_with(due, old lattice)
   claim lattice.keeps_the_rest_intact(old lattice, released: result)
+  claim lattice.keeps_newer_routes(old lattice, deadline, due, released: result)
   claim lattice.has_timed(result, old lattice, best)
   claim lattice.needs_every_link(), lattice.has_nothing_to_release(), lattice.has_merged_silences()
 

@@ -146,6 +146,37 @@ pub spec fn Lattice.keeps_close_routes(self, before: Lattice, released: [Word]) 
   }
 }
 
+// The same holds for the candidates that a catch-up leaves, of each route whose rivals were all
+// later than the deadline, and had all the due words on their cheapest routes.
+pub spec fn Lattice.keeps_newer_routes(
+  self,
+  before: Lattice,
+  deadline: Int,
+  due: [Word],
+  released: [Word],
+) -> Bool {
+  every candidate: Candidate {
+    every route: Route {
+      if @has(candidate)
+          and before.has_route(route, candidate)
+          and before.pool.detour(route) <= before.margin
+          and before.spares(route, deadline, due) {
+        @offers(candidate, released, before.unreleased(route), before.pool.cost(route))
+      }
+    }
+  }
+}
+
+spec fn Lattice.spares(self, route: Route, deadline: Int, due: [Word]) -> Bool {
+  :step(before, link) = route else return true
+  cheapest: Route = :step(@pool.best_route(link.from), link)
+  is_rival = cheapest != @pool.best_route(link.to)
+  @spares(before, deadline, due)
+    and if is_rival {
+      link.stamp > deadline and due.is_prefix_of(@unreleased(cheapest))
+    }
+}
+
 spec fn Lattice.offers(
   self,
   candidate: Candidate,

@@ -1,5 +1,5 @@
 // Why every route says the due words once the overdue rivals are gone, and so a sweep releases
-// them.
+// them. And why the later rivals that say them stay.
 
 part of collector
 
@@ -30,6 +30,30 @@ proof fn detours_say_due_words(
     }
   } by {
     settling_keeps_best_route(was, now, kept, new_ids, was.links()[kept[at]].from)
+  }
+}
+
+proof fn deadline_spares_route(
+  was: Pool,
+  now: Pool,
+  kept: [LinkId],
+  new_ids: [NodeId],
+  due: Due,
+  margin: Int,
+  route: Route,
+) {
+  require now.is_compacted(was, kept, new_ids)
+  require every node in 1..was.node_count { kept.has(was.best_link(u32(node))) }
+  require every id, link in was.links() {
+    if due.should_spare(was, link) and was.excess(link) <= margin { kept.has(u32(id)) }
+  }
+
+  require was.has_route(route), was.detour(route) <= margin, due.spares_route(was, route)
+  claim was.is_spared(route, kept, new_ids)
+
+  if route is :step(before, link) {
+    deadline_spares_route(was, now, kept, new_ids, due, margin, before)
+    prove kept.has(was.best_link(link.to))
   }
 }
 

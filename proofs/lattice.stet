@@ -137,3 +137,24 @@ pub proof fn only_one_is_best(lattice: Lattice, best: Candidate) {
   require lattice.is_best(best)
   claim every other: Candidate { lattice.is_best(other) == (other == best) }
 }
+
+proof fn best_stays_best(was: Lattice, now: Lattice, best: Candidate) {
+  require was.is_best(best), now.has(best)
+  require every candidate: Candidate {
+    if now.has(candidate) { now.has_same_score(was, candidate) }
+  }
+
+  claim now.has_same_best(was)
+
+  prove now.is_best(best)
+
+  only_one_is_best(was, best)
+  only_one_is_best(now, best)
+}
+
+proof fn sparing_is_the_same(lattice: Lattice, due: Due, route: Route) {
+  require due.released == lattice.repeated_words, lattice.spares(route, due.deadline, due.words)
+  claim due.spares_route(lattice.pool, route)
+
+  if route is :step(before, _) { sparing_is_the_same(lattice, due, before) }
+}
