@@ -8,7 +8,7 @@ import ./agreement {
   needed_links_lead_on,
 }
 import ./candidates { Candidates }
-import ./due { Due, Owed, owing_nothing_is_saying_all, spares_just_those }
+import ./due { Due, Owed, spares_just_those }
 import ./pool {
   Link, LinkId, NodeId, Pool, Route, Word, is_rising, max_score, as_words, origin, without_first,
 }
@@ -155,12 +155,6 @@ pub fn Collector.retire_astray(edit self, graph: Pool, edit ends: Candidates, du
   }
 
   due.find_owed(graph, edit @owed)
-  prove every node in 0..graph.node_count {
-    (@owed[node] == 0) == due.is_said(graph.best_route(u32(node)).words())
-  } by {
-    owing_nothing_is_saying_all(due, @owed[node], graph.best_route(u32(node)).words())
-  }
-
   ends.retain(node => @owed[node] == 0)
 }
 

@@ -63,11 +63,6 @@ pub spec fn Due.are_owed(self, graph: Pool, owed: [Owed]) -> Bool {
   }
 }
 
-pub proof fn owing_nothing_is_saying_all(due: Due, owed: Owed, said: [Word]) {
-  require due.is_owed(owed, said)
-  claim (owed == 0) == due.is_said(said)
-}
-
 // The link is later than the deadline, and the cheapest route that ends with it has the due words.
 pub spec fn Due.should_spare(self, graph: Pool, link: Link) -> Bool {
   link.stamp > @deadline and @is_said(graph.best_route(link.from).words() + as_words(link.word))
@@ -84,10 +79,4 @@ pub spec fn Due.spares_route(self, graph: Pool, route: Route) -> Bool {
 pub proof fn spares_just_those(due: Due, graph: Pool, owed: [Owed], link: Link) {
   require due.are_owed(graph, owed), link.from < graph.node_count
   claim due.spares(link, owed) == due.should_spare(graph, link)
-
-  owing_nothing_is_saying_all(
-    due,
-    due.owed_after(owed[link.from], link.word),
-    graph.best_route(link.from).words() + as_words(link.word),
-  )
 }

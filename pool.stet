@@ -90,7 +90,6 @@ pub fn Pool.add_node(edit self, from: NodeId, word: Word?, stamp: Time, score: S
   @node_count += 1
   @link_slots[@link_count] = Link { from, to, word, stamp, score }
   @link_count += 1
-  proof growth_keeps_best_routes(old self, self, to)
   to
 }
 

@@ -200,9 +200,6 @@ pub fn never_runs_backward(
 
   var released: Released = proof_only([]), times: ProofOnly<List<Time>> = proof_only([])
   for call in calls {
-    invariant released.size == times.size
-    invariant rise_between((old lattice).last_time(), times, lattice.last_time())
-
     spec has_new_times = call.releases_words(lattice)
     words = make_call(edit lattice, call)
     released = proof_only(released + words)

@@ -41,7 +41,6 @@ pub fn Transcript.due_by(self, deadline: Int, released: Size) -> Due {
 
   var end = released
   while end < @size and @times[end] <= deadline {
-    invariant every at in released..end { @times[at] <= deadline }
     decreases @size - end
 
     end += 1
@@ -59,13 +58,8 @@ pub fn Transcript.release(edit self, first: Size, end: Size) {
   claim rise_between(old @last_time, @released_times(), @last_time)
 
   for at in first..end {
-    invariant @times.size == old @times.size
+    // So a word's time is the latest of its stamp and all the times before it.
     invariant rise_between(old @last_time, @times[first..at], @last_time)
-    invariant every i in at..@times.size { @times[i] == (old @times)[i] }
-    invariant @last_time == if at == first { old @last_time } else { @times[at - 1] }
-    invariant every i in first..at {
-      @times[i] == max((old @times)[i], if i == first { old @last_time } else { @times[i - 1] })
-    }
 
     @last_time = max(@last_time, @times[at])
     @times[at] = @last_time

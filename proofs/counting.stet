@@ -24,7 +24,6 @@ proof fn silence_is_paid_for(ends: Candidates, graph: Pool, node: Int) {
   }
 
   count_range(links, link => link.from == node)
-  count_range(links, link => link.from == node and link.word is not none)
 }
 
 // The items that pass a test, and whose node is before `end`, are those before the last such node

@@ -53,7 +53,6 @@ proof fn deadline_spares_route(
 
   if route is :step(before, link) {
     deadline_spares_route(was, now, kept, new_ids, due, margin, before)
-    prove kept.has(was.best_link(link.to))
   }
 }
 
@@ -77,6 +76,4 @@ pub proof fn shared_words_include(
   } by {
     prove words.is_prefix_of(without_first(route.words(), skipped))
   }
-
-  prove all_begin_with(now, ends, opening)
 }

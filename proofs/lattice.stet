@@ -145,11 +145,6 @@ proof fn best_stays_best(was: Lattice, now: Lattice, best: Candidate) {
   }
 
   claim now.has_same_best(was)
-
-  prove now.is_best(best)
-
-  only_one_is_best(was, best)
-  only_one_is_best(now, best)
 }
 
 proof fn sparing_is_the_same(lattice: Lattice, due: Due, route: Route) {

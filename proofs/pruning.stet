@@ -216,8 +216,6 @@ proof fn pruning_makes_up_no_route(
 
   prove every node in 1..was.node_count {
     if node_slack[node] <= margin { new_ids[node] != origin }
-  } by {
-    prove kept.has(was.best_link(u32(node)))
   }
 
   prove every index, slot in ends.slots {
