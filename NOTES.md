@@ -11,7 +11,7 @@ None.
 4. A released word is never retracted or handed out twice.
 5. Memory is fixed when the lattice is made, and what's dropped or released can be used again.
 6. A call that's refused changes nothing, and a retired candidate is never mistaken for a new one.
-7. A sweep's time grows about in proportion to the links and candidates, whatever the routes say.
+7. A sweep's or a catch-up's time grows about in proportion to the links and candidates, whatever the routes say.
 8. Merging a silence changes no candidate's score or words, and loses no route that's within the margin.
 9. A candidate from a lattice with another id is always refused, and the call changes nothing.
 10. After `commit`, there's always room to extend the candidate that's left.
@@ -20,7 +20,8 @@ None.
     Each keeps its exact score and its cheapest words.
 13. Every released word has one time, and those times never go backward.
 14. The clock never goes backward, and a link's stamp never changes.
-15. `catch_up` allocates nothing, and ends with a sweep, so all that holds after a sweep holds after it.
+15. `catch_up` and `released_times` allocate nothing. A catch-up ends with a sweep of what it leaves, so
+    the rules on released words, retired candidates and merged silences hold after it too.
 
 ## Other rules
 - Routes agree if their words do, even on different links. A link with no word doesn't count.

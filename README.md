@@ -94,14 +94,14 @@ that keep crossing within the margin need `catch_up` or `settle`,** or the pool 
 are pending. After `settle`, the silent links number at most the links with words plus twice the
 candidates, however long the silence was.
 
-The pool takes about 75 bytes a link, all allocated at the start. A sweep's time is in proportion to
-the links in use, plus the most candidates that there have been at once. If routes of different lengths
-rejoin just before a repeated word, it makes a few more passes over the links, and up to 20 for a backlog
-of a million words.
+The pool takes about 100 bytes a link, all allocated at the start. A sweep's or a catch-up's time is in
+proportion to the links in use, plus the most candidates that there have been at once. If routes of
+different lengths rejoin just before a repeated word, it makes a few more passes over the links, and up
+to 20 for a backlog of a million words.
 
-bench/ runs a made-up search with 100 frames a second. Three hours with 4,000 candidates made 8.6
-billion links, held at most 167,000 at once, and took 21 MB. On one core that was 6 ns a link to grow
-and 3 ns to sweep, and the longest sweep took 3 ms.
+bench/ runs a made-up search with 100 frames a second, which sweeps and settles. Three hours with 4,000
+candidates made 8.6 billion links, held at most 167,000 at once, and took 25 MB. On one core that was
+7 ns a link to grow and 3 ns to sweep, and the longest sweep took 3 ms.
 
     stet build bench/main.stet -o tmp/bench && tmp/bench 180 4000
 
@@ -122,18 +122,35 @@ These hold for any margin, costs and capacities, and are about calls that return
 - After a `join`, its source's score never changes, so a link that it left out can't become a good one.
 - For each route that's within the margin of its candidate's score, `sweep` leaves a route to that
   candidate that costs no more and says the same words, apart from those released.
-- After `sweep`, `settle` or `commit`, each link that's left is on a route within the margin.
+- After `sweep`, `catch_up`, `settle` or `commit`, each link that's left is on a route within the margin.
 
 **Released words are never retracted.**
-- What `sweep`, `settle` or `commit` returns comes off the front of every remaining candidate's pending
-  words, and the rest stay as they were. So no word is lost, changed or handed out twice.
+- What `sweep`, `catch_up`, `settle` or `commit` returns comes off the front of every remaining
+  candidate's pending words, and the rest stay as they were. So no word is lost, changed or handed out twice.
 - What `sweep` returns also comes next on every route that was within the margin.
 - Afterward, the remaining routes don't all begin with any word that hasn't been released.
 - `commit` leaves no word pending, and at most one link.
 
+**Catching up meets the deadline.**
+- What `catch_up` returns begins with the due words. The best candidate is still the best, and has no
+  pending word stamped at or before the deadline.
+- It keeps just the candidates whose pending words began with the due words, each with its exact score.
+- Newer disputes keep their margin. Take a route to one of those candidates that was within the margin,
+  and whose rivals all pass step 3 above. A route is left that costs no more and says the same words.
+
+**Captions never run backward.**
+- Only `set_clock` moves the clock. It refuses just an earlier time, and then changes nothing.
+- `extend` and `join` stamp their link with the clock. A candidate has one stamp for each pending word,
+  and they're in order and no later than the clock. Those that stay pending never change, unless a `join`
+  gives it a cheaper route.
+- After `sweep`, `catch_up`, `settle` or `commit`, each word that it returned has one time. That's its stamp
+  on the best or the committed candidate's cheapest route, or the time of the word before if that's later.
+- The times stay until the next of those calls is accepted. Over any series of calls, they never fall.
+
 **A silence takes little room.**
-- After `sweep`, `settle` or `commit`, no two silent links are left in a row, unless the node between them
-  has another link or is a current candidate's. All that's above holds with the merging included.
+- After `sweep`, `catch_up`, `settle` or `commit`, no two silent links are left in a row, unless the node
+  between them has another link or is a current candidate's. All that's above holds with the merging
+  included.
 - After `settle`, each candidate has just one route, and the silent links number at most the links with
   words plus twice the candidates.
 
@@ -148,8 +165,8 @@ These hold for any margin, costs and capacities, and are about calls that return
   `join` is into another candidate that isn't extended.
 - After `commit`, there's always room to extend the candidate that's left.
 - A refused `extend`, `join`, `retire` or `commit` changes nothing.
-- `extend`, `join`, `retire`, `sweep`, `settle` and `commit` never allocate, or change the capacities,
-  the margin or the id. The last three always end.
+- `extend`, `join`, `retire`, `set_clock`, `released_times`, `sweep`, `catch_up`, `settle` and `commit`
+  never allocate, or change the capacities, the margin or the id. The last four always end.
 
 The claims are in lattice.stet and proved.stet, their terms in terms.stet and routes.stet, and the
 lemmas in proofs/. `stet doc FILE --code` prints a file without its proofs.
@@ -161,15 +178,18 @@ finds at least as many shared words as `repeated_words`.
 ## What's only tested
 - That a sweep makes up no rival route, and no lower cost for one, and that `links` and `node_of` report
   what's stored.
-- That a merged link shows the exact sum of its costs, that a link with a word and the links at a fork
-  aren't merged, and that a merge leaves a later tie as it would have been.
+- That `catch_up` drops every rival that step 3 says to, and so keeps the pool small.
+- That a link keeps its stamp if it's silent, or isn't on a candidate's cheapest route.
+- That a merged link shows the exact sum of its costs and its last link's stamp, that a link with a word
+  and the links at a fork aren't merged, and that a merge leaves a later tie as it would have been.
 - That the links of released words are freed, and that `repeated_words` is 0 unless routes of different
   lengths have rejoined.
 - Which other `Refusal` a call fails with, and that a full pool accepts a `join` that's beyond the margin.
 - That `has` and `score` look up the right candidate. The claims are written in terms of them.
 - That `best` chooses the oldest candidate on a tie.
-- That the work of `sweep`, `settle` and `commit` is about in proportion to the links.
+- That the work of `sweep`, `catch_up`, `settle` and `commit` is about in proportion to the links.
 
 tests/ compares the lattice with a model that spells out every route, with costs and margins of up to
 about 2^55. bench/ checks long searches against a plain one, and test/ sweeps backlogs of a million
-words, and a silence of two million frames. The times and the memory above are only measured.
+words, and a silence of two million frames, and catches up with a million candidates. The speeds and the
+memory above are only measured.

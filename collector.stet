@@ -3,9 +3,8 @@
 part proofs/deadlines, proofs/merging, proofs/pruning, proofs/reclaiming
 
 import ./agreement {
-  Agreement, Surveyor, WordCount, all_begin_with, all_go_on_with, includes_all_shared, are_aligned,
-  are_the_shared_words, are_counted, counts_bound_route, is_pruned, share_at_most,
-  needed_links_lead_on,
+  Agreement, Surveyor, WordCount, all_begin_with, all_go_on_with, are_aligned, are_the_shared_words,
+  are_counted, counts_bound_route, is_pruned, share_at_most, needed_links_lead_on,
 }
 import ./candidates { Candidates }
 import ./due { Due, Owed, spares_just_those }

@@ -359,8 +359,9 @@ fn Lattice.enforce_deadline(edit self, deadline: Int) {
 // Keeps only the cheapest route to each candidate, whatever the margin, and then sweeps.
 //
 // Once routes with different words have rejoined, more speech can't change the gap between them. If
-// it's within the margin, `sweep` keeps both, and every later word waits. Call this when words have
-// waited too long or the pool is full. It changes no candidate's score or cheapest words.
+// it's within the margin, `sweep` keeps both, and every later word waits. `catch_up` decides just
+// the old disputes, and this decides them all, as when the pool is full. It changes no candidate's
+// score or cheapest words.
 pub fn Lattice.settle(edit self) -> edit [Word] {
   @drop_rivals()
   @sweep()
