@@ -1,7 +1,13 @@
 # Notes
 
 ## Open questions
-None.
+1. **Which words are due when stamps fall along a route?** A word may be given an earlier time than the
+   word before it, as in stamps [40, 10]. With a deadline of 20, rule 11 needs the second word released,
+   and it can't come out ahead of the first. So both are due, as rule 12 now says, and the first is
+   decided early. The other way is to refuse such a time, which the ticket doesn't ask for.
+2. **May the new refusal break a `match` on every case of `Refusal`?** The ticket asks for a new refusal,
+   and for programs that give no time to compile unchanged. One that lists every case, with no `else`,
+   needs an arm for `:future_time`. Sparing it would take separate calls with another failure type.
 
 ## Rules that must always hold
 1. The cheapest route to every current candidate survives, with its words and its exact score.
@@ -17,11 +23,14 @@ None.
 10. After `commit`, there's always room to extend the candidate that's left.
 11. After `catch_up`, the best candidate has no pending word stamped at or before the deadline.
 12. `catch_up` keeps the best candidate, and every other whose pending words begin with the due words.
-    Each keeps its exact score and its cheapest words.
+    Each keeps its exact score and its cheapest words. The due words are the best candidate's pending
+    words, up to the last one that's stamped at or before the deadline.
 13. Every released word has one time, and those times never go backward.
 14. The clock never goes backward, and a link's stamp never changes.
 15. `catch_up` and `released_times` allocate nothing. A catch-up ends with a sweep of what it leaves, so
     the rules on released words, retired candidates and merged silences hold after it too.
+16. A link that's added with a time is stamped with exactly that time, and any other with the clock.
+17. No stamp is later than the clock.
 
 ## Other rules
 - Routes agree if their words do, even on different links. A link with no word doesn't count.
@@ -29,7 +38,7 @@ None.
 - Of equally cheap links into a candidate, the first that was added is the best. Of equally cheap
   candidates, the oldest is.
 - A `join` that's already beyond the margin succeeds and stores nothing, even if the pool is full. Its
-  source still counts as extended.
+  source still counts as extended. But it's refused like any other if its time is later than the clock.
 - The package never settles or catches up by itself. A `sweep` keeps the margin's promise, and only the
   caller may have a dispute decided, by `catch_up`, `settle` or `commit`.
 - If no word is due, `catch_up` retires nobody and spares every rival that's stamped after the deadline,
