@@ -313,8 +313,8 @@ fn Lattice.collect(edit self) -> (Size, Size) {
 }
 
 // Decides the disputes that are as old as a deadline, such as the clock less two seconds, and then
-// sweeps. The best candidate's pending words that are stamped at or before it are due, and the
-// released words begin with them.
+// sweeps. The best candidate's pending words are due, up to the last that's stamped at or before
+// it, and the released words begin with them.
 //
 // It retires each candidate whose pending words don't begin with the due ones. A rival is any link
 // into a node but the best. One is kept only if it's stamped after the deadline, and the cheapest

@@ -26,27 +26,22 @@ pub fn Transcript.follow(edit self, graph: Pool, end: NodeId) {
   (@first_released, @end_released) = (0, 0)
 }
 
-// The words after the released ones that are stamped at or before a deadline. Stamps never fall
-// along a route, so these come first.
+// The words after the released ones, up to the last that's stamped at or before a deadline. Stamps
+// may fall along a route, so there may be later ones among them.
 pub fn Transcript.due_by(self, deadline: Int, released: Size) -> Due {
   claim result.deadline == deadline, result.released == released
   claim every route: Route {
     if @follows(route) {
       stamps = without_first(route.stamps(), released)
       result.is_said(route.words())
-        and (every at in 0..result.words.size { stamps[at] <= deadline })
-        and (result.words.size == stamps.size or stamps[result.words.size] > deadline)
+        and (result.words.is_empty() or stamps[result.words.size - 1] <= deadline)
+        and every at in result.words.size..stamps.size { stamps[at] > deadline }
     }
   }
 
-  var end = released
-  while end < @size and @times[end] <= deadline {
-    decreases @size - end
-
-    end += 1
-  }
-
-  Due { deadline, released, words: @words[released..end] }
+  last = @times[released..@size].find_last_where(stamp => stamp <= deadline)
+  count = if last is some(at) { at + 1 } else { 0 }
+  Due { deadline, released, words: @words[released..released + count] }
 }
 
 // Gives each of the words in first..end its time.
