@@ -36,6 +36,7 @@ pub type Refusal =
   | score_out_of_range
   | foreign_candidate
   | earlier_time
+  | future_time
 
 Refusal is Shown {
   fn text(self) -> Text {
@@ -48,6 +49,7 @@ Refusal is Shown {
       :score_out_of_range => "the score would be more than 2^60 from zero"
       :foreign_candidate => "the candidate is from a lattice with another id"
       :earlier_time => "the clock can't be set to an earlier time"
+      :future_time => "a link's time can't be later than the clock"
     }
   }
 }
@@ -68,7 +70,7 @@ pub type Lattice {
   // The first candidate, which has no words and a score of 0. Retire it like any other.
   pub readonly start: Candidate,
 
-  // Each link is stamped with this when it's added. Only `set_clock` moves it.
+  // A new link is stamped with this, unless it's given a time. Only `set_clock` moves it.
   pub readonly clock: Time = 0,
 
   // Every route in `links` begins with this many words that have been released already. It's 0
@@ -82,7 +84,7 @@ pub type Lattice {
     if slot.is_current() { @pool.best_route(slot.node).words().size >= @repeated_words }
   }
   claim every slot in @candidates.slots {
-    if slot.is_current() { are_in_order(@pool.best_route(slot.node).stamps(), @clock) }
+    if slot.is_current() { are_no_later(@pool.best_route(slot.node).stamps(), @clock) }
   }
 
 // Allocates all the memory that the lattice will use. If you have several lattices, give each its
@@ -123,11 +125,20 @@ pub fn Lattice.set_clock(edit self, time: Time) fails Refusal {
 
 // Returns a new candidate, whose routes are those of `from` with one more link. A link may have no
 // word, as for a pause. `from` stays a candidate until it's retired.
-pub fn Lattice.extend(edit self, from: Candidate, word: Word?, cost: Int) -> Candidate
-    fails Refusal {
+//
+// The link is stamped with the time when it `began`, or with the clock if that's left out. It can't
+// be later than the clock, but may be earlier than the stamps before it.
+pub fn Lattice.extend(
+  edit self,
+  from: Candidate,
+  word: Word?,
+  cost: Int,
+  began: Time? = none,
+) -> Candidate fails Refusal {
   claim never allocates
   claim if fails { identical(self, old self) }
-  claim succeeds == (old self).can_extend(from, cost)
+  claim succeeds == ((old self).can_extend(from, cost) and not @is_future(began))
+  claim (fails :future_time) == ((old self).can_extend(from, cost) and @is_future(began))
   claim if succeeds {
     @has(result) and @score(result) == (old self).score(from) + cost
   }
@@ -138,29 +149,40 @@ pub fn Lattice.extend(edit self, from: Candidate, word: Word?, cost: Int) -> Can
 
   claim if succeeds {
     @pending(result) == (old self).pending(from) + as_words(word)
-      and @stamps(result) == (old self).stamps(from) + as_stamps(word, @clock)
+      and @stamps(result) == (old self).stamps(from) + as_stamps(word, began else @clock)
   }
 
   claim if succeeds { @leaves_others_alone(old self, except: result) }
-  claim if succeeds { @gains_link(old self, from, result, word, cost) }
+  claim if succeeds { @gains_link(old self, from, result, word, cost, began) }
   claim if succeeds { @has_just_extended(old self, from) }
 
   node = @node(from)
   score = add_cost(@pool.score(node), cost)
   if @pool.is_full() { fail :pool_full }
   if @candidates.is_full() { fail :too_many_candidates }
+  stamp = @stamp_for(began)
 
   @candidates.mark_extended(from)
-  @candidates.add(@pool.add_node(node, word, @clock, score))
+  @candidates.add(@pool.add_node(node, word, stamp, score))
 }
 
 // Adds a link between two candidates, so that routes rejoin. Make all the links into a candidate
-// before any link out of it.
-pub fn Lattice.join(edit self, from: Candidate, to: Candidate, word: Word?, cost: Int)
-    fails Refusal {
+// before any link out of it. It's stamped as in `extend`.
+pub fn Lattice.join(
+  edit self,
+  from: Candidate,
+  to: Candidate,
+  word: Word?,
+  cost: Int,
+  began: Time? = none,
+) fails Refusal {
   claim never allocates
   claim if fails { identical(self, old self) }
-  claim if (old self).can_join(from, to, cost) { succeeds }
+  claim if (old self).can_join(from, to, cost) {
+    if @is_future(began) { fails :future_time } else { succeeds }
+  }
+
+  claim if @is_future(began) { fails } else { never fails :future_time }
   claim if succeeds {
     not (old self).is_extended(to) and @has_just_extended(old self, from)
   }
@@ -182,7 +204,7 @@ pub fn Lattice.join(edit self, from: Candidate, to: Candidate, word: Word?, cost
   claim if succeeds {
     @stamps(to)
       == if @score(to) < (old self).score(to) {
-        (old self).stamps(from) + as_stamps(word, @clock)
+        (old self).stamps(from) + as_stamps(word, began else @clock)
       } else {
         (old self).stamps(to)
       }
@@ -191,7 +213,7 @@ pub fn Lattice.join(edit self, from: Candidate, to: Candidate, word: Word?, cost
   claim if succeeds { @leaves_others_alone(old self, except: to) }
   claim if succeeds {
     if (old self).score(from) + cost <= @score(to) + @margin {
-      @gains_link(old self, from, to, word, cost)
+      @gains_link(old self, from, to, word, cost, began)
     } else {
       @pool.links() == (old @pool).links()
     }
@@ -209,10 +231,10 @@ pub fn Lattice.join(edit self, from: Candidate, to: Candidate, word: Word?, cost
   proof pool.links_begin_at_origin(@pool)  // So the target isn't the origin.
 
   // A link that's already beyond the margin would go at the next sweep, so it takes no room.
+  if @pool.is_full() and score - @pool.score(target.node) <= @margin { fail :pool_full }
+  stamp = @stamp_for(began)
   if not @pool.is_full() {
-    @pool.add_link(pool.Link { from: source, to: target.node, word, stamp: @clock, score }, @margin)
-  } else if score - @pool.score(target.node) <= @margin {
-    fail :pool_full
+    @pool.add_link(pool.Link { from: source, to: target.node, word, stamp, score }, @margin)
   }
 
   @candidates.mark_extended(from)
@@ -432,7 +454,7 @@ pub fn Lattice.pending_stamps(self, candidate: Candidate) -> List<Time> fails Re
     result == @stamps(candidate) and result.size == @pending(candidate).size
   }
 
-  claim if succeeds { are_in_order(result, @clock) }
+  claim if succeeds { are_no_later(result, @clock) }
 
   var stamps = @pool.best_stamps(@node(candidate))
   stamps.remove_range(0, @repeated_words)
@@ -479,6 +501,13 @@ fn Lattice.best_node(self) -> NodeId {
 
 fn Lattice.refuse_if_foreign(self, candidate: Candidate) fails Refusal {
   if @candidates.is_foreign(candidate) { fail :foreign_candidate }
+}
+
+// Call this after the other checks, since any other refusal comes first.
+fn Lattice.stamp_for(self, began: Time?) -> Time fails Refusal {
+  stamp = began else return @clock
+  if stamp > @clock { fail :future_time }
+  stamp
 }
 
 fn add_cost(score: Score, cost: Int) -> Score fails Refusal {

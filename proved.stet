@@ -87,18 +87,27 @@ pub fn commit(edit lattice: Lattice, candidate: Candidate) -> Released {
   proof_only(words)
 }
 
-// After a commit there's always room to extend, so only a score that's out of range can stop it.
-pub fn goes_on_after_commit(edit lattice: Lattice, candidate: Candidate, word: Word?, cost: Int) {
+// After a commit there's always room to extend, so only a score that's out of range, or a time in
+// the future, can stop it.
+pub fn goes_on_after_commit(
+  edit lattice: Lattice,
+  candidate: Candidate,
+  word: Word?,
+  cost: Int,
+  began: Time?,
+) {
   claim succeeds
-    == ((old lattice).score(candidate) returns score and -(1 << 60) <= score + cost <= 1 << 60)
+    == ((old lattice).score(candidate) returns score
+      and -(1 << 60) <= score + cost <= 1 << 60
+      and (began else 0) <= (old lattice).clock)
 
   _ = commit(edit lattice, candidate)
-  _ = lattice.extend(candidate, word, cost)
+  _ = lattice.extend(candidate, word, cost, began)
 }
 
 pub type Call =
-  | extend(Candidate, Word?, Int)
-  | join(Candidate, Candidate, Word?, Int)
+  | extend(Candidate, Word?, Int, Time?)
+  | join(Candidate, Candidate, Word?, Int, Time?)
   | retire(Candidate)
   | sweep
   | settle
@@ -149,10 +158,10 @@ fn make_call(edit lattice: Lattice, call: Call) -> Released {
   }
 
   match call {
-    :extend(from, word, cost) => _ = lattice.extend(from, word, cost) catch _ {
+    :extend(from, word, cost, began) => _ = lattice.extend(from, word, cost, began) catch _ {
       return proof_only([])
     }
-    :join(from, to, word, cost) => lattice.join(from, to, word, cost) catch _ {}
+    :join(from, to, word, cost, began) => lattice.join(from, to, word, cost, began) catch _ {}
     :retire(candidate) => lattice.retire(candidate) catch _ {}
     :set_clock(time) => lattice.set_clock(time) catch _ {}
     :sweep => return sweep(edit lattice)
@@ -224,13 +233,14 @@ pub fn source_stays_fixed(
   to: Candidate,
   word: Word?,
   link_cost: Int,
+  began: Time?,
   calls: [Call],
 ) {
   claim if succeeds {
     lattice.has_retired(from) or lattice.has_same_score(old lattice, from)
   }
 
-  lattice.join(from, to, word, link_cost)
+  lattice.join(from, to, word, link_cost, began)
   for call in calls {
     invariant lattice.has_retired(from)
       or (lattice.is_extended(from) and lattice.has_same_score(old lattice, from))
@@ -269,8 +279,8 @@ pub fn refuses_foreign_candidate(edit lattice: Lattice, other: Lattice, call: Ca
   }
 
   match call {
-    :extend(from, word, cost) => _ = lattice.extend(from, word, cost)
-    :join(from, to, word, cost) => lattice.join(from, to, word, cost)
+    :extend(from, word, cost, began) => _ = lattice.extend(from, word, cost, began)
+    :join(from, to, word, cost, began) => lattice.join(from, to, word, cost, began)
     :retire(candidate) => lattice.retire(candidate)
     :commit(candidate) => _ = lattice.commit(candidate)
     :set_clock(time) => lattice.set_clock(time)
@@ -280,8 +290,8 @@ pub fn refuses_foreign_candidate(edit lattice: Lattice, other: Lattice, call: Ca
 
 spec fn Call.candidates(self) -> [Candidate] {
   match self {
-    :extend(candidate, _, _) | :retire(candidate) | :commit(candidate) => [candidate]
-    :join(from, to, _, _) => [from, to]
+    :extend(candidate, _, _, _) | :retire(candidate) | :commit(candidate) => [candidate]
+    :join(from, to, _, _, _) => [from, to]
     :sweep | :settle | :set_clock(_) | :catch_up(_) => []
   }
 }
@@ -292,11 +302,11 @@ spec fn Call.releases_words(self, lattice: Lattice) -> Bool {
 }
 
 spec fn Call.links_from(self, candidate: Candidate) -> Bool {
-  self is :extend(from, _, _) | :join(from, _, _, _) and from == candidate
+  self is :extend(from, _, _, _) | :join(from, _, _, _, _) and from == candidate
 }
 
 spec fn Call.joins_into(self, candidate: Candidate) -> Bool {
-  self is :join(_, to, _, _) and to == candidate
+  self is :join(_, to, _, _, _) and to == candidate
 }
 
 spec fn is_retired_or_intact(

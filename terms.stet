@@ -44,6 +44,8 @@ spec fn Lattice.can_join(self, from: Candidate, to: Candidate, cost: Int) -> Boo
   @can_link_from(from, cost) and from != to and @has(to) and not @is_extended(to)
 }
 
+spec fn Lattice.is_future(self, began: Time?) -> Bool { began is some(time) and time > @clock }
+
 // The words of a route that haven't been released.
 spec fn Lattice.unreleased(self, route: Route) -> [Word] {
   without_first(route.words(), @repeated_words)
@@ -61,11 +63,8 @@ pub spec fn Lattice.stamps(self, candidate: Candidate) -> [Time] {
   without_first(@pool.best_route(slot.node).stamps(), @repeated_words)
 }
 
-// No stamp is earlier than the one before it, or later than the clock.
-pub spec fn are_in_order(stamps: [Time], clock: Time) -> Bool {
-  every j, stamp in stamps {
-    stamp <= clock and every i in 0..j { stamps[i] <= stamp }
-  }
+spec fn are_no_later(stamps: [Time], clock: Time) -> Bool {
+  every stamp in stamps { stamp <= clock }
 }
 
 spec fn Lattice.has_route(self, route: Route, candidate: Candidate) -> Bool {
@@ -80,13 +79,14 @@ spec fn Lattice.gains_link(
   to: Candidate,
   word: Word?,
   cost: Int,
+  began: Time?,
 ) -> Bool {
   link = @pool.links().last() else return false
   @pool.links() == before.pool.links() + [link]
     and @candidates.get(from)?.node == link.from
     and @candidates.get(to)?.node == link.to
     and link.word == word
-    and link.stamp == before.clock
+    and link.stamp == (began else before.clock)
     and link.score == @pool.score(link.from) + cost
 }
 

@@ -217,3 +217,130 @@ test "catching up drops a later rival that's beyond the margin, by the widest ga
   expect routes.catch_up(-1).is_empty() and linked_words(routes) == [3]
   expect routes.score(end) == -(1 << 60)
 }
+
+fn link_stamps(routes: Lattice) -> List<Time> { routes.links().map(link => link.stamp) }
+
+test "a word is timed from when it began, and the clock doesn't move" {
+  var routes = new_lattice()
+  routes.set_clock(50)
+  a = routes.extend(routes.start, 1, 2, began: 10)
+  routes.set_clock(90)
+  b = routes.extend(a, 2, 3, began: 50)
+  expect routes.pending_stamps(b) == [10, 50] and routes.clock == 90
+  retire_each(edit routes, [routes.start, a])
+  expect routes.sweep() == [1, 2] and routes.released_times() == [10, 50]
+  expect routes.score(b) == 5
+}
+
+test "a join has its own time, which plays no part in a tie" {
+  var routes = new_lattice()
+  routes.set_clock(50)
+  a = routes.extend(routes.start, 1, 3, began: 10)
+  routes.join(routes.start, a, 2, 3, began: 5)
+  expect routes.pending_words(a) == [1] and routes.pending_stamps(a) == [10]
+  routes.join(routes.start, a, 3, 1, began: 30)
+  expect link_stamps(routes) == [10, 5, 30]
+  expect routes.commit(a) == [3] and routes.released_times() == [30]
+}
+
+test "a time that's later than the clock is refused, even beyond the margin" {
+  var routes = new_lattice()
+  routes.set_clock(50)
+  expect routes.extend(routes.start, 1, 1, began: 51) fails :future_time
+  expect routes.link_count() == 0 and routes.candidate_count() == 1
+  a = routes.extend(routes.start, 1, 1, began: 50)
+  b = routes.extend(routes.start, 2, 1, began: 0)
+  expect routes.pending_stamps(a) == [50] and routes.pending_stamps(b) == [0]
+  expect routes.join(b, a, 3, 99, began: 51) fails :future_time
+  routes.join(routes.start, b, 4, 0)
+  expect routes.pending_stamps(b) == [50]
+  routes.retire(b)
+  expect routes.extend(b, 5, 1, began: 51) fails :retired
+}
+
+test "every other refusal comes ahead of a future time" {
+  var routes = Lattice(max_links: 2, max_candidates: 2, margin: 5)
+  other = Lattice(max_links: 2, max_candidates: 2, margin: 5, id: 1)
+  (start, future) = (routes.start, each(1, 0xffff_ffff))
+  a = routes.extend(start, 1, 0)
+  expect routes.extend(other.start, 2, 0, future) fails :foreign_candidate
+  expect routes.join(start, other.start, 2, 0, future) fails :foreign_candidate
+  expect routes.extend(a, 2, Int.max_value(), future) fails :score_out_of_range
+  expect routes.join(start, a, 2, Int.max_value(), future) fails :score_out_of_range
+  expect routes.extend(a, 2, 0, future) fails :too_many_candidates
+  expect routes.join(a, start, 2, 0, future) fails :already_extended
+  routes.join(start, a, 2, 0)
+  expect routes.extend(a, 3, 0, future) fails :pool_full
+  expect routes.join(start, a, 3, 5, future) fails :pool_full
+
+  // A join that's beyond the margin needs no room.
+  expect routes.join(start, a, 3, 6, future) fails :future_time
+  routes.retire(start)
+  expect routes.join(start, a, 3, 6, future) fails :retired
+}
+
+test "a word is due by the time when it began" {
+  var routes = new_lattice()
+  routes.set_clock(50)
+  a = routes.extend(routes.start, 1, 1, began: 10)
+  b = routes.extend(routes.start, 2, 2, began: 40)
+  routes.retire(routes.start)
+  expect routes.catch_up(9).is_empty()
+  expect routes.catch_up(10) == [1] and routes.released_times() == [10]
+  expect routes.has(a) and not routes.has(b)
+}
+
+test "a rival is dropped by the time when it began" {
+  var routes = new_lattice()
+  routes.set_clock(50)
+  a = routes.extend(routes.start, 1, 1, began: 10)
+  routes.join(routes.start, a, 2, 3, began: 15)
+  routes.set_clock(60)
+  b = routes.extend(a, 3, 1)
+  routes.join(a, b, 4, 2, began: 55)
+  retire_each(edit routes, [routes.start, a])
+  expect routes.catch_up(54) == [1] and routes.released_times() == [10]
+  expect link_stamps(routes) == [60, 55]
+  expect routes.catch_up(55) == [3] and routes.released_times() == [60]
+}
+
+test "a silent link may have a time, and a merged silence has its last link's" {
+  var routes = new_lattice()
+  routes.set_clock(20)
+  a = routes.extend(routes.start, 1, 1, began: 5)
+  routes.set_clock(40)
+  p = routes.extend(a, none, 1, began: 20)
+  routes.set_clock(60)
+
+  // The last link's stamp needn't be the latest.
+  last = each(40, 15)
+  q = routes.extend(p, none, 1, began: last)
+  routes.set_clock(80)
+  _ = routes.extend(q, 2, 1, began: 60)
+  retire_each(edit routes, [a, p, q])
+  expect routes.sweep().is_empty()
+  expect routes.links() == [
+    Link { from: 0, to: 1, word: 1, cost: 1, stamp: 5 },
+    Link { from: 1, to: 2, word: none, cost: 2, stamp: last },
+    Link { from: 2, to: 3, word: 2, cost: 1, stamp: 60 },
+  ]
+}
+
+test "an overdue word makes the words before it due, even if they began after the deadline" {
+  var routes = new_lattice()
+  routes.set_clock(50)
+  a = routes.extend(routes.start, 1, 1, began: 40)
+  routes.join(routes.start, a, 2, 2, began: 45)
+  b = routes.extend(a, 3, 1, began: 10)
+  c = routes.extend(b, 4, 1, began: 30)
+  routes.join(b, c, 5, 2, began: 30)
+  lacks_first = routes.extend(routes.start, 3, 9, began: 10)
+  lacks_second = routes.extend(a, 6, 9)
+  retire_each(edit routes, [routes.start, a, b])
+  expect routes.pending_stamps(c) == [40, 10, 30]
+  expect routes.catch_up(9).is_empty() and routes.candidate_count() == 3
+  expect routes.catch_up(each(10, 29)) == [1, 3] and routes.released_times() == [40, 40]
+  expect not routes.has(lacks_first) and not routes.has(lacks_second)
+  expect routes.score(c) == 3 and routes.pending_stamps(c) == [30]
+  expect linked_words(routes) == [4, 5]
+}
