@@ -36,12 +36,12 @@ pub fn Model.best(self) -> Route {
   @endings.map(ending => ending.cheapest()).min_by(route => route.score) else panic("no candidates")
 }
 
-pub fn Model.extend(edit self, from: Int, word: u32?, cost: Int) {
+pub fn Model.extend(edit self, from: Int, word: u32?, cost: Int, began: Int?) {
   @endings.push(Ending { node: @links_made, routes: [] })
-  @join(from, @endings.size - 1, word, cost)
+  @join(from, @endings.size - 1, word, cost, began)
 }
 
-pub fn Model.join(edit self, from: Int, to: Int, word: u32?, cost: Int) {
+pub fn Model.join(edit self, from: Int, to: Int, word: u32?, cost: Int, began: Int?) {
   link = @links_made
   @links_made += 1
   @endings[from].is_extended = true
@@ -49,7 +49,7 @@ pub fn Model.join(edit self, from: Int, to: Int, word: u32?, cost: Int) {
     words = if word is some(said) { route.words + [said] } else { route.words }
     hop = Hop {
       link,
-      stamp: @clock,
+      stamp: began else @clock,
       from: @endings[from].node,
       node: @endings[to].node,
       has_word: word is not none,
@@ -81,11 +81,13 @@ pub fn Model.keep_only_cheapest(edit self) {
   for edit ending in @endings { ending.routes = [ending.cheapest()] }
 }
 
+// A word is due if it's stamped at or before the deadline, or if one that comes after it is.
 pub fn Model.due_words(self, deadline: Int, released: Int) -> List<u32> {
   best = @best()
+  stamps = best.stamps()
   var words = List<u32>()
-  for at, stamp in best.stamps() {
-    if at >= released and stamp <= deadline { words.push(best.words[at]) }
+  for at in released..stamps.size {
+    if stamps[at..].any(stamp => stamp <= deadline) { words.push(best.words[at]) }
   }
 
   words

@@ -1,6 +1,6 @@
 // Takes the same steps in a Lattice and in the model, and compares them.
 
-import lattice { Candidate, Lattice, Word }
+import lattice { Candidate, Lattice, Time, Word }
 import random
 import ./model { Model }
 
@@ -17,10 +17,10 @@ type Offset = Int where -6 <= it <= 3
 // longest route then still has a score in range.
 type Scale = Int where 0 <= it <= 53
 
-// A u8 picks one of the current candidates.
+// A u8 picks one of the current candidates. A link's Offset says when it began, if it has one.
 type Step =
-  | extend(u8, Label, Cost)
-  | join(u8, u8, Label, Cost)
+  | extend(u8, Label, Cost, Offset?)
+  | join(u8, u8, Label, Cost, Offset?)
   | retire(u8)
   | sweep
   | settle
@@ -63,26 +63,40 @@ fn Pair.word(self, label: Label) -> Word? {
   }
 }
 
-fn Pair.extend(edit self, from: Int, word: Word?, cost: Int) {
+fn Pair.time(self, offset: Offset?) -> Time? { Time(max(0, @model.clock + try offset)) }
+
+fn Pair.is_future(self, began: Time?) -> Bool { (began else 0) > @model.clock }
+
+fn Pair.extend(edit self, from: Int, word: Word?, cost: Int, began: Time?) {
   if @lattice.link_count() == @max_links {
-    expect @lattice.extend(@candidates[from], word, cost) fails :pool_full
+    expect @lattice.extend(@candidates[from], word, cost, began) fails :pool_full
   } else if @candidates.size == max_candidates {
-    expect @lattice.extend(@candidates[from], word, cost) fails :too_many_candidates
+    expect @lattice.extend(@candidates[from], word, cost, began) fails :too_many_candidates
+  } else if @is_future(began) {
+    expect @lattice.extend(@candidates[from], word, cost, began) fails :future_time
   } else {
-    @candidates.push(@lattice.extend(@candidates[from], word, cost))
-    @model.extend(from, word, cost)
+    @candidates.push(@lattice.extend(@candidates[from], word, cost, began))
+    @model.extend(from, word, cost, began)
   }
 }
 
-fn Pair.join(edit self, from: Int, to: Int, word: Word?, cost: Int) {
+fn Pair.join(edit self, from: Int, to: Int, word: Word?, cost: Int, began: Time?) {
   gap = @model.endings[from].cheapest().score + cost - @model.endings[to].cheapest().score
   if from == to or @model.endings[to].is_extended {
-    expect @lattice.join(@candidates[from], @candidates[to], word, cost) fails :already_extended
+    expect @lattice.join(
+      @candidates[from],
+      @candidates[to],
+      word,
+      cost,
+      began,
+    ) fails :already_extended
   } else if @lattice.link_count() == @max_links and gap <= @model.margin {
-    expect @lattice.join(@candidates[from], @candidates[to], word, cost) fails :pool_full
+    expect @lattice.join(@candidates[from], @candidates[to], word, cost, began) fails :pool_full
+  } else if @is_future(began) {
+    expect @lattice.join(@candidates[from], @candidates[to], word, cost, began) fails :future_time
   } else {
-    @lattice.join(@candidates[from], @candidates[to], word, cost)
-    @model.join(from, to, word, cost)
+    @lattice.join(@candidates[from], @candidates[to], word, cost, began)
+    @model.join(from, to, word, cost, began)
   }
 }
 
@@ -195,6 +209,7 @@ fn Pair.expect_same_routes(self) {
 
 fn Pair.expect_same_cheapest(self) {
   expect @lattice.candidate_count() == @candidates.size and @lattice.clock == @model.clock
+  expect @lattice.links().all(link => link.stamp <= @model.clock)
   expect not @retired.any(candidate => @lattice.has(candidate))
   for at, candidate in @candidates {
     cheapest = @model.endings[at].cheapest()
@@ -211,8 +226,10 @@ fn Pair.expect_same_cheapest(self) {
 fn Pair.take_steps(edit self, steps: [Step]) {
   for step in steps {
     match step {
-      :extend(from, label, cost) => @extend(@pick(from), @word(label), cost * @unit)
-      :join(from, to, label, cost) => @join(@pick(from), @pick(to), @word(label), cost * @unit)
+      :extend(from, label, cost, began) =>
+        @extend(@pick(from), @word(label), cost * @unit, @time(began))
+      :join(from, to, label, cost, began) =>
+        @join(@pick(from), @pick(to), @word(label), cost * @unit, @time(began))
       :retire(at) => @retire(@pick(at))
       :sweep => @sweep()
       :catch_up(offset) => @catch_up(@model.clock + offset)
@@ -239,17 +256,30 @@ fn draw_labels(edit rng: random.Rng) -> List<Label> {
   List.filled_by(rng.between(1, 4), _ => Label.all[rng.below(Label.all.size)])
 }
 
+// With a lag of 0 no link is given a time. Otherwise most are, so stamps often fall along a route.
+fn draw_began(edit rng: random.Rng, max_lag: Int) -> Offset? {
+  if max_lag > 0 and rng.chance(0.8) { Offset(-rng.between(0, max_lag)) } else { none }
+}
+
 // Generated steps seldom go deep, so these move forward as a search does. A frame makes a few
 // candidates, joins more links to them and retires the ones before.
-fn frame_steps(edit rng: random.Rng, labels: [Label], width: Int, next_width: Int) -> List<Step> {
+fn frame_steps(
+  edit rng: random.Rng,
+  labels: [Label],
+  max_lag: Int,
+  width: Int,
+  next_width: Int,
+) -> List<Step> {
   var steps = List<Step>()
   for to in width..width + next_width {
     steps.push(:set_clock(rng.between(0, 2)))
-    steps.push(:extend(u8(rng.below(width)), labels[rng.below(labels.size)], rng.between(-2, 4)))
+    (from, said) = (u8(rng.below(width)), labels[rng.below(labels.size)])
+    steps.push(:extend(from, said, rng.between(-2, 4), draw_began(edit rng, max_lag)))
     if rng.chance(0.5) {
       steps.push(:set_clock(rng.between(0, 1)))
       label = labels[rng.below(labels.size)]
-      steps.push(:join(u8(rng.below(to)), u8(to), label, rng.between(-2, 4)))
+      began = draw_began(edit rng, max_lag)
+      steps.push(:join(u8(rng.below(to)), u8(to), label, rng.between(-2, 4), began))
     }
   }
 
@@ -258,12 +288,12 @@ fn frame_steps(edit rng: random.Rng, labels: [Label], width: Int, next_width: In
   steps
 }
 
-fn search_steps(edit rng: random.Rng, frames: Int) -> List<Step> {
+fn search_steps(edit rng: random.Rng, frames: Int, max_lag: Int) -> List<Step> {
   labels = draw_labels(edit rng)
   var steps = List<Step>(), width = 1
   for _ in 0..frames {
     next_width = rng.between(1, min(3, max_candidates - width))
-    steps.append(frame_steps(edit rng, labels, width, next_width))
+    steps.append(frame_steps(edit rng, labels, max_lag, width, next_width))
     if rng.chance(0.1) { steps.push(:settle) }
     width = next_width
   }
@@ -272,10 +302,11 @@ fn search_steps(edit rng: random.Rng, frames: Int) -> List<Step> {
 }
 
 test "it agrees with the model on searches that split and rejoin" (seed: u32) {
+  max_lag = each(0, 6)
   var rng = random.new(seed)
   for _ in 0..10 {
     margin = rng.between(0, 6)
-    steps = search_steps(edit rng, frames: 10)
+    steps = search_steps(edit rng, frames: 10, max_lag: max_lag)
     for scale in [0, rng.between(1, 53)] {
       var pair = Pair(max_links: 100, margin: margin, scale: scale)
       pair.run(steps)
@@ -285,6 +316,7 @@ test "it agrees with the model on searches that split and rejoin" (seed: u32) {
 
 // A catch-up may retire candidates, so each frame is drawn for those that are left.
 test "it agrees with the model on searches that catch up" (seed: u32) {
+  max_lag = each(0, 6)
   var rng = random.new(seed)
   for _ in 0..10 {
     var pair = Pair(max_links: 100, margin: rng.between(0, 6), scale: 0)
@@ -292,7 +324,7 @@ test "it agrees with the model on searches that catch up" (seed: u32) {
     for _ in 0..10 {
       width = pair.candidates.size
       next_width = rng.between(1, min(3, max_candidates - width))
-      pair.take_steps(frame_steps(edit rng, labels, width, next_width))
+      pair.take_steps(frame_steps(edit rng, labels, max_lag, width, next_width))
       if rng.chance(0.6) { pair.take_steps([:catch_up(rng.between(-6, 0))]) }
     }
   }
