@@ -165,6 +165,26 @@ fn overdue_disputes() {
   if times != List.filled_by(length, at => Time(at)) { panic("overdue disputes: wrong times") }
 }
 
+// Each word began before the one ahead of it, so the last alone is overdue, and makes them all due.
+fn falling_stamps() {
+  var routes = Lattice(max_links: 2 * length, max_candidates: length + 1, margin: 10)
+  latest = Time(0xffff_ffff)
+  routes.set_clock(latest)
+  var end = routes.start
+  for at in 0..length {
+    next = routes.extend(end, Word(at), -1, began: latest - at)
+    routes.join(end, next, Word(at + 1), 0, began: latest)
+    end = next
+  }
+
+  if not routes.catch_up(latest - length).is_empty() or routes.link_count() != 2 * length {
+    panic("falling stamps: something was decided early")
+  }
+
+  check_words("falling stamps", routes.catch_up(latest - length + 1), at => Word(at))
+  if routes.released_times() != List.filled(length, latest) { panic("falling stamps: wrong times") }
+}
+
 fn sweep_every_shape() {
   for is_crossing_first in [true, false] {
     ladder(is_crossing_first)
@@ -177,6 +197,7 @@ fn sweep_every_shape() {
   stutter()
   silence()
   overdue_disputes()
+  falling_stamps()
 }
 
 // They take a few seconds in all, so this limit only stops a sweep that would take hours.
