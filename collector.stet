@@ -52,6 +52,7 @@ pub fn Collector.prune(edit self, edit graph: Pool, edit ends: Candidates, margi
   claim if (old graph).has_no_rivals() { graph.has_no_rivals() }
   claim if ends.count() >= 1 { is_pruned(graph, ends) }
   claim makes_up_no_route(old graph, old ends, graph, ends)
+  claim graph.has_no_later_stamp(old graph)
 
   first_kept = @list_within_margin(graph, ends, margin)
   spec kept = @kept[first_kept..graph.link_count]
@@ -118,7 +119,7 @@ fn Collector.list_within_margin(edit self, graph: Pool, ends: Candidates, margin
 pub fn Collector.drop_rivals(edit self, edit graph: Pool, edit ends: Candidates) {
   proved require ends.fit(graph)
   claim keeps_routes(old graph, old ends, graph, ends, only_the_cheapest, erased: 0)
-  claim graph.has_no_rivals()
+  claim graph.has_no_rivals(), graph.has_no_later_stamp(old graph)
 
   var kept_count = 0
   for id, link in graph.links() {
@@ -175,6 +176,7 @@ pub fn Collector.drop_overdue(
   }
 
   claim keeps_spared_routes(old graph, old ends, graph, ends, due, margin)
+  claim graph.has_no_later_stamp(old graph)
 
   var kept_count = 0
   for id, link in graph.links() {
@@ -249,6 +251,7 @@ pub fn Collector.reclaim(edit self, edit graph: Pool, edit ends: Candidates) -> 
   claim result.aligned <= result.shared <= @words().size
   claim are_the_shared_words(old graph, old ends, @words()[..result.shared])
   claim share_at_most(graph, ends, result.shared - result.aligned)
+  claim graph.has_no_later_stamp(old graph)
 
   agreement = @surveyor.survey(graph, ends)
   counts = @surveyor.counts[..graph.node_count]
@@ -346,6 +349,7 @@ pub fn Collector.merge_silences(edit self, edit graph: Pool, edit ends: Candidat
 
   claim ends.have_merged_silences(graph), @words() == (old self).words()
   claim if (old graph).has_no_rivals() { graph.has_no_rivals() }
+  claim graph.has_no_later_stamp(old graph)
 
   mark_all_but_mid_silence(edit @is_needed, edit @has_exit, graph, ends)
   kept_count = bypass_and_list(edit @kept, edit graph, @is_needed)

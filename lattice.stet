@@ -80,6 +80,7 @@ pub type Lattice {
 }
   claim @candidates.fit(@pool), @candidates.count() >= 1
   claim @pool.capacity() >= 2, @candidates.slots.size >= 2
+  claim @pool.is_stamped_by(@clock)
   claim every slot in @candidates.slots {
     if slot.is_current() { @pool.best_route(slot.node).words().size >= @repeated_words }
   }
@@ -474,6 +475,9 @@ pub fn Lattice.best(self) -> Candidate {
 // Copies out the links, for rescoring or for showing alternatives. Every link into a node is listed
 // before every link out of it.
 pub fn Lattice.links(self) -> List<Link> {
+  claim result.size == @link_count()
+  claim every at, link in result { link.stamp == @pool.links()[at].stamp <= @clock }
+
   @pool.links().map(link => Link {
     from: link.from,
     to: link.to,

@@ -233,6 +233,17 @@ pub fn Pool.spell_best_route(self, end: NodeId, edit words: [Word], edit stamps:
 
 pub spec fn Pool.capacity(self) -> Int { @link_slots.size }
 
+// No link's stamp is later than this, whether it's silent, a rival or neither.
+pub spec fn Pool.is_stamped_by(self, time: Time) -> Bool {
+  every id in 0..@link_count { @link_slots[id].stamp <= time }
+}
+
+pub spec fn Pool.has_no_later_stamp(self, before: Pool) -> Bool {
+  every time: Time {
+    if before.is_stamped_by(time) { @is_stamped_by(time) }
+  }
+}
+
 // No link leaves this node.
 pub spec fn Pool.is_leaf(self, node: NodeId) -> Bool {
   every id in 0..@link_count { @link_slots[id].from != node }
