@@ -34,11 +34,11 @@ start from.
 
 | Call | What it does |
 |-|-|
-| `extend(from, word, cost)` | Adds a link to a new candidate, and returns it. |
-| `join(from, to, word, cost)` | Adds another link into a candidate that hasn't yet been the `from` of an `extend` or a `join`. |
+| `extend(from, word, cost, began)` | Adds a link to a new candidate, and returns it. You may leave out `began`, the link's time, here and in `join`. |
+| `join(from, to, word, cost, began)` | Adds another link into a candidate that hasn't yet been the `from` of an `extend` or a `join`. |
 | `retire(candidate)` | Gives up a candidate, unless it's the last. |
 | `sweep()` | Frees each link with no route within the margin of the best route to the same candidate. Returns the opening words that all remaining routes share, and frees their links. Merges each chain of silent links into one. |
-| `set_clock(time)`, `clock` | Sets and reads the time that new links are stamped with. It starts at 0, and an earlier time fails with `:earlier_time`. |
+| `set_clock(time)`, `clock` | Sets and reads the time that new links are stamped with, unless they're given one. It starts at 0, and an earlier time fails with `:earlier_time`. |
 | `catch_up(deadline)` | Decides the disputes that are as old as the deadline, which may retire candidates, and sweeps. |
 | `settle()` | Keeps only the cheapest route to each candidate, and sweeps. |
 | `commit(candidate)` | Retires all the others, and returns the rest of this one's words. |
@@ -73,7 +73,8 @@ current.retain(candidate => routes.has(candidate))  // Catching up may retire so
 
 The clock runs from 0 to 2^32 - 1 in a unit of your choosing, which is 49 days of milliseconds. A
 deadline may be any Int. `catch_up` decides the old disputes, and newer ones keep their margin:
-1. The *due* words are the best candidate's pending words that are stamped at or before the deadline.
+1. The *due* words are the best candidate's pending words, up to the last one that's stamped at or before
+   the deadline.
 2. It retires each candidate whose pending words don't begin with all of them, whatever their stamps.
 3. A *rival* is any link into a node but its best. It drops each one that's stamped at or before the
    deadline, and each later one unless the cheapest route that ends with it begins, after the words
@@ -104,6 +105,25 @@ candidates made 8.6 billion links, held at most 167,000 at once, and took 25 MB.
 7 ns a link to grow and 3 ns to sweep, and the longest sweep took 3 ms.
 
     stet build bench/main.stet -o tmp/bench && tmp/bench 180 4000
+
+## Timing a word from when it began
+If you add a word's link only once the word has ended, the clock stamps it with its end. To have a
+caption start with the speech, give `extend` or `join` the time when the word `began`:
+
+```stet
+routes.set_clock(900)
+next = routes.extend(routes.start, 1, 3, began: 400)
+routes.join(routes.start, next, 2, 2, began: 550)  // Guesses that end together may begin apart.
+Console.print("{routes.pending_stamps(next)}")  // [550]
+```
+
+The link is stamped with that time, in the clock's unit, and a silent link may have one too. It doesn't
+move the clock or decide a tie. A time that's later than the clock fails with `:future_time`, even for a
+`join` that's beyond the margin, unless another refusal applies.
+
+A deadline is then compared with when a word began, so **allow for a word's length in your delay,** or a
+long word is due as soon as it's added. A time may be earlier than that of the word before it. Words come
+out in order, so once such a word is due, so are all those before it, whatever their stamps.
 
 ## What's proved
 These hold for any margin, costs and capacities, and are about calls that return.
@@ -140,8 +160,10 @@ These hold for any margin, costs and capacities, and are about calls that return
 
 **Captions never run backward.**
 - Only `set_clock` moves the clock. It refuses just an earlier time, and then changes nothing.
-- `extend` and `join` stamp their link with the clock. A candidate has one stamp for each pending word,
-  and they're in order and no later than the clock. Those that stay pending never change, unless a `join`
+- `extend` and `join` stamp their link with exactly the time that they're given, or else with the clock.
+  They never accept a time that's later than the clock, and fail with `:future_time` for no other.
+- No link's stamp is ever later than the clock, even a silent link's or a rival's.
+- A candidate has one stamp for each pending word. Those that stay pending never change, unless a `join`
   gives it a cheaper route.
 - After `sweep`, `catch_up`, `settle` or `commit`, each word that it returned has one time. That's its stamp
   on the best or the committed candidate's cheapest route, or the time of the word before if that's later.
@@ -161,8 +183,9 @@ These hold for any margin, costs and capacities, and are about calls that return
   nothing. A lattice never refuses its own candidates as foreign.
 - A candidate counts as extended once an `extend` or a `join` from it is accepted, and not before.
   A `join` into it is refused from then on.
-- `extend` and `join` accept any call that has room, current candidates and a score in range, if a
-  `join` is into another candidate that isn't extended.
+- `extend` and `join` accept any call that has room, current candidates, a score in range and no time
+  later than the clock, if a `join` is into another candidate that isn't extended. If only the time is
+  wrong, they fail with `:future_time`.
 - After `commit`, there's always room to extend the candidate that's left.
 - A refused `extend`, `join`, `retire` or `commit` changes nothing.
 - `extend`, `join`, `retire`, `set_clock`, `released_times`, `sweep`, `catch_up`, `settle` and `commit`
@@ -177,19 +200,20 @@ finds at least as many shared words as `repeated_words`.
 
 ## What's only tested
 - That a sweep makes up no rival route, and no lower cost for one, and that `links` and `node_of` report
-  what's stored.
+  what's stored, apart from the stamps.
 - That `catch_up` drops every rival that step 3 says to, and so keeps the pool small.
 - That a link keeps its stamp if it's silent, or isn't on a candidate's cheapest route.
 - That a merged link shows the exact sum of its costs and its last link's stamp, that a link with a word
   and the links at a fork aren't merged, and that a merge leaves a later tie as it would have been.
 - That the links of released words are freed, and that `repeated_words` is 0 unless routes of different
   lengths have rejoined.
-- Which other `Refusal` a call fails with, and that a full pool accepts a `join` that's beyond the margin.
+- Which other `Refusal` a call fails with, that a `join` gives it ahead of `:future_time`, and that a full
+  pool accepts a `join` that's beyond the margin.
 - That `has` and `score` look up the right candidate. The claims are written in terms of them.
 - That `best` chooses the oldest candidate on a tie.
 - That the work of `sweep`, `catch_up`, `settle` and `commit` is about in proportion to the links.
 
 tests/ compares the lattice with a model that spells out every route, with costs and margins of up to
 about 2^55. bench/ checks long searches against a plain one, and test/ sweeps backlogs of a million
-words, and a silence of two million frames, and catches up with a million candidates. The speeds and the
-memory above are only measured.
+words, and a silence of two million frames, and catches up with a million candidates, with stamps that
+rise and that fall. The speeds and the memory above are only measured.
