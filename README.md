@@ -136,32 +136,36 @@ These hold for any margin, costs and capacities, and are about calls that return
 - `extend`, `join` and `retire` leave every other candidate current, with its score and pending words.
 - `sweep` and `settle` keep every candidate and its score. `commit` keeps just the one, and its score.
 
-**A link is dropped only if it's beyond the margin.**
+**A sweep drops a link only if it's beyond the margin.** `catch_up`, `settle` and `commit` may also
+drop links that are within it.
 - `extend` stores its link, and so does `join` unless it's already beyond the margin.
   Neither drops a link, and nor does `retire`.
 - After a `join`, its source's score never changes, so a link that it left out can't become a good one.
 - For each route that's within the margin of its candidate's score, `sweep` leaves a route to that
-  candidate that costs no more and says the same words, apart from those released.
+  candidate that costs no more and says the same words, apart from those released. If two such routes say
+  the same words, it's only tested that both stay.
 - After `sweep`, `catch_up`, `settle` or `commit`, each link that's left is on a route within the margin.
 
 **Released words are never retracted.**
 - What `sweep`, `catch_up`, `settle` or `commit` returns comes off the front of every remaining
   candidate's pending words, and the rest stay as they were. So no word is lost, changed or handed out twice.
 - What `sweep` returns also comes next on every route that was within the margin.
-- Afterward, the remaining routes don't all begin with any word that hasn't been released.
+- After `sweep`, `catch_up`, `settle` or `commit`, every opening word that all the remaining routes share
+  has been released.
 - `commit` leaves no word pending, and at most one link.
 
-**Catching up meets the deadline.**
+**Catching up meets the deadline, for the best candidate.** Another may still have older words pending.
 - What `catch_up` returns begins with the due words. The best candidate is still the best, and has no
   pending word stamped at or before the deadline.
 - It keeps just the candidates whose pending words began with the due words, each with its exact score.
-- Newer disputes keep their margin. Take a route to one of those candidates that was within the margin,
-  and whose rivals all pass step 3 above. A route is left that costs no more and says the same words.
+- If a route to one of those was within the margin, and step 3 of "Running for hours" drops none of its
+  links, a route is left that costs no more and says the same words. So newer disputes keep their margin,
+  unless a rival is stamped at or before the deadline, or a due word comes in the dispute or after it.
 
 **Captions never run backward.**
 - Only `set_clock` moves the clock. It refuses just an earlier time, and then changes nothing.
 - `extend` and `join` stamp their link with exactly the time that they're given, or else with the clock.
-  They never accept a time that's later than the clock, and fail with `:future_time` for no other.
+  They refuse any time that's later than the clock, and only such a time fails with `:future_time`.
 - No link's stamp is ever later than the clock, even a silent link's or a rival's.
 - A candidate has one stamp for each pending word. Those that stay pending never change, unless a `join`
   gives it a cheaper route.
@@ -169,10 +173,9 @@ These hold for any margin, costs and capacities, and are about calls that return
   on the best or the committed candidate's cheapest route, or the time of the word before if that's later.
 - The times stay until the next of those calls is accepted. Over any series of calls, they never fall.
 
-**A silence takes little room.**
+**A silence takes little room.** A limit on that room is proved only after `settle` or `commit`.
 - After `sweep`, `catch_up`, `settle` or `commit`, no two silent links are left in a row, unless the node
-  between them has another link or is a current candidate's. All that's above holds with the merging
-  included.
+  between them has another link or is a current candidate's. Merging them breaks none of the rules above.
 - After `settle`, each candidate has just one route, and the silent links number at most the links with
   words plus twice the candidates.
 
@@ -184,8 +187,8 @@ These hold for any margin, costs and capacities, and are about calls that return
 - A candidate counts as extended once an `extend` or a `join` from it is accepted, and not before.
   A `join` into it is refused from then on.
 - `extend` and `join` accept any call that has room, current candidates, a score in range and no time
-  later than the clock, if a `join` is into another candidate that isn't extended. If only the time is
-  wrong, they fail with `:future_time`.
+  later than the clock. A `join` also needs a target that isn't its source and isn't extended. If only the
+  time is wrong, they fail with `:future_time`.
 - After `commit`, there's always room to extend the candidate that's left.
 - A refused `extend`, `join`, `retire` or `commit` changes nothing.
 - `extend`, `join`, `retire`, `set_clock`, `released_times`, `sweep`, `catch_up`, `settle` and `commit`
@@ -197,6 +200,10 @@ lemmas in proofs/. `stet doc FILE --code` prints a file without its proofs.
 ## What's checked at run time
 No call is proved not to panic. Indexes and sums are checked on every call, and so is that a sweep
 finds at least as many shared words as `repeated_words`.
+
+What's proved is about arguments that are in range. **A time below 0 or above 2^32 - 1 stops your
+program, with no `Refusal`,** whether it's given to `set_clock` or as `began`. So check a time that comes
+from outside.
 
 ## What's only tested
 - That a sweep makes up no rival route, and no lower cost for one, and that `links` and `node_of` report
