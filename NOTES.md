@@ -1,13 +1,7 @@
 # Notes
 
 ## Open questions
-1. **Which words are due when stamps fall along a route?** A word may be given an earlier time than the
-   word before it, as in stamps [40, 10]. With a deadline of 20, rule 11 needs the second word released,
-   and it can't come out ahead of the first. So both are due, as rule 12 now says, and the first is
-   decided early. The other way is to refuse such a time, which the ticket doesn't ask for.
-2. **May the new refusal break a `match` on every case of `Refusal`?** The ticket asks for a new refusal,
-   and for programs that give no time to compile unchanged. One that lists every case, with no `else`,
-   needs an arm for `:future_time`. Sparing it would take separate calls with another failure type.
+None.
 
 ## Rules that must always hold
 1. The cheapest route to every current candidate survives, with its words and its exact score.
@@ -46,6 +40,7 @@
 - Nothing sweeps by itself, so a full pool refuses a link even if a sweep would make room.
 - A released word stays in the pool while its link is also a later word of another route.
   `repeated_words` counts those, and `settle` frees them.
+- A new refusal may be added, so a caller that lists every case of `Refusal` may need another arm.
 - A link whose word has been released keeps its stamp, if it stays as a silent one.
 - Links with no word are reclaimed once no unreleased word comes before them.
 - A merged silence takes the place of its last link, in `links`, in a tie and against a deadline.
