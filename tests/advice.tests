@@ -1,6 +1,7 @@
 // Follows README.md's advice, as a caller whose candidates haven't all heard the same speech.
 
-import lattice { Candidate, Lattice, Word }
+import lattice { Candidate, Lattice, Time, Word }
+import random
 
 // A candidate, and how far into the speech it has heard.
 type Hypothesis { candidate: Candidate, heard: Int }
@@ -31,4 +32,74 @@ test "a candidate doesn't decide the captions just because it has heard less" {
   expect catch_up_as_advised(edit routes, current, deadline: 0) == [captain]
   expect routes.released_times() == [0]
   expect not routes.has(a) and not routes.has(c) and routes.score(b) == 5
+}
+
+// A made-up recognizer, which adds each word once it has ended. The first part of every word sounds
+// like a word of its own, and so does the rest, but the whole is cheaper than the two.
+type Recognizer {
+  routes: Lattice,
+  current: List<Hypothesis>,
+  end: Candidate,  // That of the cheapest transcript.
+  spoken: List<(Word, Time)> = [],
+  captions: List<(Word, Time)> = [],
+}
+
+const max_part_length = 5
+
+// This allows for a word's length.
+const max_delay = 2 * max_part_length
+
+fn Recognizer.new(margin: lattice.Margin) -> Recognizer {
+  routes = Lattice(max_links: 200, max_candidates: 200, margin: margin)
+  start = routes.start
+  Recognizer { routes, current: [Hypothesis { candidate: start, heard: 0 }], end: start }
+}
+
+fn Recognizer.add(edit self, from: Candidate, word: Word, cost: Int, began: Time) -> Candidate {
+  candidate = @routes.extend(from, word, cost, began)
+  @current.push(Hypothesis { candidate, heard: @routes.clock })
+  candidate
+}
+
+fn Recognizer.catch_up(edit self) {
+  deadline = @routes.clock - max_delay
+  words = catch_up_as_advised(edit @routes, @current, deadline)
+  for at, time in @routes.released_times() { @captions.push((words[at], time)) }
+  @current.retain(hypothesis => @routes.has(hypothesis.candidate))
+  expect @spoken.starts_with(@captions)
+  expect @spoken[@captions.size..].all(((_, began)) => began > deadline)
+}
+
+fn Recognizer.hear_word(edit self, edit rng: random.Rng) {
+  (word, began) = (Word(3 * @spoken.size), @routes.clock)
+  middle = began + rng.between(1, max_part_length)
+  @routes.set_clock(middle)
+  first_part = @add(@end, word + 1, rng.between(1, 4), began)
+  @catch_up()
+
+  @routes.set_clock(middle + rng.between(1, max_part_length))
+  _ = @add(first_part, word + 2, rng.between(5, 9), middle)
+  @end = @add(@end, word, rng.between(1, 5), began)
+  @spoken.push((word, began))
+  @catch_up()
+}
+
+fn Recognizer.retire_older_than(edit self, age: Size) {
+  for hypothesis in @current {
+    if hypothesis.heard < @routes.clock - age { @routes.retire(hypothesis.candidate) }
+  }
+
+  @current.retain(hypothesis => @routes.has(hypothesis.candidate))
+}
+
+test "the captions are the cheapest transcript, on time, however long old candidates stay" (
+  seed: u32,
+) {
+  var rng = random.new(seed)
+  var recognizer = Recognizer(margin: rng.between(0, 10))
+  age = rng.between(0, 4 * max_delay)
+  for _ in 0..40 {
+    recognizer.hear_word(edit rng)
+    recognizer.retire_older_than(age)
+  }
 }
