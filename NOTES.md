@@ -15,13 +15,14 @@ None.
 8. Merging a silence changes no candidate's score or words, and loses no route that's within the margin.
 9. A candidate from a lattice with another id is always refused, and the call changes nothing.
 10. After `commit`, there's always room to extend the candidate that's left.
-11. After `catch_up`, the best candidate has no pending word stamped at or before the deadline.
-12. `catch_up` keeps the best candidate, and every other whose pending words begin with the due words.
-    Each keeps its exact score and its cheapest words. The due words are the best candidate's pending
-    words, up to the last one that's stamped at or before the deadline.
+11. After a catch-up, the candidate that decided it is current, with its exact score, and has no pending
+    word stamped at or before the deadline. That's the one that the caller named, or else the best.
+12. A catch-up keeps just the candidates whose pending words begin with the due words. Each keeps its
+    exact score and its cheapest words. The due words are the decider's pending words, up to the last
+    one that's stamped at or before the deadline. A catch-up that names no candidate is never refused.
 13. Every released word has one time, and those times never go backward.
 14. The clock never goes backward, and a link's stamp never changes.
-15. `catch_up` and `released_times` allocate nothing. A catch-up ends with a sweep of what it leaves, so
+15. A catch-up and `released_times` allocate nothing. A catch-up ends with a sweep of what it leaves, so
     the rules on released words, retired candidates and merged silences hold after it too.
 16. A link that's added with a time is stamped with exactly that time, and any other with the clock.
 17. No stamp is later than the clock.
@@ -34,8 +35,8 @@ None.
 - A `join` that's already beyond the margin succeeds and stores nothing, even if the pool is full. Its
   source still counts as extended. But it's refused like any other if its time is later than the clock.
 - The package never settles or catches up by itself. A `sweep` keeps the margin's promise, and only the
-  caller may have a dispute decided, by `catch_up`, `settle` or `commit`.
-- If no word is due, `catch_up` retires nobody and spares every rival that's stamped after the deadline,
+  caller may have a dispute decided, by a catch-up, `settle` or `commit`.
+- If no word is due, a catch-up retires nobody and spares every rival that's stamped after the deadline,
   even one whose route is still short of the `repeated_words`.
 - Nothing sweeps by itself, so a full pool refuses a link even if a sweep would make room.
 - A released word stays in the pool while its link is also a later word of another route.

@@ -39,10 +39,11 @@ start from.
 | `retire(candidate)` | Gives up a candidate, unless it's the last. |
 | `sweep()` | Frees each link with no route within the margin of the best route to the same candidate. Returns the opening words that all remaining routes share, and frees their links. Merges each chain of silent links into one. |
 | `set_clock(time)`, `clock` | Sets and reads the time that new links are stamped with, unless they're given one. It starts at 0, and an earlier time fails with `:earlier_time`. |
-| `catch_up(deadline)` | Decides the disputes that are as old as the deadline, which may retire candidates, and sweeps. |
+| `catch_up(deadline)` | Decides the disputes that are as old as the deadline, which may retire candidates, and sweeps. The best candidate decides. |
+| `catch_up_with(decider, deadline)` | The same, with the candidate that you name in the best one's place. It's refused if that one is retired or foreign. |
 | `settle()` | Keeps only the cheapest route to each candidate, and sweeps. |
 | `commit(candidate)` | Retires all the others, and returns the rest of this one's words. |
-| `released_times()` | A time for each word that the last accepted `sweep`, `catch_up`, `settle` or `commit` returned. |
+| `released_times()` | A time for each word that the last accepted sweep, catch-up, settle or commit returned. |
 | `best()`, `has(candidate)`, `score(candidate)` | The cheapest candidate, whether one is current, and its exact score since the stream began. |
 | `pending_words(candidate)`, `pending_stamps(candidate)` | The words on its cheapest route that aren't released yet, and their stamps. |
 | `links()`, `node_of(candidate)`, `repeated_words` | The surviving graph, for rescoring or showing alternatives. |
@@ -72,26 +73,28 @@ current.retain(candidate => routes.has(candidate))  // Catching up may retire so
 ```
 
 The clock runs from 0 to 2^32 - 1 in a unit of your choosing, which is 49 days of milliseconds. A
-deadline may be any Int. `catch_up` decides the old disputes, and newer ones keep their margin:
-1. The *due* words are the best candidate's pending words, up to the last one that's stamped at or before
-   the deadline.
+deadline may be any Int. A catch-up decides the old disputes, and newer ones keep their margin. Its
+*decider* is the best candidate, unless you name another with `catch_up_with`.
+1. The *due* words are the decider's pending words, up to the last one that's stamped at or before the
+   deadline.
 2. It retires each candidate whose pending words don't begin with all of them, whatever their stamps.
 3. A *rival* is any link into a node but its best. It drops each one that's stamped at or before the
    deadline, and each later one unless the cheapest route that ends with it begins, after the words
    already released, with all the due words.
 4. It sweeps, which releases the due words and any more that the remaining routes share.
 
-**An old word that only some other candidate has isn't due until that candidate is the best.** So it may
+**An old word that only some other candidate has isn't due until that candidate decides.** So it may
 appear later than the deadline, and it takes room until then. If a call still fails with `:pool_full`,
 try `sweep`, then `settle`, and last `commit(best())`, which leaves at most one link in use.
 
-A released word's time is its stamp on the cheapest route to the best candidate, or for `commit`, to the
-committed one. If the word before it had a later time, it takes that, so captions never run backward.
+A released word's time is its stamp on the cheapest route to the best candidate, or for `catch_up_with`
+and `commit`, to the one that you name. If the word before it had a later time, it takes that, so captions
+never run backward.
 
-A *silent* link is one with no word. After `sweep`, `catch_up`, `settle` or `commit`, two of them in a row
+A *silent* link is one with no word. After a sweep, a catch-up, a settle or a commit, two of them in a row
 have become one, unless the node between them has another link or is a current candidate's. `links` shows
 the whole chain as one link, with the exact sum of its costs and its last link's stamp. **Silent routes
-that keep crossing within the margin need `catch_up` or `settle`,** or the pool can fill while few words
+that keep crossing within the margin need a catch-up or `settle`,** or the pool can fill while few words
 are pending. After `settle`, the silent links number at most the links with words plus twice the
 candidates, however long the silence was.
 
@@ -105,6 +108,31 @@ candidates made 8.6 billion links, held at most 167,000 at once, and took 25 MB.
 7 ns a link to grow and 3 ns to sweep, and the longest sweep took 3 ms.
 
     stet build bench/main.stet -o tmp/bench && tmp/bench 180 4000
+
+## When some candidates have heard less
+**Scores compare fairly only between candidates that have heard the same speech.** If you add a word only
+once it has ended, older candidates stay current, and may score lowest just because they've heard less.
+`catch_up` would then release their words, such as "cap" for "captain". And while `start` is current and
+cheapest, it finds nothing due.
+
+The lattice doesn't know how much a candidate has heard, so keep that beside it, and name the cheapest of
+those that have heard the most:
+
+```stet
+// `heard` is how far into the speech the candidate has got, such as the frame where its last link ended.
+type Hypothesis { candidate: Candidate, heard: Int }
+
+fn leader(routes: Lattice, current: [Hypothesis]) -> Candidate {
+  found = current.min_by(hypothesis => (-hypothesis.heard, routes.score(hypothesis.candidate)))
+  found?.candidate else panic("a search always has a candidate")
+}
+```
+
+```stet
+words = routes.catch_up_with(leader(routes, current), routes.clock - 2_000)
+times = routes.released_times()
+current.retain(hypothesis => routes.has(hypothesis.candidate))  // Even the best may be retired.
+```
 
 ## Timing a word from when it began
 If you add a word's link only once the word has ended, the clock stamps it with its end. To have a

@@ -249,8 +249,7 @@ pub fn Lattice.retire(edit self, candidate: Candidate) fails Refusal {
   claim @leaves_others_alone(old self, except: candidate)
   claim identical(@pool, old @pool)
 
-  @refuse_if_foreign(candidate)
-  if not @has(candidate) { fail :retired }
+  @refuse_unless_current(candidate)
 
   // With no candidate there would be nothing to extend, and the waiting words would be lost.
   if @candidates.count() == 1 { fail :last_candidate }
@@ -263,15 +262,18 @@ pub fn Lattice.retire(edit self, candidate: Candidate) fails Refusal {
 //
 // Two silent links in a row also become one, unless the node between them has another link or is a
 // candidate's.
-pub fn Lattice.sweep(edit self) -> edit [Word] {
-  (first, end) = @collect()
+pub fn Lattice.sweep(edit self) -> edit [Word] { @sweep_timed_by(@best()) }
+
+// The released words take their times from the cheapest route to `source`.
+fn Lattice.sweep_timed_by(edit self, source: Candidate) -> edit [Word] {
+  (first, end) = @collect(source)
   @collector.words()[first..end]
 }
 
 // A call that returns a place is expanded in its caller, who would have to prove Lattice's claims
 // if it edited a field. So each leaves its edits to a helper like this one, which returns where the
 // newly released words are.
-fn Lattice.collect(edit self) -> (Size, Size) {
+fn Lattice.collect(edit self, source: Candidate) -> (Size, Size) {
   claim result.1 <= @collector.words().size, @has_same_candidates(old self)
   claim @has_same_best(old self)
   claim @needs_every_link(), @has_nothing_to_release(), @has_merged_silences()
@@ -283,7 +285,7 @@ fn Lattice.collect(edit self) -> (Size, Size) {
     released = @collector.words()[result.0..result.1]
     @keeps_cheapest_words(old self, released)
       and @keeps_close_routes(old self, released)
-      and @has_timed_by_best(released, old self)
+      and @has_timed(released, old self, source)
   }
 
   claim every words: List<Word> {
@@ -293,7 +295,7 @@ fn Lattice.collect(edit self) -> (Size, Size) {
   }
 
   // This comes first, since a released word's link may be freed, and its stamp with it.
-  @transcript.follow(@pool, @best_node())
+  @transcript.follow(@pool, @current_node(source))
   @collector.prune(edit @pool, edit @candidates, @margin)
   spec (pruned, pruned_ends) = (@pool, @candidates)
   agreement = @collector.reclaim(edit @pool, edit @candidates)
@@ -342,29 +344,38 @@ fn Lattice.collect(edit self) -> (Size, Size) {
 // It retires each candidate whose pending words don't begin with the due ones. A rival is any link
 // into a node but the best. One is kept only if it's stamped after the deadline, and the cheapest
 // route that ends with it has all the due words. The other candidates keep their scores and words.
-pub fn Lattice.catch_up(edit self, deadline: Int) -> edit [Word] {
-  @enforce_deadline(deadline)
-  @sweep()
+//
+// If some candidates have heard less of the speech than others, use `catch_up_with`.
+pub fn Lattice.catch_up(edit self, deadline: Int) -> edit [Word] { @decide(@best(), deadline) }
+
+// Catches up with `decider` in the best candidate's place. The due words are its own, and every
+// released word is timed from its cheapest route. The best is kept or retired like any other.
+//
+// Name the cheapest of the candidates that have heard the most.
+pub fn Lattice.catch_up_with(edit self, decider: Candidate, deadline: Int) -> edit [Word]
+    fails Refusal {
+  @refuse_unless_current(decider)
+  @decide(decider, deadline)
 }
 
-fn Lattice.enforce_deadline(edit self, deadline: Int) {
-  claim @has_same_best(old self), @keeps_the_rest_intact(old self, released: [])
-  claim every best: Candidate {
-    if (old self).is_best(best) {
-      due = (old self).due_words(best, deadline)
-      @keeps_just_those_with(due, old self)
-        and @agrees_on(due)
-        and @keeps_newer_routes(old self, deadline, due, released: [])
-    }
-  }
+fn Lattice.decide(edit self, decider: Candidate, deadline: Int) -> edit [Word] {
+  @enforce_deadline(decider, deadline)
+  @sweep_timed_by(decider)
+}
 
-  end = @best_node()
+fn Lattice.enforce_deadline(edit self, decider: Candidate, deadline: Int) {
+  spec due_words = (old self).due_words(decider, deadline)
+
+  claim @has(decider), @keeps_the_rest_intact(old self, released: [])
+  claim if (old self).is_best(decider) { @has_same_best(old self) }
+  claim @keeps_just_those_with(due_words, old self), @agrees_on(due_words)
+  claim @keeps_newer_routes(old self, deadline, due_words, released: [])
+
+  end = @current_node(decider)
   @transcript.follow(@pool, end)
   due = @transcript.due_by(deadline, @repeated_words)
   prove due.is_said(@pool.best_route(end).words())
-  prove every best: Candidate {
-    if (old self).is_best(best) { due.words == (old self).due_words(best, deadline) }
-  }
+  prove due.words == due_words
 
   @collector.retire_astray(@pool, edit @candidates, due)
   @collector.drop_overdue(edit @pool, edit @candidates, due, @margin)
@@ -376,7 +387,9 @@ fn Lattice.enforce_deadline(edit self, deadline: Int) {
     }
   }
 
-  proof best_stays_best(old self, self, (old self).best())
+  prove if (old self).is_best(decider) { @has_same_best(old self) } by {
+    best_stays_best(old self, self, decider)
+  }
 }
 
 // Keeps only the cheapest route to each candidate, whatever the margin, and then sweeps.
@@ -419,14 +432,13 @@ fn Lattice.retire_all_but(edit self, candidate: Candidate) fails Refusal {
       and @keeps_words_of(candidate, old self, released: [])
   }
 
-  @refuse_if_foreign(candidate)
-  if not @has(candidate) { fail :retired }
+  @refuse_unless_current(candidate)
   @candidates.remove_all_but(candidate)
 }
 
-// A time for each word that the last accepted `sweep`, `catch_up`, `settle` or `commit` returned.
-// It's the word's stamp on the cheapest route to the best candidate, or the time of the word that
-// was released before it, if that's later.
+// A time for each word that the last accepted sweep, catch-up, settle or commit returned. It's the
+// word's stamp on the cheapest route to the candidate that the call named, or else to the best. If
+// the word that was released before it had a later time, it takes that.
 pub fn Lattice.released_times(self) -> [Time] { @transcript.released_times() }
 
 // Whether a candidate is current, which it is until it's retired. One from a lattice with another
@@ -462,7 +474,8 @@ pub fn Lattice.pending_stamps(self, candidate: Candidate) -> List<Time> fails Re
   stamps
 }
 
-// The candidate with the lowest score, or the oldest of them if there's a tie.
+// The candidate with the lowest score, or the oldest of them if there's a tie. Scores compare
+// fairly only between candidates that have heard the same speech.
 pub fn Lattice.best(self) -> Candidate {
   claim @has(result), @is_best(result)
   claim every other: Candidate {
@@ -499,8 +512,13 @@ fn Lattice.node(self, candidate: Candidate) -> NodeId fails Refusal {
   @candidates.get(candidate)?.node else fail :retired
 }
 
-fn Lattice.best_node(self) -> NodeId {
-  @candidates.get(@best())?.node else panic("the best candidate is current")
+fn Lattice.current_node(self, candidate: Candidate) -> NodeId {
+  @candidates.get(candidate)?.node else panic("the candidate is known to be current")
+}
+
+fn Lattice.refuse_unless_current(self, candidate: Candidate) fails Refusal {
+  @refuse_if_foreign(candidate)
+  if not @has(candidate) { fail :retired }
 }
 
 fn Lattice.refuse_if_foreign(self, candidate: Candidate) fails Refusal {

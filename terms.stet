@@ -214,16 +214,16 @@ pub spec fn Lattice.has_same_best(self, before: Lattice) -> Bool {
   every candidate: Candidate { @is_best(candidate) == before.is_best(candidate) }
 }
 
-// The shortest opening of the best candidate's pending words that has all those that are stamped at
-// or before the deadline.
-pub spec fn Lattice.due_words(self, best: Candidate, deadline: Int) -> [Word] {
-  spec stamps = @stamps(best)
+// The shortest opening of a candidate's pending words that has all those that are stamped at or
+// before the deadline.
+pub spec fn Lattice.due_words(self, decider: Candidate, deadline: Int) -> [Word] {
+  spec stamps = @stamps(decider)
 
   claim every at in result.size..stamps.size { stamps[at] > deadline }
   claim result.is_empty() or stamps[result.size - 1] <= deadline
 
-  last = @stamps(best).find_last_where(stamp => stamp <= deadline) else return []
-  @pending(best)[..last + 1]
+  last = @stamps(decider).find_last_where(stamp => stamp <= deadline) else return []
+  @pending(decider)[..last + 1]
 }
 
 // Just those candidates are left whose pending words began with the due ones.

@@ -1,4 +1,4 @@
-// The best candidate's words as they stand before a sweep, and the times of those that it releases.
+// One candidate's words as they stand before a sweep, and the times of those that it releases.
 
 import ./due { Due }
 import ./pool { NodeId, Pool, Route, Time, Word, without_first }

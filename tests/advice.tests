@@ -6,8 +6,14 @@ import random
 // A candidate, and how far into the speech it has heard.
 type Hypothesis { candidate: Candidate, heard: Int }
 
-fn catch_up_as_advised(edit routes: Lattice, _current: [Hypothesis], deadline: Int) -> List<Word> {
-  routes.catch_up(deadline)
+// The cheapest of the candidates that have heard the most.
+fn leader(routes: Lattice, current: [Hypothesis]) -> Candidate {
+  found = current.min_by(hypothesis => (-hypothesis.heard, routes.score(hypothesis.candidate)))
+  found?.candidate else panic("a search always has a candidate")
+}
+
+fn catch_up_as_advised(edit routes: Lattice, current: [Hypothesis], deadline: Int) -> List<Word> {
+  routes.catch_up_with(leader(routes, current), deadline)
 }
 
 const cap: Word = 1
@@ -29,6 +35,10 @@ test "a candidate doesn't decide the captions just because it has heard less" {
     Hypothesis { candidate: c, heard: 700 },
   ]
 
+  var unnamed = copy routes
+  expect unnamed.catch_up(0) == [cap] and unnamed.released_times() == [0] and not unnamed.has(b)
+
+  expect leader(routes, current) == b
   expect catch_up_as_advised(edit routes, current, deadline: 0) == [captain]
   expect routes.released_times() == [0]
   expect not routes.has(a) and not routes.has(c) and routes.score(b) == 5

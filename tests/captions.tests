@@ -344,3 +344,49 @@ test "an overdue word makes the words before it due, even if they began after th
   expect routes.score(c) == 3 and routes.pending_stamps(c) == [30]
   expect linked_words(routes) == [4, 5]
 }
+
+test "the due words are the named candidate's, and the best is retired like any other" {
+  var routes = new_lattice()
+  routes.set_clock(300)
+  a = routes.extend(routes.start, 1, 3)
+  routes.set_clock(9_000)
+  expect routes.catch_up(8_000).is_empty()
+  expect routes.catch_up_with(routes.start, 8_000).is_empty()
+  expect routes.catch_up_with(a, 299).is_empty()
+  expect routes.has(routes.start) and routes.has(a)
+  expect routes.catch_up_with(a, 300) == [1] and routes.released_times() == [300]
+  expect not routes.has(routes.start) and routes.score(a) == 3
+}
+
+test "every word is timed by the named candidate, and the times outlast a refusal" {
+  var routes = new_lattice()
+  other = Lattice(max_links: 2, max_candidates: 2, margin: 5, id: 1)
+  routes.set_clock(10)
+  a = routes.extend(routes.start, 1, 1)
+  routes.set_clock(20)
+  b = routes.extend(routes.start, 1, 4)
+  routes.set_clock(30)
+  c = routes.extend(a, 2, 1)
+  routes.set_clock(40)
+  d = routes.extend(b, 2, 1)
+  retire_each(edit routes, [routes.start, a, b])
+  expect routes.catch_up_with(d, 20) == [1, 2] and routes.released_times() == [20, 40]
+  expect routes.best() == c and routes.score(c) == 2 and routes.score(d) == 5
+  expect routes.catch_up_with(a, 99) fails :retired
+  expect routes.catch_up_with(other.start, 99) fails :foreign_candidate
+  expect routes.released_times() == [20, 40]
+}
+
+test "a later rival is judged by the named candidate's due words" {
+  var routes = new_lattice()
+  routes.set_clock(10)
+  a = routes.extend(routes.start, 1, 1)
+  b = routes.extend(routes.start, 2, 2)
+  routes.set_clock(20)
+  c = routes.extend(b, 3, 5)
+  routes.join(b, c, 4, 6)
+  routes.join(a, c, 3, 8)
+  retire_each(edit routes, [routes.start, b])
+  expect routes.catch_up_with(c, 10) == [2] and routes.released_times() == [10]
+  expect not routes.has(a) and routes.score(c) == 7 and linked_words(routes) == [3, 4]
+}
