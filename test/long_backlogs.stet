@@ -185,6 +185,28 @@ fn falling_stamps() {
   if routes.released_times() != List.filled(length, latest) { panic("falling stamps: wrong times") }
 }
 
+// Every candidate stays current and each word adds to the score, so the start is the best, and
+// nothing is due unless the newest decides.
+fn old_candidates() {
+  var routes = Lattice(max_links: 2 * length, max_candidates: length + 1, margin: 10)
+  var end = routes.start
+  for at in 0..length {
+    routes.set_clock(at)
+    next = routes.extend(end, Word(at), 1)
+    routes.join(end, next, Word(at + 1), 2)
+    end = next
+  }
+
+  check_words("old candidates", routes.catch_up_with(end, length), at => Word(at))
+  if routes.released_times() != List.filled_by(length, at => Time(at)) {
+    panic("old candidates: wrong times")
+  }
+
+  if routes.candidate_count() != 1 or routes.score(end) != length {
+    panic("old candidates: the wrong ones are left")
+  }
+}
+
 fn sweep_every_shape() {
   for is_crossing_first in [true, false] {
     ladder(is_crossing_first)
@@ -198,6 +220,7 @@ fn sweep_every_shape() {
   silence()
   overdue_disputes()
   falling_stamps()
+  old_candidates()
 }
 
 // They take a few seconds in all, so this limit only stops a sweep that would take hours.

@@ -31,9 +31,9 @@ pub fn Ending.cheapest(self) -> Route {
   @routes.min_by(route => route.score) else panic("a candidate has a route")
 }
 
-// The cheapest route to the best candidate.
-pub fn Model.best(self) -> Route {
-  @endings.map(ending => ending.cheapest()).min_by(route => route.score) else panic("no candidates")
+// Where the best candidate is in `endings`.
+pub fn Model.best(self) -> Int {
+  @endings.find_min_by(ending => ending.cheapest().score) else panic("no candidates")
 }
 
 pub fn Model.extend(edit self, from: Int, word: u32?, cost: Int, began: Int?) {
@@ -82,12 +82,11 @@ pub fn Model.keep_only_cheapest(edit self) {
 }
 
 // A word is due if it's stamped at or before the deadline, or if one that comes after it is.
-pub fn Model.due_words(self, deadline: Int, released: Int) -> List<u32> {
-  best = @best()
-  stamps = best.stamps()
+pub fn Route.due_words(self, deadline: Int, released: Int) -> List<u32> {
+  stamps = @stamps()
   var words = List<u32>()
   for at in released..stamps.size {
-    if stamps[at..].any(stamp => stamp <= deadline) { words.push(best.words[at]) }
+    if stamps[at..].any(stamp => stamp <= deadline) { words.push(@words[at]) }
   }
 
   words

@@ -2,7 +2,7 @@
 
 import lattice { Candidate, Lattice, Time, Word }
 import random
-import ./model { Model }
+import ./model { Model, Route }
 
 // There are few words and costs, so that routes often agree and often tie. A `fresh` word is one
 // that no other link has, which lets the comparison tell that link from the others.
@@ -17,7 +17,8 @@ type Offset = Int where -6 <= it <= 3
 // longest route then still has a score in range.
 type Scale = Int where 0 <= it <= 53
 
-// A u8 picks one of the current candidates. A link's Offset says when it began, if it has one.
+// A u8 picks one of the current candidates. A link's Offset says when it began, if it has one. A
+// catch-up may name the candidate that decides it.
 type Step =
   | extend(u8, Label, Cost, Offset?)
   | join(u8, u8, Label, Cost, Offset?)
@@ -26,7 +27,7 @@ type Step =
   | settle
   | commit(u8)
   | set_clock(Offset)
-  | catch_up(Offset)
+  | catch_up(u8?, Offset)
 
 // The model's routes can double with each step.
 type Steps = List<Step> where it.size <= 30
@@ -121,12 +122,14 @@ fn Pair.set_clock(edit self, time: Int) {
 fn Pair.sweep(edit self) {
   @released.extend(@lattice.sweep())
   @model.sweep()
-  @expect_same_after_sweep()
+  @expect_same_after_sweep(timed_by: @best_route())
 }
 
-fn Pair.catch_up(edit self, deadline: Int) {
+fn Pair.catch_up(edit self, named: Int?, deadline: Int) {
   earlier = @released.size
-  due = @model.due_words(deadline, earlier)
+  decider_at = named else @model.best()
+  (decider, route) = (@candidates[decider_at], @model.endings[decider_at].cheapest())
+  due = route.due_words(deadline, earlier)
   for at in reverse 0..@candidates.size {
     if not @model.endings[at].cheapest().words[earlier..].starts_with(due) {
       @retired.push(@candidates.remove(at))
@@ -136,16 +139,22 @@ fn Pair.catch_up(edit self, deadline: Int) {
 
   @model.drop_rivals(deadline, earlier, due)
   @model.sweep()
-  @released.extend(@lattice.catch_up(deadline))
-  @expect_same_after_sweep()
+  if named is none {
+    @released.extend(@lattice.catch_up(deadline))
+  } else {
+    @released.extend(@lattice.catch_up_with(decider, deadline))
+  }
+
+  @expect_same_after_sweep(timed_by: route)
   expect @released[earlier..].starts_with(due)
-  expect @lattice.pending_stamps(@lattice.best()).all(stamp => stamp > deadline)
+  expect @lattice.score(decider) == route.score
+  expect @lattice.pending_stamps(decider).all(stamp => stamp > deadline)
 }
 
 fn Pair.settle(edit self) {
   @released.extend(@lattice.settle())
   @model.keep_only_cheapest()
-  @expect_same_after_sweep()
+  @expect_same_after_sweep(timed_by: @best_route())
 }
 
 fn Pair.commit(edit self, at: Int) {
@@ -153,20 +162,22 @@ fn Pair.commit(edit self, at: Int) {
   @candidates = [@candidates[at]]
   @model.endings = [@model.endings[at]]
   @model.keep_only_cheapest()
-  @expect_same_after_sweep()
+  @expect_same_after_sweep(timed_by: @best_route())
   expect @lattice.link_count() <= 1
 }
 
-fn Pair.time_new_words(edit self) {
+fn Pair.best_route(self) -> Route { @model.endings[@model.best()].cheapest() }
+
+fn Pair.time_new_words(edit self, route: Route) {
   @earlier_words = @times.size
-  for stamp in @model.best().stamps()[@earlier_words..@released.size] {
+  for stamp in route.stamps()[@earlier_words..@released.size] {
     @times.push(max(stamp, @times.last() else 0))
   }
 }
 
-fn Pair.expect_same_after_sweep(edit self) {
+fn Pair.expect_same_after_sweep(edit self, timed_by: Route) {
   expect @released == @model.shared_words()
-  @time_new_words()
+  @time_new_words(timed_by)
   @expect_same_routes()
   expect @lattice.link_count() == @model.links_needed(@reclaimed().size)
   expect @lattice.repeated_words == 0 or @model.has_uneven_join()
@@ -218,8 +229,7 @@ fn Pair.expect_same_cheapest(self) {
     expect @lattice.pending_stamps(candidate) == cheapest.stamps()[@released.size..]
   }
 
-  best = @model.endings.find_min_by(ending => ending.cheapest().score) else panic("no candidates")
-  expect @lattice.best() == @candidates[best]
+  expect @lattice.best() == @candidates[@model.best()]
   expect @lattice.released_times().map(time => Int(time)) == @times[@earlier_words..]
 }
 
@@ -232,7 +242,7 @@ fn Pair.take_steps(edit self, steps: [Step]) {
         @join(@pick(from), @pick(to), @word(label), cost * @unit, @time(began))
       :retire(at) => @retire(@pick(at))
       :sweep => @sweep()
-      :catch_up(offset) => @catch_up(@model.clock + offset)
+      :catch_up(named, offset) => @catch_up(named.map(at => @pick(at)), @model.clock + offset)
       :settle => @settle()
       :commit(at) => @commit(@pick(at))
       :set_clock(offset) => @set_clock(max(0, @model.clock + offset))
@@ -316,7 +326,7 @@ test "it agrees with the model on searches that split and rejoin" (seed: u32) {
 
 // A catch-up may retire candidates, so each frame is drawn for those that are left.
 test "it agrees with the model on searches that catch up" (seed: u32) {
-  max_lag = each(0, 6)
+  (max_lag, names_decider) = (each(0, 6), each(false, true))
   var rng = random.new(seed)
   for _ in 0..10 {
     var pair = Pair(max_links: 100, margin: rng.between(0, 6), scale: 0)
@@ -325,7 +335,8 @@ test "it agrees with the model on searches that catch up" (seed: u32) {
       width = pair.candidates.size
       next_width = rng.between(1, min(3, max_candidates - width))
       pair.take_steps(frame_steps(edit rng, labels, max_lag, width, next_width))
-      if rng.chance(0.6) { pair.take_steps([:catch_up(rng.between(-6, 0))]) }
+      named = if names_decider { some(u8(rng.below(next_width))) } else { none }
+      if rng.chance(0.6) { pair.take_steps([:catch_up(named, rng.between(-6, 0))]) }
     }
   }
 }
