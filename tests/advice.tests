@@ -16,6 +16,11 @@ fn catch_up_as_advised(edit routes: Lattice, current: [Hypothesis], deadline: In
   routes.catch_up_with(leader(routes, current), deadline)
 }
 
+// The last resort for a full pool.
+fn commit_as_advised(edit routes: Lattice, _current: [Hypothesis]) -> List<Word> {
+  routes.commit(routes.best())
+}
+
 const cap: Word = 1
 const captain: Word = 2
 const tin: Word = 3
@@ -42,6 +47,27 @@ test "a candidate doesn't decide the captions just because it has heard less" {
   expect catch_up_as_advised(edit routes, current, deadline: 0) == [captain]
   expect routes.released_times() == [0]
   expect not routes.has(a) and not routes.has(c) and routes.score(b) == 5
+}
+
+test "the last resort for a pool that fills in mid-frame keeps the cheaper words" {
+  var routes = Lattice(max_links: 4, max_candidates: 8, margin: 5)
+  a = routes.extend(routes.start, 1, 1)
+  b = routes.extend(routes.start, 2, 2)
+  routes.retire(routes.start)
+  c = routes.extend(a, 3, 9)
+  d = routes.extend(b, 4, 1)
+  expect routes.extend(b, 5, 1) fails :pool_full
+  expect routes.sweep().is_empty() and routes.link_count() == 4
+  expect routes.settle().is_empty() and routes.link_count() == 4
+  current = [
+    Hypothesis { candidate: a, heard: 1 },
+    Hypothesis { candidate: b, heard: 1 },
+    Hypothesis { candidate: c, heard: 2 },
+    Hypothesis { candidate: d, heard: 2 },
+  ]
+
+  expect routes.best() == a and leader(routes, current) == d
+  expect commit_as_advised(edit routes, current) == [2, 4] and routes.score(d) == 3
 }
 
 // A made-up recognizer, which adds each word once it has ended. The first part of every word sounds
