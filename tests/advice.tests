@@ -139,3 +139,44 @@ test "the captions are the cheapest transcript, on time, however long old candid
     recognizer.retire_older_than(age)
   }
 }
+
+// A route through some frames of speech, with one word for each, worked out without the lattice.
+type Path { candidate: Candidate, words: List<Word>, score: Int }
+
+// Extends each frame's paths until the pool is full. Returns those of the last whole frame, and
+// those that the next had by then.
+fn fill_pool(edit routes: Lattice, edit rng: random.Rng) -> (List<Path>, List<Path>) {
+  var before: List<Path> = [Path { candidate: routes.start, words: [], score: 0 }]
+  loop {
+    var newest = List<Path>()
+    for _ in 0..rng.between(1, 4) {
+      from = before[rng.below(before.size)]
+      (word, cost) = (Word(routes.link_count()), rng.between(-2, 9))
+      candidate = routes.extend(from.candidate, word, cost) catch :pool_full {
+        return (before, newest)
+      }
+
+      newest.push(Path { candidate, words: from.words + [word], score: from.score + cost })
+    }
+
+    for path in before { routes.retire(path.candidate) }
+    before = newest
+  }
+}
+
+test "wherever a pool fills, the last resort commits the cheapest words for all that was heard" (
+  seed: u32,
+) {
+  var rng = random.new(seed)
+  var routes = Lattice(max_links: each(2..=12), max_candidates: 16, margin: 5)
+  (before, newest) = fill_pool(edit routes, edit rng)
+  current = (before + newest).map(path => {
+    Hypothesis { candidate: path.candidate, heard: path.words.size }
+  })
+
+  longest = if newest.is_empty() { before } else { newest }
+  words = commit_as_advised(edit routes, current)
+  score = routes.score(routes.best())
+  expect longest.any(path => path.words == words and path.score == score)
+  expect longest.all(path => path.score >= score)
+}
