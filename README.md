@@ -84,8 +84,14 @@ deadline may be any Int. A catch-up decides the old disputes, and newer ones kee
 4. It sweeps, which releases the due words and any more that the remaining routes share.
 
 **An old word that only some other candidate has isn't due until that candidate decides.** So it may
-appear later than the deadline, and it takes room until then. If a call still fails with `:pool_full`,
-try `sweep`, then `settle`, and last `commit(best())`, which leaves at most one link in use.
+appear later than the deadline, and it takes room until then.
+
+If a call still fails with `:pool_full`, try `sweep`, and then `settle`. **As a last resort, commit the
+cheapest of the candidates that have heard the most,** which is `commit(leader(routes, current))` with the
+next section's `leader`. A pool fills in mid-frame, when `best()` may have heard less, so have the
+unfinished frame's candidates in `current` too. The commit retires all the others, and leaves at most one
+link in use. **It's still a guess,** since a link that didn't fit, or later speech, might have made other
+words cheaper.
 
 A released word's time is its stamp on the cheapest route to the best candidate, or for `catch_up_with`
 and `commit`, to the one that you name. If the word before it had a later time, it takes that, so captions

@@ -17,8 +17,8 @@ fn catch_up_as_advised(edit routes: Lattice, current: [Hypothesis], deadline: In
 }
 
 // The last resort for a full pool.
-fn commit_as_advised(edit routes: Lattice, _current: [Hypothesis]) -> List<Word> {
-  routes.commit(routes.best())
+fn commit_as_advised(edit routes: Lattice, current: [Hypothesis]) -> List<Word> {
+  routes.commit(leader(routes, current))
 }
 
 const cap: Word = 1
