@@ -390,3 +390,14 @@ test "a later rival is judged by the named candidate's due words" {
   expect routes.catch_up_with(c, 10) == [2] and routes.released_times() == [10]
   expect not routes.has(a) and routes.score(c) == 7 and linked_words(routes) == [3, 4]
 }
+
+test "a time out of range is refused, and the program goes on" {
+  var routes = new_lattice()
+  routes.set_clock(50)
+  for time in [1 << 32, 1_800_000_000_000, -1] { expect routes.set_clock(time) fails _ }
+  for time in [-20, 1 << 32] {
+    expect routes.extend(routes.start, 1, 1, began: time) fails _
+  }
+
+  expect routes.clock == 50 and routes.link_count() == 0 and routes.candidate_count() == 1
+}
