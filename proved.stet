@@ -106,13 +106,13 @@ pub fn goes_on_after_commit(
 }
 
 pub type Call =
-  | extend(Candidate, Word?, Int, Time?)
-  | join(Candidate, Candidate, Word?, Int, Time?)
+  | extend(Candidate, Word?, Int, Int?)
+  | join(Candidate, Candidate, Word?, Int, Int?)
   | retire(Candidate)
   | sweep
   | settle
   | commit(Candidate)
-  | set_clock(Time)
+  | set_clock(Int)
   | catch_up(Int)
 
 // Makes any one call that edits a lattice, and returns the words that it released.
@@ -286,6 +286,26 @@ pub fn refuses_foreign_candidate(edit lattice: Lattice, other: Lattice, call: Ca
     :set_clock(time) => lattice.set_clock(time)
     :sweep | :settle | :catch_up(_) => {}
   }
+}
+
+// Any Int may be given as a time. One that's outside the clock's range is refused, whatever else is
+// wrong with the call, and never stops the program.
+pub fn refuses_time_out_of_range(edit lattice: Lattice, call: Call) {
+  claim never panics
+  claim fails == call.has_time_out_of_range(), identical(lattice, old lattice)
+
+  if not call.has_time_out_of_range() { return }
+  match call {
+    :extend(from, word, cost, began) => _ = lattice.extend(from, word, cost, began)
+    :join(from, to, word, cost, began) => lattice.join(from, to, word, cost, began)
+    :set_clock(time) => lattice.set_clock(time)
+    :retire(_) | :sweep | :settle | :commit(_) | :catch_up(_) => {}
+  }
+}
+
+fn Call.has_time_out_of_range(self) -> Bool {
+  self is :extend(_, _, _, some(time)) | :join(_, _, _, _, some(time)) | :set_clock(time)
+    and not 0 <= time < 1 << 32
 }
 
 spec fn Call.candidates(self) -> [Candidate] {
