@@ -26,6 +26,7 @@ None.
     the rules on released words, retired candidates and merged silences hold after it too.
 16. A link that's added with a time is stamped with exactly that time, and any other with the clock.
 17. No stamp is later than the clock.
+18. A time out of range is always refused, and the call changes nothing.
 
 ## Other rules
 - Routes agree if their words do, even on different links. A link with no word doesn't count.
@@ -33,7 +34,8 @@ None.
 - Of equally cheap links into a candidate, the first that was added is the best. Of equally cheap
   candidates, the oldest is.
 - A `join` that's already beyond the margin succeeds and stores nothing, even if the pool is full. Its
-  source still counts as extended. But it's refused like any other if its time is later than the clock.
+  source still counts as extended. But it's refused like any other if its time is below 0 or later than
+  the clock.
 - The package never settles or catches up by itself. A `sweep` keeps the margin's promise, and only the
   caller may have a dispute decided, by a catch-up, `settle` or `commit`.
 - If no word is due, a catch-up retires nobody and spares every rival that's stamped after the deadline,

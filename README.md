@@ -38,7 +38,7 @@ start from.
 | `join(from, to, word, cost, began)` | Adds another link into a candidate that hasn't yet been the `from` of an `extend` or a `join`. |
 | `retire(candidate)` | Gives up a candidate, unless it's the last. |
 | `sweep()` | Frees each link with no route within the margin of the best route to the same candidate. Returns the opening words that all remaining routes share, and frees their links. Merges each chain of silent links into one. |
-| `set_clock(time)`, `clock` | Sets and reads the time that new links are stamped with, unless they're given one. It starts at 0, and an earlier time fails with `:earlier_time`. |
+| `set_clock(time)`, `clock` | Sets and reads the time that new links are stamped with, unless they're given one. It starts at 0. An earlier time fails with `:earlier_time`, even one below 0, and one above 2^32 - 1 with `:time_out_of_range`. |
 | `catch_up(deadline)` | Decides the disputes that are as old as the deadline, which may retire candidates, and sweeps. The best candidate decides. |
 | `catch_up_with(decider, deadline)` | The same, with the candidate that you name in the best one's place. It's refused if that one is retired or foreign. |
 | `settle()` | Keeps only the cheapest route to each candidate, and sweeps. |
@@ -72,8 +72,11 @@ times = routes.released_times()  // When each word was spoken.
 current.retain(candidate => routes.has(candidate))  // Catching up may retire some.
 ```
 
-The clock runs from 0 to 2^32 - 1 in a unit of your choosing, which is 49 days of milliseconds. A
-deadline may be any Int. A catch-up decides the old disputes, and newer ones keep their margin. Its
+The clock runs from 0 to 2^32 - 1 in a unit of your choosing, which is 49 days of milliseconds, or 72
+minutes of microseconds. So count from the start of the stream, since a Unix time in milliseconds is
+refused. A deadline may be any Int.
+
+A catch-up decides the old disputes, and newer ones keep their margin. Its
 *decider* is the best candidate, unless you name another with `catch_up_with`.
 1. The *due* words are the decider's pending words, up to the last one that's stamped at or before the
    deadline.
@@ -152,8 +155,9 @@ Console.print("{routes.pending_stamps(next)}")  // [550]
 ```
 
 The link is stamped with that time, in the clock's unit, and a silent link may have one too. It doesn't
-move the clock or decide a tie. A time that's later than the clock fails with `:future_time`, even for a
-`join` that's beyond the margin, unless another refusal applies.
+move the clock or decide a tie. A time that's later than the clock fails with `:future_time`, even one
+above 2^32 - 1, and a time below 0 fails with `:time_out_of_range`. That holds even for a `join` that's
+beyond the margin, unless another refusal applies.
 
 A deadline is then compared with when a word began, so **allow for a word's length in your delay,** or a
 long word is due as soon as it's added. A time may be earlier than that of the word before it. Words come
@@ -234,10 +238,6 @@ lemmas in proofs/. `stet doc FILE --code` prints a file without its proofs.
 ## What's checked at run time
 No call is proved not to panic. Indexes and sums are checked on every call, and so is that a sweep
 finds at least as many shared words as `repeated_words`.
-
-What's proved is about arguments that are in range. **A time below 0 or above 2^32 - 1 stops your
-program, with no `Refusal`,** whether it's given to `set_clock` or as `began`. So check a time that comes
-from outside.
 
 ## What's only tested
 - That a sweep makes up no rival route, and no lower cost for one, and that `links` and `node_of` report

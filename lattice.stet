@@ -37,6 +37,7 @@ pub type Refusal =
   | foreign_candidate
   | earlier_time
   | future_time
+  | time_out_of_range
 
 Refusal is Shown {
   fn text(self) -> Text {
@@ -50,6 +51,7 @@ Refusal is Shown {
       :foreign_candidate => "the candidate is from a lattice with another id"
       :earlier_time => "the clock can't be set to an earlier time"
       :future_time => "a link's time can't be later than the clock"
+      :time_out_of_range => "a time must be from 0 to 2^32 - 1"
     }
   }
 }
@@ -114,32 +116,41 @@ pub fn Lattice.new(
   }
 }
 
-// Moves the clock on, or leaves it where it is. Its unit is yours to choose.
-pub fn Lattice.set_clock(edit self, time: Time) fails Refusal {
+// Moves the clock on, or leaves it where it is. Its unit is yours to choose, and a time above
+// 2^32 - 1 is refused.
+pub fn Lattice.set_clock(edit self, time: Int) fails Refusal {
   claim never allocates
-  claim if time < old @clock { fails :earlier_time } else { succeeds }
+  claim if time < old @clock {
+    fails :earlier_time
+  } else if time >= 1 << 32 {
+    fails :time_out_of_range
+  } else {
+    succeeds
+  }
+
   claim identical(self, if fails { old self } else { Lattice { ..old self, clock: time } })
 
   if time < @clock { fail :earlier_time }
-  @clock = time
+  @clock = Time.of(time) else fail :time_out_of_range
 }
 
 // Returns a new candidate, whose routes are those of `from` with one more link. A link may have no
 // word, as for a pause. `from` stays a candidate until it's retired.
 //
 // The link is stamped with the time when it `began`, or with the clock if that's left out. It can't
-// be later than the clock, but may be earlier than the stamps before it.
+// be below 0 or later than the clock, but may be earlier than the stamps before it.
 pub fn Lattice.extend(
   edit self,
   from: Candidate,
   word: Word?,
   cost: Int,
-  began: Time? = none,
+  began: Int? = none,
 ) -> Candidate fails Refusal {
   claim never allocates
   claim if fails { identical(self, old self) }
-  claim succeeds == ((old self).can_extend(from, cost) and not @is_future(began))
+  claim succeeds == ((old self).can_extend(from, cost) and 0 <= (began else 0) <= @clock)
   claim (fails :future_time) == ((old self).can_extend(from, cost) and @is_future(began))
+  claim (fails :time_out_of_range) == ((old self).can_extend(from, cost) and is_negative(began))
   claim if succeeds {
     @has(result) and @score(result) == (old self).score(from) + cost
   }
@@ -175,15 +186,22 @@ pub fn Lattice.join(
   to: Candidate,
   word: Word?,
   cost: Int,
-  began: Time? = none,
+  began: Int? = none,
 ) fails Refusal {
   claim never allocates
   claim if fails { identical(self, old self) }
   claim if (old self).can_join(from, to, cost) {
-    if @is_future(began) { fails :future_time } else { succeeds }
+    if @is_future(began) {
+      fails :future_time
+    } else if is_negative(began) {
+      fails :time_out_of_range
+    } else {
+      succeeds
+    }
   }
 
   claim if @is_future(began) { fails } else { never fails :future_time }
+  claim if is_negative(began) { fails } else { never fails :time_out_of_range }
   claim if succeeds {
     not (old self).is_extended(to) and @has_just_extended(old self, from)
   }
@@ -526,10 +544,10 @@ fn Lattice.refuse_if_foreign(self, candidate: Candidate) fails Refusal {
 }
 
 // Call this after the other checks, since any other refusal comes first.
-fn Lattice.stamp_for(self, began: Time?) -> Time fails Refusal {
+fn Lattice.stamp_for(self, began: Int?) -> Time fails Refusal {
   stamp = began else return @clock
   if stamp > @clock { fail :future_time }
-  stamp
+  Time.of(stamp) else fail :time_out_of_range
 }
 
 fn add_cost(score: Score, cost: Int) -> Score fails Refusal {

@@ -87,19 +87,19 @@ pub fn commit(edit lattice: Lattice, candidate: Candidate) -> Released {
   proof_only(words)
 }
 
-// After a commit there's always room to extend, so only a score that's out of range, or a time in
-// the future, can stop it.
+// After a commit there's always room to extend, so only a score that's out of range, or a time
+// that's below 0 or in the future, can stop it.
 pub fn goes_on_after_commit(
   edit lattice: Lattice,
   candidate: Candidate,
   word: Word?,
   cost: Int,
-  began: Time?,
+  began: Int?,
 ) {
   claim succeeds
     == ((old lattice).score(candidate) returns score
       and -(1 << 60) <= score + cost <= 1 << 60
-      and (began else 0) <= (old lattice).clock)
+      and 0 <= (began else 0) <= (old lattice).clock)
 
   _ = commit(edit lattice, candidate)
   _ = lattice.extend(candidate, word, cost, began)
@@ -119,7 +119,11 @@ pub type Call =
 fn make_call(edit lattice: Lattice, call: Call) -> Released {
   claim lattice.limits() == (old lattice).limits(), lattice.id() == (old lattice).id()
   claim lattice.clock
-    == if call is :set_clock(time) { max(time, (old lattice).clock) } else { (old lattice).clock }
+    == if call is :set_clock(time) and time < 1 << 32 {
+      max(time, (old lattice).clock)
+    } else {
+      (old lattice).clock
+    }
 
   claim every candidate: Candidate {
     if (old lattice).has_issued(candidate) { lattice.has_issued(candidate) }
@@ -233,7 +237,7 @@ pub fn source_stays_fixed(
   to: Candidate,
   word: Word?,
   link_cost: Int,
-  began: Time?,
+  began: Int?,
   calls: [Call],
 ) {
   claim if succeeds {

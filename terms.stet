@@ -44,7 +44,9 @@ spec fn Lattice.can_join(self, from: Candidate, to: Candidate, cost: Int) -> Boo
   @can_link_from(from, cost) and from != to and @has(to) and not @is_extended(to)
 }
 
-spec fn Lattice.is_future(self, began: Time?) -> Bool { began is some(time) and time > @clock }
+spec fn Lattice.is_future(self, began: Int?) -> Bool { began is some(time) and time > @clock }
+
+spec fn is_negative(began: Int?) -> Bool { began is some(time) and time < 0 }
 
 // The words of a route that haven't been released.
 spec fn Lattice.unreleased(self, route: Route) -> [Word] {
@@ -79,7 +81,7 @@ spec fn Lattice.gains_link(
   to: Candidate,
   word: Word?,
   cost: Int,
-  began: Time?,
+  began: Int?,
 ) -> Bool {
   link = @pool.links().last() else return false
   @pool.links() == before.pool.links() + [link]

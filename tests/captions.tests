@@ -258,25 +258,30 @@ test "a time that's later than the clock is refused, even beyond the margin" {
   expect routes.extend(b, 5, 1, began: 51) fails :retired
 }
 
-test "every other refusal comes ahead of a future time" {
+test "every other refusal comes ahead of a bad time" {
   var routes = Lattice(max_links: 2, max_candidates: 2, margin: 5)
   other = Lattice(max_links: 2, max_candidates: 2, margin: 5, id: 1)
-  (start, future) = (routes.start, each(1, 0xffff_ffff))
+  (start, bad) = (routes.start, each(1, 0xffff_ffff, 1 << 32, -1))
   a = routes.extend(start, 1, 0)
-  expect routes.extend(other.start, 2, 0, future) fails :foreign_candidate
-  expect routes.join(start, other.start, 2, 0, future) fails :foreign_candidate
-  expect routes.extend(a, 2, Int.max_value(), future) fails :score_out_of_range
-  expect routes.join(start, a, 2, Int.max_value(), future) fails :score_out_of_range
-  expect routes.extend(a, 2, 0, future) fails :too_many_candidates
-  expect routes.join(a, start, 2, 0, future) fails :already_extended
+  expect routes.extend(other.start, 2, 0, bad) fails :foreign_candidate
+  expect routes.join(start, other.start, 2, 0, bad) fails :foreign_candidate
+  expect routes.extend(a, 2, Int.max_value(), bad) fails :score_out_of_range
+  expect routes.join(start, a, 2, Int.max_value(), bad) fails :score_out_of_range
+  expect routes.extend(a, 2, 0, bad) fails :too_many_candidates
+  expect routes.join(a, start, 2, 0, bad) fails :already_extended
   routes.join(start, a, 2, 0)
-  expect routes.extend(a, 3, 0, future) fails :pool_full
-  expect routes.join(start, a, 3, 5, future) fails :pool_full
+  expect routes.extend(a, 3, 0, bad) fails :pool_full
+  expect routes.join(start, a, 3, 5, bad) fails :pool_full
 
   // A join that's beyond the margin needs no room.
-  expect routes.join(start, a, 3, 6, future) fails :future_time
+  if bad < 0 {
+    expect routes.join(start, a, 3, 6, bad) fails :time_out_of_range
+  } else {
+    expect routes.join(start, a, 3, 6, bad) fails :future_time
+  }
+
   routes.retire(start)
-  expect routes.join(start, a, 3, 6, future) fails :retired
+  expect routes.join(start, a, 3, 6, bad) fails :retired
 }
 
 test "a word is due by the time when it began" {
@@ -394,10 +399,30 @@ test "a later rival is judged by the named candidate's due words" {
 test "a time out of range is refused, and the program goes on" {
   var routes = new_lattice()
   routes.set_clock(50)
-  for time in [1 << 32, 1_800_000_000_000, -1] { expect routes.set_clock(time) fails _ }
-  for time in [-20, 1 << 32] {
-    expect routes.extend(routes.start, 1, 1, began: time) fails _
+  for time in [1 << 32, 1_800_000_000_000, Int.max_value()] {
+    expect routes.set_clock(time) fails :time_out_of_range
+    expect routes.extend(routes.start, 1, 1, began: time) fails :future_time
+  }
+
+  for time in [-1, -20, Int.min_value()] {
+    expect routes.set_clock(time) fails :earlier_time
+    expect routes.extend(routes.start, 1, 1, began: time) fails :time_out_of_range
   }
 
   expect routes.clock == 50 and routes.link_count() == 0 and routes.candidate_count() == 1
+  routes.set_clock(0xffff_ffff)
+  expect routes.extend(routes.start, 1, 1, began: 1 << 32) fails :future_time
+  expect routes.pending_stamps(routes.extend(routes.start, 1, 1, began: 0)) == [0]
+}
+
+test "a time below 0 is refused even beyond the margin, and doesn't extend the source" {
+  var routes = new_lattice()
+  routes.set_clock(50)
+  a = routes.extend(routes.start, 1, 1)
+  b = routes.extend(routes.start, 2, 1)
+  expect routes.join(b, a, 3, 99, began: -1) fails :time_out_of_range
+  routes.join(routes.start, b, 4, 0)
+  expect routes.pending_words(b) == [4]
+  routes.retire(b)
+  expect routes.extend(b, 5, 1, began: -1) fails :retired
 }

@@ -1,6 +1,6 @@
 // Takes the same steps in a Lattice and in the model, and compares them.
 
-import lattice { Candidate, Lattice, Time, Word }
+import lattice { Candidate, Lattice, Word }
 import random
 import ./model { Model, Route }
 
@@ -45,6 +45,7 @@ type Pair {
 }
 
 const max_candidates = 5
+const last_time = 0xffff_ffff
 
 fn Pair.new(max_links: lattice.Capacity, margin: Margin, scale: Scale) -> Pair {
   unit = 1 << scale
@@ -64,24 +65,26 @@ fn Pair.word(self, label: Label) -> Word? {
   }
 }
 
-fn Pair.time(self, offset: Offset?) -> Time? { Time(max(0, @model.clock + try offset)) }
+fn Pair.time(self, offset: Offset?) -> Int? { @model.clock + try offset }
 
-fn Pair.is_future(self, began: Time?) -> Bool { (began else 0) > @model.clock }
+fn Pair.is_future(self, began: Int?) -> Bool { (began else 0) > @model.clock }
 
-fn Pair.extend(edit self, from: Int, word: Word?, cost: Int, began: Time?) {
+fn Pair.extend(edit self, from: Int, word: Word?, cost: Int, began: Int?) {
   if @lattice.link_count() == @max_links {
     expect @lattice.extend(@candidates[from], word, cost, began) fails :pool_full
   } else if @candidates.size == max_candidates {
     expect @lattice.extend(@candidates[from], word, cost, began) fails :too_many_candidates
   } else if @is_future(began) {
     expect @lattice.extend(@candidates[from], word, cost, began) fails :future_time
+  } else if (began else 0) < 0 {
+    expect @lattice.extend(@candidates[from], word, cost, began) fails :time_out_of_range
   } else {
     @candidates.push(@lattice.extend(@candidates[from], word, cost, began))
     @model.extend(from, word, cost, began)
   }
 }
 
-fn Pair.join(edit self, from: Int, to: Int, word: Word?, cost: Int, began: Time?) {
+fn Pair.join(edit self, from: Int, to: Int, word: Word?, cost: Int, began: Int?) {
   gap = @model.endings[from].cheapest().score + cost - @model.endings[to].cheapest().score
   if from == to or @model.endings[to].is_extended {
     expect @lattice.join(
@@ -95,6 +98,14 @@ fn Pair.join(edit self, from: Int, to: Int, word: Word?, cost: Int, began: Time?
     expect @lattice.join(@candidates[from], @candidates[to], word, cost, began) fails :pool_full
   } else if @is_future(began) {
     expect @lattice.join(@candidates[from], @candidates[to], word, cost, began) fails :future_time
+  } else if (began else 0) < 0 {
+    expect @lattice.join(
+      @candidates[from],
+      @candidates[to],
+      word,
+      cost,
+      began,
+    ) fails :time_out_of_range
   } else {
     @lattice.join(@candidates[from], @candidates[to], word, cost, began)
     @model.join(from, to, word, cost, began)
@@ -113,6 +124,8 @@ fn Pair.retire(edit self, at: Int) {
 fn Pair.set_clock(edit self, time: Int) {
   if time < @model.clock {
     expect @lattice.set_clock(time) fails :earlier_time
+  } else if time > last_time {
+    expect @lattice.set_clock(time) fails :time_out_of_range
   } else {
     @lattice.set_clock(time)
     @model.clock = time
@@ -245,7 +258,7 @@ fn Pair.take_steps(edit self, steps: [Step]) {
       :catch_up(named, offset) => @catch_up(named.map(at => @pick(at)), @model.clock + offset)
       :settle => @settle()
       :commit(at) => @commit(@pick(at))
-      :set_clock(offset) => @set_clock(max(0, @model.clock + offset))
+      :set_clock(offset) => @set_clock(@model.clock + offset)
     }
 
     @expect_same_cheapest()
@@ -259,12 +272,18 @@ fn Pair.run(edit self, steps: [Step]) {
 
 test "it agrees with the model on any steps" (steps: Steps, margin: Margin, scale: Scale) {
   var pair = Pair(max_links: each(2, 4, 30), margin: margin, scale: each(0, scale))
+
+  // Steps then reach past either end of the clock's range.
+  pair.set_clock(each(0, last_time - 6))
   pair.run(steps)
 }
 
 fn draw_labels(edit rng: random.Rng) -> List<Label> {
   List.filled_by(rng.between(1, 4), _ => Label.all[rng.below(Label.all.size)])
 }
+
+// A search begins with these, so that no link's time is below 0. It counts on each being accepted.
+const head_start: List<Step> = [:set_clock(3), :set_clock(3)]
 
 // With a lag of 0 no link is given a time. Otherwise most are, so stamps often fall along a route.
 fn draw_began(edit rng: random.Rng, max_lag: Int) -> Offset? {
@@ -300,7 +319,7 @@ fn frame_steps(
 
 fn search_steps(edit rng: random.Rng, frames: Int, max_lag: Int) -> List<Step> {
   labels = draw_labels(edit rng)
-  var steps = List<Step>(), width = 1
+  var steps: List<Step> = head_start, width = 1
   for _ in 0..frames {
     next_width = rng.between(1, min(3, max_candidates - width))
     steps.append(frame_steps(edit rng, labels, max_lag, width, next_width))
@@ -330,6 +349,7 @@ test "it agrees with the model on searches that catch up" (seed: u32) {
   var rng = random.new(seed)
   for _ in 0..10 {
     var pair = Pair(max_links: 100, margin: rng.between(0, 6), scale: 0)
+    pair.take_steps(head_start)
     labels = draw_labels(edit rng)
     for _ in 0..10 {
       width = pair.candidates.size
