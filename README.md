@@ -46,11 +46,15 @@ start from.
 | `released_times()` | A time for each word that the last accepted sweep, catch-up, settle or commit returned. |
 | `best()`, `has(candidate)`, `score(candidate)` | The cheapest candidate, whether one is current, and its exact score since the stream began. |
 | `pending_words(candidate)`, `pending_stamps(candidate)` | The words on its cheapest route that aren't released yet, and their stamps. |
-| `links()`, `node_of(candidate)`, `repeated_words` | The surviving graph, for rescoring or showing alternatives. |
+| `links()`, `node_of(candidate)`, `repeated_words` | The surviving graph, for rescoring or showing alternatives. Its nodes' numbers don't last, as below. |
 | `link_count()`, `candidate_count()` | How much is in use. |
 
 A call that can't be done fails with a `Refusal`. Scores may be negative, and reach 2^60 either way.
 `max_links` and `max_candidates` are each at least 2.
+
+**A node's number lasts only until the next accepted `sweep`, `catch_up`, `catch_up_with`, `settle` or
+`commit`,** even one that releases nothing. Those renumber the nodes, so a number that you kept may
+silently mean another. Keep the `Candidate`, and call `node_of` and `links` again after each of them.
 
 ## Several lattices
 **If you have several lattices, give each its own `id`,** from 0 to 2^32 - 1, as in

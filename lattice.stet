@@ -504,7 +504,7 @@ pub fn Lattice.best(self) -> Candidate {
 }
 
 // Copies out the links, for rescoring or for showing alternatives. Every link into a node is listed
-// before every link out of it.
+// before every link out of it. The nodes' numbers last only as long as `node_of` says.
 pub fn Lattice.links(self) -> List<Link> {
   claim result.size == @link_count()
   claim every at, link in result { link.stamp == @pool.links()[at].stamp <= @clock }
@@ -519,6 +519,10 @@ pub fn Lattice.links(self) -> List<Link> {
 }
 
 // The node in `links` where a candidate's routes end.
+//
+// The number lasts until the next accepted `sweep`, `catch_up`, `catch_up_with`, `settle` or
+// `commit`, even one that releases nothing. It may then mean another node, so ask again for both
+// the number and the links.
 pub fn Lattice.node_of(self, candidate: Candidate) -> Int fails Refusal { @node(candidate) }
 
 pub fn Lattice.link_count(self) -> Int { @pool.link_count }

@@ -408,6 +408,19 @@ test "a merged silence has its exact cost, even across the whole range of scores
   expect lattice.links().map(link => link.cost) == [-far, 2 * far]
 }
 
+test "a node's number that's asked for after a sweep is right for the links that are listed then" {
+  var lattice = Lattice(max_links: 200, max_candidates: 8, margin: 1 << 60)
+  a = lattice.extend(lattice.start, 1, 1)
+  b = lattice.extend(a, 2, 1)
+  c = lattice.extend(a, 3, 4)
+  for gone in [lattice.start, a] { lattice.retire(gone) }
+  expect lattice.sweep() == [1]
+  expect lattice.links() == [
+    Link { from: 0, to: lattice.node_of(b), word: 2, cost: 2 },
+    Link { from: 0, to: lattice.node_of(c), word: 3, cost: 5 },
+  ]
+}
+
 fn lattice_with_id(id: Id) -> Lattice {
   Lattice(max_links: 200, max_candidates: 8, margin: 5, id: id)
 }

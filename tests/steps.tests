@@ -1,6 +1,6 @@
 // Takes the same steps in a Lattice and in the model, and compares them.
 
-import lattice { Candidate, Lattice, Word }
+import lattice { Candidate, Lattice, Link, Word }
 import random
 import ./model { Model, Route }
 
@@ -246,8 +246,21 @@ fn Pair.expect_same_cheapest(self) {
   expect @lattice.released_times().map(time => Int(time)) == @times[@earlier_words..]
 }
 
+fn Pair.nodes(self) -> List<(Candidate, Int)> {
+  @candidates.map(candidate => (candidate, @lattice.node_of(candidate)))
+}
+
+// The numbers that a caller was given earlier still mean the same nodes.
+fn Pair.expect_same_numbers(self, nodes: [(Candidate, Int)], links: [Link]) {
+  expect @lattice.links().starts_with(links)
+  for (candidate, node) in nodes {
+    expect not @lattice.has(candidate) or @lattice.node_of(candidate) == node
+  }
+}
+
 fn Pair.take_steps(edit self, steps: [Step]) {
   for step in steps {
+    (nodes, links) = (@nodes(), @lattice.links())
     match step {
       :extend(from, label, cost, began) =>
         @extend(@pick(from), @word(label), cost * @unit, @time(began))
@@ -262,6 +275,9 @@ fn Pair.take_steps(edit self, steps: [Step]) {
     }
 
     @expect_same_cheapest()
+    if step is not :sweep | :catch_up(_, _) | :settle | :commit(_) {
+      @expect_same_numbers(nodes, links)
+    }
   }
 }
 
