@@ -50,7 +50,11 @@ start from.
 | `link_count()`, `candidate_count()` | How much is in use. |
 
 A call that can't be done fails with a `Refusal`. Scores may be negative, and reach 2^60 either way.
-`max_links` and `max_candidates` are each at least 2.
+
+**`margin` is from 0 to 2^60, and `max_links` and `max_candidates` are each from 2 to 2^32 - 2. A value
+outside its range stops your program, with no `Refusal`,** and so does an `id` outside 0 to 2^32 - 1. To
+drop as little as possible, give a margin of `1 << 60`, and not the highest Int. To check a setting first,
+use `lattice.Margin.of(n)`, `lattice.Capacity.of(n)` or `lattice.Id.of(n)`, which is none if it's out of range.
 
 **A node's number lasts only until the next accepted `sweep`, `catch_up`, `catch_up_with`, `settle` or
 `commit`,** even one that releases nothing. Those renumber the nodes, so a number that you kept may

@@ -92,6 +92,9 @@ pub type Lattice {
 
 // Allocates all the memory that the lattice will use. If you have several lattices, give each its
 // own id, since those with the same id may take each other's candidates for their own.
+//
+// The capacities are from 2 to 2^32 - 2, the margin from 0 to 2^60, and the id from 0 to 2^32 - 1.
+// A value outside its range stops the program.
 pub fn Lattice.new(
   max_links: Capacity,
   max_candidates: Capacity,

@@ -465,3 +465,9 @@ test "the smallest capacities that are accepted can go on after every commit" {
 test "a capacity of 1 is turned away, as 0 is" {
   expect Capacity.of(each(0, 1)) is none and Capacity.of(2) is not none
 }
+
+test "the margin and the capacities have the ranges that README.md gives" {
+  expect Margin.of(each(0, 1 << 60)) is not none
+  expect Margin.of(each(-1, (1 << 60) + 1, Int.max_value())) is none
+  expect Capacity.of((1 << 32) - 2) is not none and Capacity.of((1 << 32) - 1) is none
+}
