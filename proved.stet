@@ -30,6 +30,7 @@ pub fn catch_up(edit lattice: Lattice, deadline: Int) -> Released {
 
   claim never allocates
   claim terminates
+  claim succeeds
   claim due.is_prefix_of(result), every stamp in lattice.stamps(best) { stamp > deadline }
   claim lattice.is_best(best), lattice.keeps_just_those_with(due, old lattice)
   claim lattice.keeps_the_rest_intact(old lattice, released: result)
@@ -39,6 +40,39 @@ pub fn catch_up(edit lattice: Lattice, deadline: Int) -> Released {
 
   words = lattice.catch_up(deadline)
   proof only_one_is_best(old lattice, best)
+  proof_only(words)
+}
+
+pub fn catch_up_with(edit lattice: Lattice, decider: Candidate, deadline: Int) -> Released {
+  spec due = (old lattice).due_words(decider, deadline)
+
+  claim never allocates
+  claim terminates
+  claim fails == not (old lattice).has(decider)
+  claim if fails { identical(lattice, old lattice) }
+  claim if succeeds {
+    lattice.has(decider)
+      and lattice.score(decider) == (old lattice).score(decider)
+      and every stamp in lattice.stamps(decider) { stamp > deadline }
+  }
+
+  claim if succeeds {
+    due.is_prefix_of(result) and lattice.keeps_just_those_with(due, old lattice)
+  }
+
+  claim if succeeds { lattice.keeps_the_rest_intact(old lattice, released: result) }
+  claim if succeeds {
+    lattice.keeps_newer_routes(old lattice, deadline, due, released: result)
+  }
+
+  claim if succeeds { lattice.has_timed(result, old lattice, decider) }
+  claim if succeeds {
+    lattice.needs_every_link()
+      and lattice.has_nothing_to_release()
+      and lattice.has_merged_silences()
+  }
+
+  words = lattice.catch_up_with(decider, deadline)
   proof_only(words)
 }
 
@@ -114,6 +148,7 @@ pub type Call =
   | commit(Candidate)
   | set_clock(Int)
   | catch_up(Int)
+  | catch_up_with(Candidate, Int)
 
 // Makes any one call that edits a lattice, and returns the words that it released.
 fn make_call(edit lattice: Lattice, call: Call) -> Released {
@@ -170,6 +205,13 @@ fn make_call(edit lattice: Lattice, call: Call) -> Released {
     :set_clock(time) => lattice.set_clock(time) catch _ {}
     :sweep => return sweep(edit lattice)
     :catch_up(deadline) => return catch_up(edit lattice, deadline)
+    :catch_up_with(decider, deadline) => return catch_up_with(
+      edit lattice,
+      decider,
+      deadline,
+    ) catch _ {
+      return proof_only([])
+    }
     :settle => return settle(edit lattice)
     :commit(candidate) => return commit(edit lattice, candidate) catch _ { return proof_only([]) }
   }
@@ -287,6 +329,7 @@ pub fn refuses_foreign_candidate(edit lattice: Lattice, other: Lattice, call: Ca
     :join(from, to, word, cost, began) => lattice.join(from, to, word, cost, began)
     :retire(candidate) => lattice.retire(candidate)
     :commit(candidate) => _ = lattice.commit(candidate)
+    :catch_up_with(decider, deadline) => _ = lattice.catch_up_with(decider, deadline)
     :set_clock(time) => lattice.set_clock(time)
     :sweep | :settle | :catch_up(_) => {}
   }
@@ -303,7 +346,7 @@ pub fn refuses_time_out_of_range(edit lattice: Lattice, call: Call) {
     :extend(from, word, cost, began) => _ = lattice.extend(from, word, cost, began)
     :join(from, to, word, cost, began) => lattice.join(from, to, word, cost, began)
     :set_clock(time) => lattice.set_clock(time)
-    :retire(_) | :sweep | :settle | :commit(_) | :catch_up(_) => {}
+    :retire(_) | :sweep | :settle | :commit(_) | :catch_up(_) | :catch_up_with(_, _) => {}
   }
 }
 
@@ -316,13 +359,15 @@ spec fn Call.candidates(self) -> [Candidate] {
   match self {
     :extend(candidate, _, _, _) | :retire(candidate) | :commit(candidate) => [candidate]
     :join(from, to, _, _, _) => [from, to]
+    :catch_up_with(decider, _) => [decider]
     :sweep | :settle | :set_clock(_) | :catch_up(_) => []
   }
 }
 
 // It's a call that returns words, and this lattice accepts it.
 spec fn Call.releases_words(self, lattice: Lattice) -> Bool {
-  self is :sweep | :settle | :catch_up(_) or (self is :commit(candidate) and lattice.has(candidate))
+  self is :sweep | :settle | :catch_up(_)
+    or (self is :commit(candidate) | :catch_up_with(candidate, _) and lattice.has(candidate))
 }
 
 spec fn Call.links_from(self, candidate: Candidate) -> Bool {
