@@ -172,7 +172,8 @@ long word is due as soon as it's added. A time may be earlier than that of the w
 out in order, so once such a word is due, so are all those before it, whatever their stamps.
 
 ## What's proved
-These hold for any margin, costs and capacities, and are about calls that return.
+These hold for any margin, costs and capacities, and are about calls that return. What's said of
+`catch_up`, here and in the next two sections, goes for `catch_up_with` too.
 
 **The cheapest route survives.**
 - A candidate's score and pending words are those of a stored route to it, and no stored route to it is
@@ -200,23 +201,31 @@ drop links that are within it.
   has been released.
 - `commit` leaves no word pending, and at most one link.
 
-**Catching up meets the deadline, for the best candidate.** Another may still have older words pending.
-- What `catch_up` returns begins with the due words. The best candidate is still the best, and has no
-  pending word stamped at or before the deadline.
+**Catching up meets the deadline, for the candidate that decides it.** Another may still have older words
+pending.
+- What `catch_up` returns begins with the due words. The decider is still current, with its exact score,
+  and has no pending word stamped at or before the deadline.
+- If you name none, the call is never refused, and the best candidate is still the best. If you name one,
+  it's refused only if that one isn't current.
 - It keeps just the candidates whose pending words began with the due words, each with its exact score.
 - If a route to one of those was within the margin, and step 3 of "Running for hours" drops none of its
   links, a route is left that costs no more and says the same words. So newer disputes keep their margin,
   unless a rival is stamped at or before the deadline, or a due word comes in the dispute or after it.
 
 **Captions never run backward.**
-- Only `set_clock` moves the clock. It refuses just an earlier time, and then changes nothing.
+- Only `set_clock` moves the clock. It refuses just an earlier time, with `:earlier_time`, and one above
+  2^32 - 1, with `:time_out_of_range`, and then changes nothing.
 - `extend` and `join` stamp their link with exactly the time that they're given, or else with the clock.
   They refuse any time that's later than the clock, and only such a time fails with `:future_time`.
+  The same goes for a time below 0, and `:time_out_of_range`.
+- A call that gives the clock or a link a time outside 0 to 2^32 - 1 is always refused, changes nothing,
+  and never stops the program.
 - No link's stamp is ever later than the clock, even a silent link's or a rival's.
 - A candidate has one stamp for each pending word. Those that stay pending never change, unless a `join`
   gives it a cheaper route.
 - After `sweep`, `catch_up`, `settle` or `commit`, each word that it returned has one time. That's its stamp
-  on the best or the committed candidate's cheapest route, or the time of the word before if that's later.
+  on the cheapest route to the candidate that the call named, or else to the best, or the time of the word
+  before if that's later.
 - The times stay until the next of those calls is accepted. Over any series of calls, they never fall.
 
 **A silence takes little room.** A limit on that room is proved only after `settle` or `commit`.
@@ -233,10 +242,11 @@ drop links that are within it.
 - A candidate counts as extended once an `extend` or a `join` from it is accepted, and not before.
   A `join` into it is refused from then on.
 - `extend` and `join` accept any call that has room, current candidates, a score in range and no time
-  later than the clock. A `join` also needs a target that isn't its source and isn't extended. If only the
-  time is wrong, they fail with `:future_time`.
+  below 0 or later than the clock. A `join` also needs a target that isn't its source and isn't extended.
+  If only the time is wrong, they fail with `:time_out_of_range` or `:future_time`.
 - After `commit`, there's always room to extend the candidate that's left.
-- A refused `extend`, `join`, `retire` or `commit` changes nothing.
+- A refused `extend`, `join`, `retire`, `catch_up_with` or `commit` changes nothing, not even the released
+  times.
 - `extend`, `join`, `retire`, `set_clock`, `released_times`, `sweep`, `catch_up`, `settle` and `commit`
   never allocate, or change the capacities, the margin or the id. The last four always end.
 
@@ -244,8 +254,9 @@ The claims are in lattice.stet and proved.stet, their terms in terms.stet and ro
 lemmas in proofs/. `stet doc FILE --code` prints a file without its proofs.
 
 ## What's checked at run time
-No call is proved not to panic. Indexes and sums are checked on every call, and so is that a sweep
-finds at least as many shared words as `repeated_words`.
+Only a call with a time out of range is proved not to panic. Indexes and sums are checked on every call,
+and so is that a sweep finds at least as many shared words as `repeated_words`. The ranges of the margin,
+the capacities and the id are checked when a lattice is made.
 
 ## What's only tested
 - That a sweep makes up no rival route, and no lower cost for one, and that `links` and `node_of` report
@@ -256,8 +267,11 @@ finds at least as many shared words as `repeated_words`.
   and the links at a fork aren't merged, and that a merge leaves a later tie as it would have been.
 - That the links of released words are freed, and that `repeated_words` is 0 unless routes of different
   lengths have rejoined.
-- Which other `Refusal` a call fails with, that a `join` gives it ahead of `:future_time`, and that a full
-  pool accepts a `join` that's beyond the margin.
+- Which other `Refusal` a call fails with, that a `join` gives it ahead of one for its time, and that a
+  full pool accepts a `join` that's beyond the margin.
+- That `extend`, `join`, `retire` and `set_clock` leave the nodes' numbers as they were.
+- That the advice on which candidate to name or commit gives the cheapest words, in made-up searches.
+  tests/advice.tests follows it.
 - That `has` and `score` look up the right candidate. The claims are written in terms of them.
 - That `best` chooses the oldest candidate on a tie.
 - That the work of `sweep`, `catch_up`, `settle` and `commit` is about in proportion to the links.
