@@ -1,7 +1,7 @@
 // Claims about the calls that return a place, which can't have claims of their own, and about a
 // series of calls.
 
-import ./lattice { Candidate, Lattice, Time, Word, one_route_takes_one_link, only_one_is_best }
+import ./lattice { Candidate, Lattice, Time, Word, one_route_takes_one_link }
 import ./transcript { rise_between }
 
 // The words that a call returned. A real copy of them would allocate.
@@ -39,7 +39,6 @@ pub fn catch_up(edit lattice: Lattice, deadline: Int) -> Released {
   claim lattice.needs_every_link(), lattice.has_nothing_to_release(), lattice.has_merged_silences()
 
   words = lattice.catch_up(deadline)
-  proof only_one_is_best(old lattice, best)
   proof_only(words)
 }
 

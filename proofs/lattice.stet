@@ -133,11 +133,6 @@ pub proof fn one_route_takes_one_link(lattice: Lattice, candidate: Candidate) {
   }
 }
 
-pub proof fn only_one_is_best(lattice: Lattice, best: Candidate) {
-  require lattice.is_best(best)
-  claim every other: Candidate { lattice.is_best(other) == (other == best) }
-}
-
 proof fn best_stays_best(was: Lattice, now: Lattice, best: Candidate) {
   require was.is_best(best), now.has(best)
   require every candidate: Candidate {
