@@ -54,7 +54,8 @@ A call that can't be done fails with a `Refusal`. Scores may be negative, and re
 **`margin` is from 0 to 2^60, and `max_links` and `max_candidates` are each from 2 to 2^32 - 2. A value
 outside its range stops your program, with no `Refusal`,** and so does an `id` outside 0 to 2^32 - 1. To
 drop as little as possible, give a margin of `1 << 60`, and not the highest Int. To check a setting first,
-use `lattice.Margin.of(n)`, `lattice.Capacity.of(n)` or `lattice.Id.of(n)`, which is none if it's out of range.
+use `lattice.Margin.of(n)`, `lattice.Capacity.of(n)` or `lattice.Id.of(n)`, which is none if it's out of
+range.
 
 **A node's number lasts only until the next accepted `sweep`, `catch_up`, `catch_up_with`, `settle` or
 `commit`,** even one that releases nothing. Those renumber the nodes, so a number that you kept may
@@ -84,8 +85,9 @@ The clock runs from 0 to 2^32 - 1 in a unit of your choosing, which is 49 days o
 minutes of microseconds. So count from the start of the stream, since a Unix time in milliseconds is
 refused. A deadline may be any Int.
 
-A catch-up decides the old disputes, and newer ones keep their margin. Its
-*decider* is the best candidate, unless you name another with `catch_up_with`.
+A catch-up decides the old disputes, and newer ones keep their margin. Its *decider* is the best candidate,
+unless you name another with `catch_up_with`. **Name one if some of your candidates have heard less than
+others,** as the next section shows.
 1. The *due* words are the decider's pending words, up to the last one that's stamped at or before the
    deadline.
 2. It retires each candidate whose pending words don't begin with all of them, whatever their stamps.
