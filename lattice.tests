@@ -1,3 +1,5 @@
+import ./tests/helpers { link_words, retire_each, usual_lattice }
+
 const the: Word = 1
 const cat: Word = 2
 const cap: Word = 3
@@ -110,8 +112,6 @@ test "a link can't close a loop, or join a candidate that's been built on" {
   expect lattice.link_count() == 2
 }
 
-fn linked_words(lattice: Lattice) -> List<Word> { lattice.links().filter_map(link => link.word) }
-
 test "a sweep frees a branch that leads to no candidate" {
   var lattice = small_lattice()
   first = lattice.extend(lattice.start, the, 0)
@@ -119,7 +119,7 @@ test "a sweep frees a branch that leads to no candidate" {
   end = lattice.extend(first, cat, 7)
   lattice.retire(first)
   expect lattice.sweep().is_empty()
-  expect linked_words(lattice) == [the, cat]
+  expect link_words(lattice) == [the, cat]
   expect lattice.pending_words(end) == [the, cat] and lattice.score(end) == 7
 }
 
@@ -129,7 +129,7 @@ test "a link exactly at the margin stays, and one just past it goes" {
   lattice.join(lattice.start, end, cap, 10)
   lattice.join(lattice.start, end, cat, 0)
   expect lattice.sweep().is_empty()
-  expect linked_words(lattice) == [cap, cat]
+  expect link_words(lattice) == [cap, cat]
 }
 
 test "the margin is measured for each candidate, and not from the best of them" {
@@ -138,7 +138,7 @@ test "the margin is measured for each candidate, and not from the best of them" 
   behind = lattice.extend(lattice.start, cat, 1_000_000)
   lattice.join(lattice.start, behind, cap, 1_000_010)
   expect lattice.sweep().is_empty()
-  expect linked_words(lattice) == [the, cat, cap]
+  expect link_words(lattice) == [the, cat, cap]
 }
 
 test "detours add up along a route" {
@@ -148,12 +148,12 @@ test "detours add up along a route" {
   end = lattice.extend(lattice.start, the, 0)
   lattice.join(middle, end, none, 6)
   expect lattice.sweep().is_empty()
-  expect linked_words(lattice) == [cat, cap, the]
+  expect link_words(lattice) == [cat, cap, the, none]
 
   // Now "cap" only leads to `end`, by a route that's 12 worse than the best.
   lattice.retire(middle)
   expect lattice.sweep().is_empty()
-  expect linked_words(lattice) == [cat, the]
+  expect link_words(lattice) == [cat, the, none]
 }
 
 test "the widest margin works on the widest gap in scores" {
@@ -163,7 +163,7 @@ test "the widest margin works on the widest gap in scores" {
   lattice.join(lattice.start, end, cat, -pool.max_score)
   lattice.retire(lattice.extend(end, the, 0))
   expect lattice.sweep().is_empty()
-  expect linked_words(lattice) == [cap, cat]
+  expect link_words(lattice) == [cap, cat]
 }
 
 test "a rival within a wide margin outlasts a sweep that frees something else" {
@@ -174,7 +174,7 @@ test "a rival within a wide margin outlasts a sweep that frees something else" {
   lattice.join(lattice.start, end, cap, each(2_000, margin))
   lattice.retire(lattice.start)
   expect lattice.sweep().is_empty()
-  expect linked_words(lattice) == [cat, cap]
+  expect link_words(lattice) == [cat, cap]
 }
 
 // Moves a candidate along a chain of links that cost 1 each.
@@ -309,8 +309,6 @@ test "if a route has said a phrase once more, the words are shared for as long a
   expect lattice.repeated_words == 0 and lattice.pending_words(end).is_empty()
 }
 
-fn lattice_for_silences() -> Lattice { Lattice(max_links: 200, max_candidates: 8, margin: 5) }
-
 // Two candidates dispute a word, and 100,000 frames of silence follow. If the routes cross in each
 // frame, it takes a settle to keep them small, and otherwise a sweep.
 fn Lattice.wait_out_silence(edit self, is_crossing: Bool) -> (Candidate, Candidate) {
@@ -336,7 +334,7 @@ fn Lattice.wait_out_silence(edit self, is_crossing: Bool) -> (Candidate, Candida
 }
 
 test "a long silence after a disputed word takes one link for each candidate" {
-  var lattice = lattice_for_silences()
+  var lattice = usual_lattice()
   (a, b) = lattice.wait_out_silence(is_crossing: each(false, true))
   expect lattice.score(a) == 100_002 and lattice.score(b) == 100_003
   expect lattice.links() == [
@@ -348,7 +346,7 @@ test "a long silence after a disputed word takes one link for each candidate" {
 }
 
 test "after a long silence, a rival at the margin still stays, and one past it goes" {
-  var lattice = lattice_for_silences()
+  var lattice = usual_lattice()
   (a, b) = lattice.wait_out_silence(is_crossing: false)
   end = lattice.extend(a, 3, 1)
   cost = each(5, 6)
@@ -366,13 +364,13 @@ test "after a long silence, a rival at the margin still stays, and one past it g
 }
 
 test "a silence is merged on each side of a candidate, and not into a word" {
-  var lattice = lattice_for_silences()
+  var lattice = usual_lattice()
   a = lattice.extend(lattice.start, 1, 2)
   p = lattice.extend(a, none, 1)
   q = lattice.extend(p, none, 2)
   r = lattice.extend(q, none, -3)
   s = lattice.extend(r, none, 10)
-  for gone in [a, p, r] { lattice.retire(gone) }
+  retire_each(edit lattice, [a, p, r])
   expect lattice.sweep().is_empty()
   expect lattice.links() == [
     Link { from: 0, to: 1, word: 1, cost: 2 },
@@ -384,26 +382,26 @@ test "a silence is merged on each side of a candidate, and not into a word" {
 }
 
 test "a tie goes to the silence that arrived first, even if the other began first" {
-  var lattice = lattice_for_silences()
+  var lattice = usual_lattice()
   a = lattice.extend(lattice.start, 1, 0)
   b = lattice.extend(lattice.start, 2, 0)
   q = lattice.extend(b, none, 1)
   p = lattice.extend(a, none, 1)
   c = lattice.extend(p, none, 1)
   lattice.join(q, c, none, 1)
-  for gone in [lattice.start, a, b, q, p] { lattice.retire(gone) }
+  retire_each(edit lattice, [lattice.start, a, b, q, p])
   expect lattice.sweep().is_empty() and lattice.link_count() == 4
   expect lattice.score(c) == 2 and lattice.pending_words(c) == [1]
   expect lattice.settle() == [1]
 }
 
 test "a merged silence has its exact cost, even across the whole range of scores" {
-  var lattice = lattice_for_silences()
+  var lattice = usual_lattice()
   far = each(1, -1) * pool.max_score
   first = lattice.extend(lattice.start, the, -far)
   middle = lattice.extend(first, none, far)
   end = lattice.extend(middle, none, far)
-  for gone in [first, middle] { lattice.retire(gone) }
+  retire_each(edit lattice, [first, middle])
   expect lattice.sweep().is_empty() and lattice.score(end) == far
   expect lattice.links().map(link => link.cost) == [-far, 2 * far]
 }
@@ -413,7 +411,7 @@ test "a node's number that's asked for after a sweep is right for the links that
   a = lattice.extend(lattice.start, 1, 1)
   b = lattice.extend(a, 2, 1)
   c = lattice.extend(a, 3, 4)
-  for gone in [lattice.start, a] { lattice.retire(gone) }
+  retire_each(edit lattice, [lattice.start, a])
   expect lattice.sweep() == [1]
   expect lattice.links() == [
     Link { from: 0, to: lattice.node_of(b), word: 2, cost: 2 },
@@ -421,12 +419,8 @@ test "a node's number that's asked for after a sweep is right for the links that
   ]
 }
 
-fn lattice_with_id(id: Id) -> Lattice {
-  Lattice(max_links: 200, max_candidates: 8, margin: 5, id: id)
-}
-
 test "a candidate from a lattice with another id is refused" {
-  var first = lattice_with_id(1), second = lattice_with_id(2)
+  var first = usual_lattice(id: 1), second = usual_lattice(id: 2)
   x = first.extend(first.start, 7, 1)
   y = second.extend(second.start, 8, 2)
   expect second.commit(x) fails :foreign_candidate
@@ -446,8 +440,8 @@ test "a candidate from a lattice with another id is refused" {
 
 test "an id is 0 if it's left out, and has 32 bits" {
   start = small_lattice().start
-  expect lattice_with_id(0).has(start)
-  expect not lattice_with_id(each(1, 1 << 16, 1 << 31, 0xffff_ffff)).has(start)
+  expect usual_lattice(id: 0).has(start)
+  expect not usual_lattice(id: each(1, 1 << 16, 1 << 31, 0xffff_ffff)).has(start)
   expect Id.of(each(-1, 1 << 32)) is none
 }
 

@@ -2,6 +2,7 @@
 
 import lattice { Candidate, Lattice, Time, Word }
 import random
+import ./helpers { usual_lattice }
 
 // A candidate, and how far into the speech it has heard.
 type Hypothesis { candidate: Candidate, heard: Int }
@@ -26,7 +27,7 @@ const captain: Word = 2
 const tin: Word = 3
 
 test "a candidate doesn't decide the captions just because it has heard less" {
-  var routes = Lattice(max_links: 200, max_candidates: 8, margin: 5)
+  var routes = usual_lattice()
   routes.set_clock(300)
   a = routes.extend(routes.start, cap, 3, began: 0)
   routes.set_clock(700)

@@ -1,15 +1,10 @@
 // Examples of the clock, the stamps and what's built on them.
 
-import lattice { Candidate, Lattice, Link, Time, Word }
-
-fn new_lattice() -> Lattice { Lattice(max_links: 200, max_candidates: 8, margin: 5) }
-
-fn retire_each(edit routes: Lattice, gone: [Candidate]) {
-  for candidate in gone { routes.retire(candidate) }
-}
+import lattice { Lattice, Link, Time, Word }
+import ./helpers { link_stamps, link_words, retire_each, usual_lattice }
 
 test "the clock starts at 0, has 32 bits, and never goes back" {
-  var routes = new_lattice()
+  var routes = usual_lattice()
   expect routes.clock == 0
   time = each(1, 1 << 31, 0xffff_ffff)
   routes.set_clock(time)
@@ -21,7 +16,7 @@ test "the clock starts at 0, has 32 bits, and never goes back" {
 }
 
 test "links and words are stamped, and a merged silence has its last link's stamp" {
-  var routes = new_lattice()
+  var routes = usual_lattice()
   routes.set_clock(10)
   a = routes.extend(routes.start, 1, 2)
   routes.set_clock(20)
@@ -49,7 +44,7 @@ test "links and words are stamped, and a merged silence has its last link's stam
 }
 
 test "a word that wins by a join has the join's stamp" {
-  var routes = new_lattice()
+  var routes = usual_lattice()
   routes.set_clock(10)
   end = routes.extend(routes.start, 1, 2)
   routes.set_clock(20)
@@ -61,7 +56,7 @@ test "a word that wins by a join has the join's stamp" {
 }
 
 test "the stamps are refused where the words are" {
-  var routes = new_lattice()
+  var routes = usual_lattice()
   other = Lattice(max_links: 2, max_candidates: 2, margin: 5, id: 1)
   _ = routes.extend(routes.start, 1, 0)
   routes.retire(routes.start)
@@ -70,7 +65,7 @@ test "the stamps are refused where the words are" {
 }
 
 test "a time is the best candidate's stamp, or the committed one's, but never runs backward" {
-  var routes = new_lattice()
+  var routes = usual_lattice()
   routes.set_clock(10)
   a = routes.extend(routes.start, 1, 5)
   routes.set_clock(20)
@@ -87,7 +82,7 @@ test "a time is the best candidate's stamp, or the committed one's, but never ru
 }
 
 test "the times can be read beside the words, and outlast a commit that's refused" {
-  var routes = new_lattice()
+  var routes = usual_lattice()
   expect routes.released_times().is_empty()
   routes.set_clock(10)
   end = routes.extend(routes.start, 1, 0)
@@ -101,10 +96,8 @@ test "the times can be read beside the words, and outlast a commit that's refuse
   expect routes.released_times() == [10]
 }
 
-fn linked_words(routes: Lattice) -> List<Word?> { routes.links().map(link => link.word) }
-
 test "catching up decides an old dispute, and leaves a newer one its margin" {
-  var routes = new_lattice()
+  var routes = usual_lattice()
   routes.set_clock(10)
   a = routes.extend(routes.start, 1, 1)
   routes.join(routes.start, a, 2, 3)
@@ -119,13 +112,13 @@ test "catching up decides an old dispute, and leaves a newer one its margin" {
   }
 
   expect routes.catch_up(10) == [1, 3] and routes.released_times() == [10, 20]
-  expect linked_words(routes) == [4, 5]
+  expect link_words(routes) == [4, 5]
   expect routes.catch_up(each(99, 1 << 32, Int.max_value())) == [4]
   expect routes.released_times() == [30] and routes.clock == 30 and routes.score(c) == 3
 }
 
 test "catching up retires the candidates that haven't said the due words, at whatever time" {
-  var routes = new_lattice()
+  var routes = usual_lattice()
   routes.set_clock(10)
   a = routes.extend(routes.start, 1, 1)
   b = routes.extend(routes.start, 2, 2)
@@ -144,7 +137,7 @@ test "catching up retires the candidates that haven't said the due words, at wha
 }
 
 test "a candidate and a later rival are each judged by their cheapest route" {
-  var routes = new_lattice()
+  var routes = usual_lattice()
   routes.set_clock(10)
   a = routes.extend(routes.start, 1, 1)
   b = routes.extend(routes.start, 2, 2)
@@ -156,11 +149,11 @@ test "a candidate and a later rival are each judged by their cheapest route" {
   routes.join(a, d, 5, 3)
   retire_each(edit routes, [routes.start, a, b])
   expect routes.catch_up(10) == [1] and routes.released_times() == [10]
-  expect not routes.has(d) and routes.score(c) == 2 and linked_words(routes) == [3, 4]
+  expect not routes.has(d) and routes.score(c) == 2 and link_words(routes) == [3, 4]
 }
 
 test "a released word that's still on a link isn't due again" {
-  var routes = new_lattice()
+  var routes = usual_lattice()
   routes.set_clock(10)
   a = routes.extend(routes.start, none, 0)
   routes.join(routes.start, a, 7, 1)
@@ -176,7 +169,7 @@ test "a released word that's still on a link isn't due again" {
 }
 
 test "with nothing due, a later rival stays even if it's short of the released words" {
-  var routes = new_lattice()
+  var routes = usual_lattice()
   routes.set_clock(10)
   a = routes.extend(routes.start, 7, 0)
   routes.join(routes.start, a, none, 1)
@@ -189,7 +182,7 @@ test "with nothing due, a later rival stays even if it's short of the released w
 
 test "a rival in every frame takes little room, in speech or in a noisy pause" {
   is_pause = each(false, true)
-  var routes = new_lattice()
+  var routes = usual_lattice()
   var end = routes.start
   for n in 1..=100_000 {
     routes.set_clock(n)
@@ -210,18 +203,16 @@ test "a rival in every frame takes little room, in speech or in a noisy pause" {
 }
 
 test "catching up drops a later rival that's beyond the margin, by the widest gap in scores" {
-  var routes = new_lattice()
+  var routes = usual_lattice()
   end = routes.extend(routes.start, 1, 1 << 60)
   routes.join(routes.start, end, 2, (1 << 60) - 1)
   routes.join(routes.start, end, 3, -(1 << 60))
-  expect routes.catch_up(-1).is_empty() and linked_words(routes) == [3]
+  expect routes.catch_up(-1).is_empty() and link_words(routes) == [3]
   expect routes.score(end) == -(1 << 60)
 }
 
-fn link_stamps(routes: Lattice) -> List<Time> { routes.links().map(link => link.stamp) }
-
 test "a word is timed from when it began, and the clock doesn't move" {
-  var routes = new_lattice()
+  var routes = usual_lattice()
   routes.set_clock(50)
   a = routes.extend(routes.start, 1, 2, began: 10)
   routes.set_clock(90)
@@ -233,7 +224,7 @@ test "a word is timed from when it began, and the clock doesn't move" {
 }
 
 test "a join has its own time, which plays no part in a tie" {
-  var routes = new_lattice()
+  var routes = usual_lattice()
   routes.set_clock(50)
   a = routes.extend(routes.start, 1, 3, began: 10)
   routes.join(routes.start, a, 2, 3, began: 5)
@@ -244,7 +235,7 @@ test "a join has its own time, which plays no part in a tie" {
 }
 
 test "a time that's later than the clock is refused, even beyond the margin" {
-  var routes = new_lattice()
+  var routes = usual_lattice()
   routes.set_clock(50)
   expect routes.extend(routes.start, 1, 1, began: 51) fails :future_time
   expect routes.link_count() == 0 and routes.candidate_count() == 1
@@ -285,7 +276,7 @@ test "every other refusal comes ahead of a bad time" {
 }
 
 test "a word is due by the time when it began" {
-  var routes = new_lattice()
+  var routes = usual_lattice()
   routes.set_clock(50)
   a = routes.extend(routes.start, 1, 1, began: 10)
   b = routes.extend(routes.start, 2, 2, began: 40)
@@ -296,7 +287,7 @@ test "a word is due by the time when it began" {
 }
 
 test "a rival is dropped by the time when it began" {
-  var routes = new_lattice()
+  var routes = usual_lattice()
   routes.set_clock(50)
   a = routes.extend(routes.start, 1, 1, began: 10)
   routes.join(routes.start, a, 2, 3, began: 15)
@@ -310,7 +301,7 @@ test "a rival is dropped by the time when it began" {
 }
 
 test "a silent link may have a time, and a merged silence has its last link's" {
-  var routes = new_lattice()
+  var routes = usual_lattice()
   routes.set_clock(20)
   a = routes.extend(routes.start, 1, 1, began: 5)
   routes.set_clock(40)
@@ -332,7 +323,7 @@ test "a silent link may have a time, and a merged silence has its last link's" {
 }
 
 test "an overdue word makes the words before it due, even if they began after the deadline" {
-  var routes = new_lattice()
+  var routes = usual_lattice()
   routes.set_clock(50)
   a = routes.extend(routes.start, 1, 1, began: 40)
   routes.join(routes.start, a, 2, 2, began: 45)
@@ -347,11 +338,11 @@ test "an overdue word makes the words before it due, even if they began after th
   expect routes.catch_up(each(10, 29)) == [1, 3] and routes.released_times() == [40, 40]
   expect not routes.has(lacks_first) and not routes.has(lacks_second)
   expect routes.score(c) == 3 and routes.pending_stamps(c) == [30]
-  expect linked_words(routes) == [4, 5]
+  expect link_words(routes) == [4, 5]
 }
 
 test "the due words are the named candidate's, and the best is retired like any other" {
-  var routes = new_lattice()
+  var routes = usual_lattice()
   routes.set_clock(300)
   a = routes.extend(routes.start, 1, 3)
   routes.set_clock(9_000)
@@ -364,7 +355,7 @@ test "the due words are the named candidate's, and the best is retired like any 
 }
 
 test "every word is timed by the named candidate, and the times outlast a refusal" {
-  var routes = new_lattice()
+  var routes = usual_lattice()
   other = Lattice(max_links: 2, max_candidates: 2, margin: 5, id: 1)
   routes.set_clock(10)
   a = routes.extend(routes.start, 1, 1)
@@ -383,7 +374,7 @@ test "every word is timed by the named candidate, and the times outlast a refusa
 }
 
 test "a later rival is judged by the named candidate's due words" {
-  var routes = new_lattice()
+  var routes = usual_lattice()
   routes.set_clock(10)
   a = routes.extend(routes.start, 1, 1)
   b = routes.extend(routes.start, 2, 2)
@@ -393,11 +384,11 @@ test "a later rival is judged by the named candidate's due words" {
   routes.join(a, c, 3, 8)
   retire_each(edit routes, [routes.start, b])
   expect routes.catch_up_with(c, 10) == [2] and routes.released_times() == [10]
-  expect not routes.has(a) and routes.score(c) == 7 and linked_words(routes) == [3, 4]
+  expect not routes.has(a) and routes.score(c) == 7 and link_words(routes) == [3, 4]
 }
 
 test "a time out of range is refused, and the program goes on" {
-  var routes = new_lattice()
+  var routes = usual_lattice()
   routes.set_clock(50)
   for time in [1 << 32, 1_800_000_000_000, Int.max_value()] {
     expect routes.set_clock(time) fails :time_out_of_range
@@ -416,7 +407,7 @@ test "a time out of range is refused, and the program goes on" {
 }
 
 test "a time below 0 is refused even beyond the margin, and doesn't extend the source" {
-  var routes = new_lattice()
+  var routes = usual_lattice()
   routes.set_clock(50)
   a = routes.extend(routes.start, 1, 1)
   b = routes.extend(routes.start, 2, 1)
