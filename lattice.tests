@@ -1,3 +1,6 @@
+// Worked examples of the calls that need no clock, by subject. Those that need one are in
+// tests/times.tests and tests/catching_up.tests.
+
 import ./tests/helpers { link_words, retire_each, usual_lattice }
 
 const the: Word = 1
@@ -5,6 +8,27 @@ const cat: Word = 2
 const cap: Word = 3
 
 fn small_lattice() -> Lattice { Lattice(max_links: 64, max_candidates: 16, margin: 10) }
+
+// Moves a candidate along a chain of links that cost 1 each.
+fn Lattice.say(edit self, from: Candidate, words: [Word?]) -> Candidate {
+  var end = from
+  for word in words {
+    next = @extend(end, word, 1)
+    @retire(end)
+    end = next
+  }
+
+  end
+}
+
+// Retires the start, and returns a candidate for each of two ways to begin.
+fn Lattice.fork(edit self, a: Word?, b: Word?) -> (Candidate, Candidate) {
+  ends = (@extend(@start, a, 1), @extend(@start, b, 1))
+  @retire(@start)
+  ends
+}
+
+// ---- Candidates ----
 
 test "a candidate has the words and the total cost of its route" {
   var lattice = small_lattice()
@@ -60,6 +84,34 @@ test "the last candidate stays" {
   expect lattice.has(lattice.start)
 }
 
+test "a candidate from a lattice with another id is refused" {
+  var first = usual_lattice(id: 1), second = usual_lattice(id: 2)
+  x = first.extend(first.start, 7, 1)
+  y = second.extend(second.start, 8, 2)
+  expect second.commit(x) fails :foreign_candidate
+  expect x != y and first.start != second.start
+  expect not second.has(x)
+  expect second.extend(x, 9, 0) fails :foreign_candidate
+  expect second.retire(x) fails :foreign_candidate
+  expect second.score(x) fails :foreign_candidate
+  expect second.pending_words(x) fails :foreign_candidate
+  expect second.node_of(x) fails :foreign_candidate
+  expect second.join(x, y, 9, 0) fails :foreign_candidate
+  expect second.join(second.start, x, 9, 0) fails :foreign_candidate
+  second.retire(second.start)
+  expect second.join(second.start, x, 9, 0) fails :foreign_candidate
+  expect second.commit(y) == [8] and second.score(y) == 2
+}
+
+test "an id is 0 if it's left out, and has 32 bits" {
+  start = small_lattice().start
+  expect usual_lattice(id: 0).has(start)
+  expect not usual_lattice(id: each(1, 1 << 16, 1 << 31, 0xffff_ffff)).has(start)
+  expect Id.of(each(-1, 1 << 32)) is none
+}
+
+// ---- Limits ----
+
 test "both capacities can be reached, and not passed" {
   var lattice = Lattice(max_links: 2, max_candidates: 2, margin: 10)
   first = lattice.extend(lattice.start, the, 0)
@@ -71,6 +123,16 @@ test "both capacities can be reached, and not passed" {
   expect lattice.link_count() == 2 and lattice.candidate_count() == 1
 }
 
+test "a capacity of 1 is turned away, as 0 is" {
+  expect Capacity.of(each(0, 1)) is none and Capacity.of(2) is not none
+}
+
+test "the margin and the capacities have the ranges that README.md gives" {
+  expect Margin.of(each(0, 1 << 60)) is not none
+  expect Margin.of(each(-1, (1 << 60) + 1, Int.max_value())) is none
+  expect Capacity.of((1 << 32) - 2) is not none and Capacity.of((1 << 32) - 1) is none
+}
+
 test "a score is exact to the end of its range, and refused past it" {
   var lattice = small_lattice()
   sign = each(1, -1)
@@ -80,6 +142,8 @@ test "a score is exact to the end of its range, and refused past it" {
   back = lattice.extend(far, cat, -2 * sign * pool.max_score)
   expect lattice.score(back) == -sign * pool.max_score
 }
+
+// ---- Joining routes ----
 
 test "where routes rejoin the cheapest wins, and on a tie the oldest" {
   var lattice = small_lattice()
@@ -111,6 +175,8 @@ test "a link can't close a loop, or join a candidate that's been built on" {
   expect lattice.join(lattice.start, first, cap, 0) fails :already_extended
   expect lattice.link_count() == 2
 }
+
+// ---- Which links a sweep frees ----
 
 test "a sweep frees a branch that leads to no candidate" {
   var lattice = small_lattice()
@@ -177,24 +243,20 @@ test "a rival within a wide margin outlasts a sweep that frees something else" {
   expect link_words(lattice) == [cat, cap]
 }
 
-// Moves a candidate along a chain of links that cost 1 each.
-fn Lattice.say(edit self, from: Candidate, words: [Word?]) -> Candidate {
-  var end = from
-  for word in words {
-    next = @extend(end, word, 1)
-    @retire(end)
-    end = next
-  }
-
-  end
+test "a node's number that's asked for after a sweep is right for the links that are listed then" {
+  var lattice = Lattice(max_links: 200, max_candidates: 8, margin: 1 << 60)
+  a = lattice.extend(lattice.start, 1, 1)
+  b = lattice.extend(a, 2, 1)
+  c = lattice.extend(a, 3, 4)
+  retire_each(edit lattice, [lattice.start, a])
+  expect lattice.sweep() == [1]
+  expect lattice.links() == [
+    Link { from: 0, to: lattice.node_of(b), word: 2, cost: 2 },
+    Link { from: 0, to: lattice.node_of(c), word: 3, cost: 5 },
+  ]
 }
 
-// Retires the start, and returns a candidate for each of two ways to begin.
-fn Lattice.fork(edit self, a: Word?, b: Word?) -> (Candidate, Candidate) {
-  ends = (@extend(@start, a, 1), @extend(@start, b, 1))
-  @retire(@start)
-  ends
-}
+// ---- Which words a sweep releases ----
 
 test "words are released once, when the last rival has gone, and their links are freed" {
   var lattice = small_lattice()
@@ -206,6 +268,12 @@ test "words are released once, when the last rival has gone, and their links are
   expect lattice.sweep().is_empty()
   expect lattice.score(end) == 4 and lattice.pending_words(end).is_empty()
   expect lattice.links() == [Link { from: 0, to: 1, word: none, cost: 4 }]
+}
+
+test "a lattice with no links has nothing to release" {
+  var lattice = Lattice(max_links: 2, max_candidates: 2, margin: 0)
+  expect lattice.sweep().is_empty() and lattice.commit(lattice.start).is_empty()
+  expect lattice.score(lattice.start) == 0
 }
 
 test "routes that never meet agree if they say the same words" {
@@ -225,18 +293,6 @@ test "a candidate that hasn't said a word yet holds it back" {
   expect lattice.sweep() == [the]
 }
 
-test "a long silence takes no more room than a short one" {
-  var lattice = small_lattice()
-  var (a, b) = lattice.fork(none, none)
-  for _ in 0..500 {
-    a = lattice.say(a, [none])
-    b = lattice.say(b, [none])
-    expect lattice.sweep().is_empty() and lattice.link_count() == 2
-  }
-
-  expect lattice.score(a) == 501
-}
-
 test "a word is released even if it's on a different link for routes that have rejoined" {
   var lattice = small_lattice()
   middle = lattice.extend(lattice.start, the, 0)
@@ -248,35 +304,6 @@ test "a word is released even if it's on a different link for routes that have r
   expect lattice.sweep() == [the, the] and lattice.repeated_words == 2
   expect lattice.sweep().is_empty()
   expect lattice.pending_words(end) == [the, cat]
-}
-
-test "a rejoined dispute holds back every word until it's settled, even if it's a tie" {
-  var lattice = small_lattice()
-  middle = lattice.extend(lattice.start, cat, 0)
-  lattice.join(lattice.start, middle, cap, each(0, 10))
-  lattice.retire(lattice.start)
-  end = lattice.say(middle, [the])
-  ahead = lattice.extend(end, cap, 5)
-  expect lattice.sweep().is_empty()
-  expect lattice.settle() == [cat, the]
-  expect lattice.pending_words(ahead) == [cap] and lattice.score(ahead) == 6
-}
-
-test "a commit empties a full pool, and the search goes on" {
-  var lattice = Lattice(max_links: 3, max_candidates: 4, margin: 10)
-  (first, rival) = lattice.fork(the, cap)
-  end = lattice.say(first, [cat])
-  expect lattice.settle().is_empty()
-  expect lattice.extend(end, the, 1) fails :pool_full
-  expect lattice.commit(end) == [the, cat] and not lattice.has(rival)
-  expect lattice.score(lattice.say(end, [cap, cap])) == 4
-  expect lattice.sweep() == [cap, cap]
-}
-
-test "a lattice with no links has nothing to release" {
-  var lattice = Lattice(max_links: 2, max_candidates: 2, margin: 0)
-  expect lattice.sweep().is_empty() and lattice.commit(lattice.start).is_empty()
-  expect lattice.score(lattice.start) == 0
 }
 
 test "a route of middling length can be the one that disagrees" {
@@ -307,6 +334,56 @@ test "if a route has said a phrase once more, the words are shared for as long a
   expect lattice.sweep() == phrases
   expect phrases + lattice.settle() == [the, cat] + phrases + [cap, the, cat]
   expect lattice.repeated_words == 0 and lattice.pending_words(end).is_empty()
+}
+
+// ---- Settling and committing ----
+
+test "a rejoined dispute holds back every word until it's settled, even if it's a tie" {
+  var lattice = small_lattice()
+  middle = lattice.extend(lattice.start, cat, 0)
+  lattice.join(lattice.start, middle, cap, each(0, 10))
+  lattice.retire(lattice.start)
+  end = lattice.say(middle, [the])
+  ahead = lattice.extend(end, cap, 5)
+  expect lattice.sweep().is_empty()
+  expect lattice.settle() == [cat, the]
+  expect lattice.pending_words(ahead) == [cap] and lattice.score(ahead) == 6
+}
+
+test "a commit empties a full pool, and the search goes on" {
+  var lattice = Lattice(max_links: 3, max_candidates: 4, margin: 10)
+  (first, rival) = lattice.fork(the, cap)
+  end = lattice.say(first, [cat])
+  expect lattice.settle().is_empty()
+  expect lattice.extend(end, the, 1) fails :pool_full
+  expect lattice.commit(end) == [the, cat] and not lattice.has(rival)
+  expect lattice.score(lattice.say(end, [cap, cap])) == 4
+  expect lattice.sweep() == [cap, cap]
+}
+
+test "the smallest capacities that are accepted can go on after every commit" {
+  var lattice = Lattice(max_links: 2, max_candidates: 2, margin: 5)
+  var end = lattice.start
+  for word in 1..=1_000 {
+    end = lattice.extend(end, Word(word), 1)
+    expect lattice.commit(end) == [Word(word)]
+  }
+
+  expect lattice.score(end) == 1_000
+}
+
+// ---- Silences ----
+
+test "a long silence takes no more room than a short one" {
+  var lattice = small_lattice()
+  var (a, b) = lattice.fork(none, none)
+  for _ in 0..500 {
+    a = lattice.say(a, [none])
+    b = lattice.say(b, [none])
+    expect lattice.sweep().is_empty() and lattice.link_count() == 2
+  }
+
+  expect lattice.score(a) == 501
 }
 
 // Two candidates dispute a word, and 100,000 frames of silence follow. If the routes cross in each
@@ -404,64 +481,4 @@ test "a merged silence has its exact cost, even across the whole range of scores
   retire_each(edit lattice, [first, middle])
   expect lattice.sweep().is_empty() and lattice.score(end) == far
   expect lattice.links().map(link => link.cost) == [-far, 2 * far]
-}
-
-test "a node's number that's asked for after a sweep is right for the links that are listed then" {
-  var lattice = Lattice(max_links: 200, max_candidates: 8, margin: 1 << 60)
-  a = lattice.extend(lattice.start, 1, 1)
-  b = lattice.extend(a, 2, 1)
-  c = lattice.extend(a, 3, 4)
-  retire_each(edit lattice, [lattice.start, a])
-  expect lattice.sweep() == [1]
-  expect lattice.links() == [
-    Link { from: 0, to: lattice.node_of(b), word: 2, cost: 2 },
-    Link { from: 0, to: lattice.node_of(c), word: 3, cost: 5 },
-  ]
-}
-
-test "a candidate from a lattice with another id is refused" {
-  var first = usual_lattice(id: 1), second = usual_lattice(id: 2)
-  x = first.extend(first.start, 7, 1)
-  y = second.extend(second.start, 8, 2)
-  expect second.commit(x) fails :foreign_candidate
-  expect x != y and first.start != second.start
-  expect not second.has(x)
-  expect second.extend(x, 9, 0) fails :foreign_candidate
-  expect second.retire(x) fails :foreign_candidate
-  expect second.score(x) fails :foreign_candidate
-  expect second.pending_words(x) fails :foreign_candidate
-  expect second.node_of(x) fails :foreign_candidate
-  expect second.join(x, y, 9, 0) fails :foreign_candidate
-  expect second.join(second.start, x, 9, 0) fails :foreign_candidate
-  second.retire(second.start)
-  expect second.join(second.start, x, 9, 0) fails :foreign_candidate
-  expect second.commit(y) == [8] and second.score(y) == 2
-}
-
-test "an id is 0 if it's left out, and has 32 bits" {
-  start = small_lattice().start
-  expect usual_lattice(id: 0).has(start)
-  expect not usual_lattice(id: each(1, 1 << 16, 1 << 31, 0xffff_ffff)).has(start)
-  expect Id.of(each(-1, 1 << 32)) is none
-}
-
-test "the smallest capacities that are accepted can go on after every commit" {
-  var lattice = Lattice(max_links: 2, max_candidates: 2, margin: 5)
-  var end = lattice.start
-  for word in 1..=1_000 {
-    end = lattice.extend(end, Word(word), 1)
-    expect lattice.commit(end) == [Word(word)]
-  }
-
-  expect lattice.score(end) == 1_000
-}
-
-test "a capacity of 1 is turned away, as 0 is" {
-  expect Capacity.of(each(0, 1)) is none and Capacity.of(2) is not none
-}
-
-test "the margin and the capacities have the ranges that README.md gives" {
-  expect Margin.of(each(0, 1 << 60)) is not none
-  expect Margin.of(each(-1, (1 << 60) + 1, Int.max_value())) is none
-  expect Capacity.of((1 << 32) - 2) is not none and Capacity.of((1 << 32) - 1) is none
 }
