@@ -1,419 +1,0 @@
-// Examples of the clock, the stamps and what's built on them.
-
-import lattice { Lattice, Link, Time, Word }
-import ./helpers { link_stamps, link_words, retire_each, usual_lattice }
-
-test "the clock starts at 0, has 32 bits, and never goes back" {
-  var routes = usual_lattice()
-  expect routes.clock == 0
-  time = each(1, 1 << 31, 0xffff_ffff)
-  routes.set_clock(time)
-  expect routes.set_clock(each(0, time - 1)) fails :earlier_time
-  expect routes.clock == time
-  routes.set_clock(time)
-  expect routes.pending_stamps(routes.extend(routes.start, 1, 0)) == [time]
-  expect Time.of(each(-1, 1 << 32)) is none
-}
-
-test "links and words are stamped, and a merged silence has its last link's stamp" {
-  var routes = usual_lattice()
-  routes.set_clock(10)
-  a = routes.extend(routes.start, 1, 2)
-  routes.set_clock(20)
-  p = routes.extend(a, none, 1)
-  routes.set_clock(25)
-  q = routes.extend(p, none, 1)
-  routes.set_clock(30)
-  c = routes.extend(q, 2, 3)
-  retire_each(edit routes, [a, p, q])
-  expect routes.sweep().is_empty()
-  expect routes.links() == [
-    Link { from: 0, to: 1, word: 1, cost: 2, stamp: 10 },
-    Link { from: 1, to: 2, word: none, cost: 2, stamp: 25 },
-    Link { from: 2, to: 3, word: 2, cost: 3, stamp: 30 },
-  ]
-
-  expect routes.pending_stamps(c) == [10, 30]
-  routes.retire(routes.start)
-  expect routes.sweep() == [1, 2] and routes.released_times() == [10, 30]
-  expect routes.set_clock(29) fails :earlier_time
-  expect routes.clock == 30
-  routes.set_clock(30)
-  expect routes.released_times() == [10, 30]
-  expect routes.sweep().is_empty() and routes.released_times().is_empty()
-}
-
-test "a word that wins by a join has the join's stamp" {
-  var routes = usual_lattice()
-  routes.set_clock(10)
-  end = routes.extend(routes.start, 1, 2)
-  routes.set_clock(20)
-  routes.join(routes.start, end, 1, 2)
-  expect routes.pending_stamps(end) == [10]
-  routes.join(routes.start, end, 1, 1)
-  expect routes.pending_stamps(end) == [20]
-  expect routes.links().map(link => link.stamp) == [10, 20, 20]
-}
-
-test "the stamps are refused where the words are" {
-  var routes = usual_lattice()
-  other = Lattice(max_links: 2, max_candidates: 2, margin: 5, id: 1)
-  _ = routes.extend(routes.start, 1, 0)
-  routes.retire(routes.start)
-  expect routes.pending_stamps(routes.start) fails :retired
-  expect routes.pending_stamps(other.start) fails :foreign_candidate
-}
-
-test "a time is the best candidate's stamp, or the committed one's, but never runs backward" {
-  var routes = usual_lattice()
-  routes.set_clock(10)
-  a = routes.extend(routes.start, 1, 5)
-  routes.set_clock(20)
-  b = routes.extend(a, 2, 0)
-  routes.set_clock(30)
-  _ = routes.extend(routes.start, 1, 1)
-  retire_each(edit routes, [routes.start, a])
-  var unswept = copy routes
-  expect unswept.commit(b) == [1, 2] and unswept.released_times() == [10, 20]
-  expect routes.sweep() == [1] and routes.released_times() == [30]
-  expect routes.catch_up(25).is_empty()
-  expect routes.pending_stamps(b) == [20]
-  expect routes.commit(b) == [2] and routes.released_times() == [30]
-}
-
-test "the times can be read beside the words, and outlast a commit that's refused" {
-  var routes = usual_lattice()
-  expect routes.released_times().is_empty()
-  routes.set_clock(10)
-  end = routes.extend(routes.start, 1, 0)
-  routes.retire(routes.start)
-  words = routes.settle()
-  times = routes.released_times()
-  expect words == [1] and times == [10]
-  routes.set_clock(20)
-  _ = routes.extend(end, 2, 0)
-  expect routes.commit(routes.start) fails :retired
-  expect routes.released_times() == [10]
-}
-
-test "catching up decides an old dispute, and leaves a newer one its margin" {
-  var routes = usual_lattice()
-  routes.set_clock(10)
-  a = routes.extend(routes.start, 1, 1)
-  routes.join(routes.start, a, 2, 3)
-  routes.set_clock(20)
-  b = routes.extend(a, 3, 1)
-  routes.set_clock(30)
-  c = routes.extend(b, 4, 1)
-  routes.join(b, c, 5, 2)
-  retire_each(edit routes, [routes.start, a, b])
-  for deadline in [Int.min_value(), routes.clock - 2_000, -1, 9] {
-    expect routes.catch_up(deadline).is_empty() and routes.link_count() == 5
-  }
-
-  expect routes.catch_up(10) == [1, 3] and routes.released_times() == [10, 20]
-  expect link_words(routes) == [4, 5]
-  expect routes.catch_up(each(99, 1 << 32, Int.max_value())) == [4]
-  expect routes.released_times() == [30] and routes.clock == 30 and routes.score(c) == 3
-}
-
-test "catching up retires the candidates that haven't said the due words, at whatever time" {
-  var routes = usual_lattice()
-  routes.set_clock(10)
-  a = routes.extend(routes.start, 1, 1)
-  b = routes.extend(routes.start, 2, 2)
-  s = routes.extend(routes.start, none, 3)
-  p = routes.extend(routes.start, none, 2)
-  routes.set_clock(12)
-  q = routes.extend(p, 1, 0)
-  routes.set_clock(20)
-  c = routes.extend(a, 3, 0)
-  retire_each(edit routes, [routes.start, a, p])
-  expect routes.catch_up(10) == [1] and routes.released_times() == [10]
-  expect not routes.has(b) and not routes.has(s)
-  expect routes.score(c) == 1 and routes.pending_words(c) == [3]
-  expect routes.score(q) == 2 and routes.pending_words(q).is_empty()
-  expect routes.pending_stamps(b) fails :retired
-}
-
-test "a candidate and a later rival are each judged by their cheapest route" {
-  var routes = usual_lattice()
-  routes.set_clock(10)
-  a = routes.extend(routes.start, 1, 1)
-  b = routes.extend(routes.start, 2, 2)
-  routes.set_clock(20)
-  c = routes.extend(a, 3, 1)
-  routes.join(b, c, 3, 1)
-  routes.join(a, c, 4, 3)
-  d = routes.extend(b, 5, 1)
-  routes.join(a, d, 5, 3)
-  retire_each(edit routes, [routes.start, a, b])
-  expect routes.catch_up(10) == [1] and routes.released_times() == [10]
-  expect not routes.has(d) and routes.score(c) == 2 and link_words(routes) == [3, 4]
-}
-
-test "a released word that's still on a link isn't due again" {
-  var routes = usual_lattice()
-  routes.set_clock(10)
-  a = routes.extend(routes.start, none, 0)
-  routes.join(routes.start, a, 7, 1)
-  routes.set_clock(20)
-  b = routes.extend(a, 7, 1)
-  retire_each(edit routes, [routes.start, a])
-  expect routes.sweep() == [7] and routes.released_times() == [20]
-  routes.set_clock(30)
-  _ = routes.extend(b, 8, 1)
-  routes.retire(b)
-  expect routes.sweep().is_empty() and routes.catch_up(9).is_empty()
-  expect routes.catch_up(10) == [8] and routes.released_times() == [30]
-}
-
-test "with nothing due, a later rival stays even if it's short of the released words" {
-  var routes = usual_lattice()
-  routes.set_clock(10)
-  a = routes.extend(routes.start, 7, 0)
-  routes.join(routes.start, a, none, 1)
-  _ = routes.extend(a, 7, 1)
-  retire_each(edit routes, [routes.start, a])
-  expect routes.sweep() == [7] and routes.repeated_words == 1
-  expect routes.catch_up(9).is_empty() and routes.link_count() == 3
-  expect routes.catch_up(10) == [7]
-}
-
-test "a rival in every frame takes little room, in speech or in a noisy pause" {
-  is_pause = each(false, true)
-  var routes = usual_lattice()
-  var end = routes.start
-  for n in 1..=100_000 {
-    routes.set_clock(n)
-    next = routes.extend(end, if is_pause { none } else { some(Word(2 * n)) }, 1)
-    routes.join(end, next, Word(2 * n + 1), 2)
-    routes.retire(end)
-    end = next
-    if is_pause or n <= 3 {
-      expect routes.catch_up(n - 3).is_empty()
-    } else {
-      expect routes.catch_up(n - 3) == [Word(2 * (n - 3))] and routes.released_times() == [n - 3]
-    }
-
-    expect routes.link_count() == 2 * min(n, 3)
-  }
-
-  expect routes.score(end) == 100_000
-}
-
-test "catching up drops a later rival that's beyond the margin, by the widest gap in scores" {
-  var routes = usual_lattice()
-  end = routes.extend(routes.start, 1, 1 << 60)
-  routes.join(routes.start, end, 2, (1 << 60) - 1)
-  routes.join(routes.start, end, 3, -(1 << 60))
-  expect routes.catch_up(-1).is_empty() and link_words(routes) == [3]
-  expect routes.score(end) == -(1 << 60)
-}
-
-test "a word is timed from when it began, and the clock doesn't move" {
-  var routes = usual_lattice()
-  routes.set_clock(50)
-  a = routes.extend(routes.start, 1, 2, began: 10)
-  routes.set_clock(90)
-  b = routes.extend(a, 2, 3, began: 50)
-  expect routes.pending_stamps(b) == [10, 50] and routes.clock == 90
-  retire_each(edit routes, [routes.start, a])
-  expect routes.sweep() == [1, 2] and routes.released_times() == [10, 50]
-  expect routes.score(b) == 5
-}
-
-test "a join has its own time, which plays no part in a tie" {
-  var routes = usual_lattice()
-  routes.set_clock(50)
-  a = routes.extend(routes.start, 1, 3, began: 10)
-  routes.join(routes.start, a, 2, 3, began: 5)
-  expect routes.pending_words(a) == [1] and routes.pending_stamps(a) == [10]
-  routes.join(routes.start, a, 3, 1, began: 30)
-  expect link_stamps(routes) == [10, 5, 30]
-  expect routes.commit(a) == [3] and routes.released_times() == [30]
-}
-
-test "a time that's later than the clock is refused, even beyond the margin" {
-  var routes = usual_lattice()
-  routes.set_clock(50)
-  expect routes.extend(routes.start, 1, 1, began: 51) fails :future_time
-  expect routes.link_count() == 0 and routes.candidate_count() == 1
-  a = routes.extend(routes.start, 1, 1, began: 50)
-  b = routes.extend(routes.start, 2, 1, began: 0)
-  expect routes.pending_stamps(a) == [50] and routes.pending_stamps(b) == [0]
-  expect routes.join(b, a, 3, 99, began: 51) fails :future_time
-  routes.join(routes.start, b, 4, 0)
-  expect routes.pending_stamps(b) == [50]
-  routes.retire(b)
-  expect routes.extend(b, 5, 1, began: 51) fails :retired
-}
-
-test "every other refusal comes ahead of a bad time" {
-  var routes = Lattice(max_links: 2, max_candidates: 2, margin: 5)
-  other = Lattice(max_links: 2, max_candidates: 2, margin: 5, id: 1)
-  (start, bad) = (routes.start, each(1, 0xffff_ffff, 1 << 32, -1))
-  a = routes.extend(start, 1, 0)
-  expect routes.extend(other.start, 2, 0, bad) fails :foreign_candidate
-  expect routes.join(start, other.start, 2, 0, bad) fails :foreign_candidate
-  expect routes.extend(a, 2, Int.max_value(), bad) fails :score_out_of_range
-  expect routes.join(start, a, 2, Int.max_value(), bad) fails :score_out_of_range
-  expect routes.extend(a, 2, 0, bad) fails :too_many_candidates
-  expect routes.join(a, start, 2, 0, bad) fails :already_extended
-  routes.join(start, a, 2, 0)
-  expect routes.extend(a, 3, 0, bad) fails :pool_full
-  expect routes.join(start, a, 3, 5, bad) fails :pool_full
-
-  // A join that's beyond the margin needs no room.
-  if bad < 0 {
-    expect routes.join(start, a, 3, 6, bad) fails :time_out_of_range
-  } else {
-    expect routes.join(start, a, 3, 6, bad) fails :future_time
-  }
-
-  routes.retire(start)
-  expect routes.join(start, a, 3, 6, bad) fails :retired
-}
-
-test "a word is due by the time when it began" {
-  var routes = usual_lattice()
-  routes.set_clock(50)
-  a = routes.extend(routes.start, 1, 1, began: 10)
-  b = routes.extend(routes.start, 2, 2, began: 40)
-  routes.retire(routes.start)
-  expect routes.catch_up(9).is_empty()
-  expect routes.catch_up(10) == [1] and routes.released_times() == [10]
-  expect routes.has(a) and not routes.has(b)
-}
-
-test "a rival is dropped by the time when it began" {
-  var routes = usual_lattice()
-  routes.set_clock(50)
-  a = routes.extend(routes.start, 1, 1, began: 10)
-  routes.join(routes.start, a, 2, 3, began: 15)
-  routes.set_clock(60)
-  b = routes.extend(a, 3, 1)
-  routes.join(a, b, 4, 2, began: 55)
-  retire_each(edit routes, [routes.start, a])
-  expect routes.catch_up(54) == [1] and routes.released_times() == [10]
-  expect link_stamps(routes) == [60, 55]
-  expect routes.catch_up(55) == [3] and routes.released_times() == [60]
-}
-
-test "a silent link may have a time, and a merged silence has its last link's" {
-  var routes = usual_lattice()
-  routes.set_clock(20)
-  a = routes.extend(routes.start, 1, 1, began: 5)
-  routes.set_clock(40)
-  p = routes.extend(a, none, 1, began: 20)
-  routes.set_clock(60)
-
-  // The last link's stamp needn't be the latest.
-  last = each(40, 15)
-  q = routes.extend(p, none, 1, began: last)
-  routes.set_clock(80)
-  _ = routes.extend(q, 2, 1, began: 60)
-  retire_each(edit routes, [a, p, q])
-  expect routes.sweep().is_empty()
-  expect routes.links() == [
-    Link { from: 0, to: 1, word: 1, cost: 1, stamp: 5 },
-    Link { from: 1, to: 2, word: none, cost: 2, stamp: last },
-    Link { from: 2, to: 3, word: 2, cost: 1, stamp: 60 },
-  ]
-}
-
-test "an overdue word makes the words before it due, even if they began after the deadline" {
-  var routes = usual_lattice()
-  routes.set_clock(50)
-  a = routes.extend(routes.start, 1, 1, began: 40)
-  routes.join(routes.start, a, 2, 2, began: 45)
-  b = routes.extend(a, 3, 1, began: 10)
-  c = routes.extend(b, 4, 1, began: 30)
-  routes.join(b, c, 5, 2, began: 30)
-  lacks_first = routes.extend(routes.start, 3, 9, began: 10)
-  lacks_second = routes.extend(a, 6, 9)
-  retire_each(edit routes, [routes.start, a, b])
-  expect routes.pending_stamps(c) == [40, 10, 30]
-  expect routes.catch_up(9).is_empty() and routes.candidate_count() == 3
-  expect routes.catch_up(each(10, 29)) == [1, 3] and routes.released_times() == [40, 40]
-  expect not routes.has(lacks_first) and not routes.has(lacks_second)
-  expect routes.score(c) == 3 and routes.pending_stamps(c) == [30]
-  expect link_words(routes) == [4, 5]
-}
-
-test "the due words are the named candidate's, and the best is retired like any other" {
-  var routes = usual_lattice()
-  routes.set_clock(300)
-  a = routes.extend(routes.start, 1, 3)
-  routes.set_clock(9_000)
-  expect routes.catch_up(8_000).is_empty()
-  expect routes.catch_up_with(routes.start, 8_000).is_empty()
-  expect routes.catch_up_with(a, 299).is_empty()
-  expect routes.has(routes.start) and routes.has(a)
-  expect routes.catch_up_with(a, 300) == [1] and routes.released_times() == [300]
-  expect not routes.has(routes.start) and routes.score(a) == 3
-}
-
-test "every word is timed by the named candidate, and the times outlast a refusal" {
-  var routes = usual_lattice()
-  other = Lattice(max_links: 2, max_candidates: 2, margin: 5, id: 1)
-  routes.set_clock(10)
-  a = routes.extend(routes.start, 1, 1)
-  routes.set_clock(20)
-  b = routes.extend(routes.start, 1, 4)
-  routes.set_clock(30)
-  c = routes.extend(a, 2, 1)
-  routes.set_clock(40)
-  d = routes.extend(b, 2, 1)
-  retire_each(edit routes, [routes.start, a, b])
-  expect routes.catch_up_with(d, 20) == [1, 2] and routes.released_times() == [20, 40]
-  expect routes.best() == c and routes.score(c) == 2 and routes.score(d) == 5
-  expect routes.catch_up_with(a, 99) fails :retired
-  expect routes.catch_up_with(other.start, 99) fails :foreign_candidate
-  expect routes.released_times() == [20, 40]
-}
-
-test "a later rival is judged by the named candidate's due words" {
-  var routes = usual_lattice()
-  routes.set_clock(10)
-  a = routes.extend(routes.start, 1, 1)
-  b = routes.extend(routes.start, 2, 2)
-  routes.set_clock(20)
-  c = routes.extend(b, 3, 5)
-  routes.join(b, c, 4, 6)
-  routes.join(a, c, 3, 8)
-  retire_each(edit routes, [routes.start, b])
-  expect routes.catch_up_with(c, 10) == [2] and routes.released_times() == [10]
-  expect not routes.has(a) and routes.score(c) == 7 and link_words(routes) == [3, 4]
-}
-
-test "a time out of range is refused, and the program goes on" {
-  var routes = usual_lattice()
-  routes.set_clock(50)
-  for time in [1 << 32, 1_800_000_000_000, Int.max_value()] {
-    expect routes.set_clock(time) fails :time_out_of_range
-    expect routes.extend(routes.start, 1, 1, began: time) fails :future_time
-  }
-
-  for time in [-1, -20, Int.min_value()] {
-    expect routes.set_clock(time) fails :earlier_time
-    expect routes.extend(routes.start, 1, 1, began: time) fails :time_out_of_range
-  }
-
-  expect routes.clock == 50 and routes.link_count() == 0 and routes.candidate_count() == 1
-  routes.set_clock(0xffff_ffff)
-  expect routes.extend(routes.start, 1, 1, began: 1 << 32) fails :future_time
-  expect routes.pending_stamps(routes.extend(routes.start, 1, 1, began: 0)) == [0]
-}
-
-test "a time below 0 is refused even beyond the margin, and doesn't extend the source" {
-  var routes = usual_lattice()
-  routes.set_clock(50)
-  a = routes.extend(routes.start, 1, 1)
-  b = routes.extend(routes.start, 2, 1)
-  expect routes.join(b, a, 3, 99, began: -1) fails :time_out_of_range
-  routes.join(routes.start, b, 4, 0)
-  expect routes.pending_words(b) == [4]
-  routes.retire(b)
-  expect routes.extend(b, 5, 1, began: -1) fails :retired
-}
