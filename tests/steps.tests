@@ -1,6 +1,6 @@
 // Takes the same steps in a Lattice and in the model, and compares them.
 
-import lattice { Candidate, Lattice, Link, Word }
+import lattice { Candidate, Lattice, Link, Refusal, Word }
 import random
 import ./model { Model, Route }
 
@@ -67,49 +67,46 @@ fn Pair.word(self, label: Label) -> Word? {
 
 fn Pair.time(self, offset: Offset?) -> Int? { @model.clock + try offset }
 
-fn Pair.is_future(self, began: Int?) -> Bool { (began else 0) > @model.clock }
+// What the model expects a call to fail with, if anything. The first that applies is the one.
+fn Pair.extend_refusal(self, began: Int?) -> Refusal? {
+  if @lattice.link_count() == @max_links { return :pool_full }
+  if @candidates.size == max_candidates { return :too_many_candidates }
+  @time_refusal(began)
+}
+
+fn Pair.join_refusal(self, from: Int, to: Int, cost: Int, began: Int?) -> Refusal? {
+  if from == to or @model.endings[to].is_extended { return :already_extended }
+  gap = @model.endings[from].cheapest().score + cost - @model.endings[to].cheapest().score
+  if @lattice.link_count() == @max_links and gap <= @model.margin { return :pool_full }
+  @time_refusal(began)
+}
+
+fn Pair.time_refusal(self, began: Int?) -> Refusal? {
+  time = try began
+  if time > @model.clock { :future_time } else if time < 0 { :time_out_of_range } else { none }
+}
 
 fn Pair.extend(edit self, from: Int, word: Word?, cost: Int, began: Int?) {
-  if @lattice.link_count() == @max_links {
-    expect @lattice.extend(@candidates[from], word, cost, began) fails :pool_full
-  } else if @candidates.size == max_candidates {
-    expect @lattice.extend(@candidates[from], word, cost, began) fails :too_many_candidates
-  } else if @is_future(began) {
-    expect @lattice.extend(@candidates[from], word, cost, began) fails :future_time
-  } else if (began else 0) < 0 {
-    expect @lattice.extend(@candidates[from], word, cost, began) fails :time_out_of_range
-  } else {
-    @candidates.push(@lattice.extend(@candidates[from], word, cost, began))
-    @model.extend(from, word, cost, began)
+  expected = @extend_refusal(began)
+  candidate = @lattice.extend(@candidates[from], word, cost, began) catch refusal {
+    expect expected == refusal
+    return
   }
+
+  expect expected is none
+  @candidates.push(candidate)
+  @model.extend(from, word, cost, began)
 }
 
 fn Pair.join(edit self, from: Int, to: Int, word: Word?, cost: Int, began: Int?) {
-  gap = @model.endings[from].cheapest().score + cost - @model.endings[to].cheapest().score
-  if from == to or @model.endings[to].is_extended {
-    expect @lattice.join(
-      @candidates[from],
-      @candidates[to],
-      word,
-      cost,
-      began,
-    ) fails :already_extended
-  } else if @lattice.link_count() == @max_links and gap <= @model.margin {
-    expect @lattice.join(@candidates[from], @candidates[to], word, cost, began) fails :pool_full
-  } else if @is_future(began) {
-    expect @lattice.join(@candidates[from], @candidates[to], word, cost, began) fails :future_time
-  } else if (began else 0) < 0 {
-    expect @lattice.join(
-      @candidates[from],
-      @candidates[to],
-      word,
-      cost,
-      began,
-    ) fails :time_out_of_range
-  } else {
-    @lattice.join(@candidates[from], @candidates[to], word, cost, began)
-    @model.join(from, to, word, cost, began)
+  expected = @join_refusal(from, to, cost, began)
+  @lattice.join(@candidates[from], @candidates[to], word, cost, began) catch refusal {
+    expect expected == refusal
+    return
   }
+
+  expect expected is none
+  @model.join(from, to, word, cost, began)
 }
 
 fn Pair.retire(edit self, at: Int) {
