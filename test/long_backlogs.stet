@@ -141,18 +141,28 @@ fn silence() {
   }
 }
 
-// Each word has a rival that rejoins at once, and a candidate that stops there. Comparing each of
-// those with the due words in turn would take hours.
-fn overdue_disputes() {
+// Each word has a rival that rejoins at once for 1 more, and a candidate that stops there.
+// Comparing each of those with the due words in turn would take hours.
+//
+// `times_at` gives the clock at each word, and when the word began. If it gives that, the rival is
+// given the clock as its time. Returns the lattice and its newest candidate.
+fn disputes_with_candidates(cost: Int, times_at: fn(Int) -> (Int, Int?)) -> (Lattice, Candidate) {
   var routes = Lattice(max_links: 2 * length, max_candidates: length + 1, margin: 10)
   var end = routes.start
   for at in 0..length {
-    routes.set_clock(at)
-    next = routes.extend(end, Word(at), -1)
-    routes.join(end, next, Word(at + 1), 0)
+    (clock, began) = times_at(at)
+    routes.set_clock(clock)
+    next = routes.extend(end, Word(at), cost, began)
+    routes.join(end, next, Word(at + 1), cost + 1, began: began.map(_ => clock))
     end = next
   }
 
+  (routes, end)
+}
+
+// The newest candidate is the best, and the deadline falls halfway along its words.
+fn overdue_disputes() {
+  var (routes, _) = disputes_with_candidates(cost: -1, at => (at, none))
   half = length / 2
   var released = copy routes.catch_up(half - 1), times = copy routes.released_times()
   if routes.candidate_count() != half + 1 or routes.link_count() != length + 1 {
@@ -167,16 +177,8 @@ fn overdue_disputes() {
 
 // Each word began before the one ahead of it, so the last alone is overdue, and makes them all due.
 fn falling_stamps() {
-  var routes = Lattice(max_links: 2 * length, max_candidates: length + 1, margin: 10)
   latest = Time(0xffff_ffff)
-  routes.set_clock(latest)
-  var end = routes.start
-  for at in 0..length {
-    next = routes.extend(end, Word(at), -1, began: latest - at)
-    routes.join(end, next, Word(at + 1), 0, began: latest)
-    end = next
-  }
-
+  var (routes, _) = disputes_with_candidates(cost: -1, at => (latest, latest - at))
   if not routes.catch_up(latest - length).is_empty() or routes.link_count() != 2 * length {
     panic("falling stamps: something was decided early")
   }
@@ -188,15 +190,7 @@ fn falling_stamps() {
 // Every candidate stays current and each word adds to the score, so the start is the best, and
 // nothing is due unless the newest decides.
 fn old_candidates() {
-  var routes = Lattice(max_links: 2 * length, max_candidates: length + 1, margin: 10)
-  var end = routes.start
-  for at in 0..length {
-    routes.set_clock(at)
-    next = routes.extend(end, Word(at), 1)
-    routes.join(end, next, Word(at + 1), 2)
-    end = next
-  }
-
+  var (routes, end) = disputes_with_candidates(cost: 1, at => (at, none))
   check_words("old candidates", routes.catch_up_with(end, length), at => Word(at))
   if routes.released_times() != List.filled_by(length, at => Time(at)) {
     panic("old candidates: wrong times")
