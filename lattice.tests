@@ -110,7 +110,7 @@ test "an id is 0 if it's left out, and has 32 bits" {
   expect Id.of(each(-1, 1 << 32)) is none
 }
 
-// ---- Limits ----
+// ---- Limits and refusals ----
 
 test "both capacities can be reached, and not passed" {
   var lattice = Lattice(max_links: 2, max_candidates: 2, margin: 10)
@@ -141,6 +141,24 @@ test "a score is exact to the end of its range, and refused past it" {
   expect lattice.extend(far, cat, each(Int.min_value(), Int.max_value())) fails :score_out_of_range
   back = lattice.extend(far, cat, -2 * sign * pool.max_score)
   expect lattice.score(back) == -sign * pool.max_score
+}
+
+test "an extended target is refused ahead of a score out of range, and that ahead of a full pool" {
+  var lattice = Lattice(max_links: 2, max_candidates: 3, margin: 5)
+  a = lattice.extend(lattice.start, 1, 1)
+  b = lattice.extend(lattice.start, 2, 1)
+  expect lattice.extend(a, 3, 1) fails :pool_full
+  expect lattice.extend(a, 3, 1 << 60) fails :score_out_of_range
+  expect lattice.join(a, b, 3, 1 << 60) fails :score_out_of_range
+  expect lattice.join(a, lattice.start, 3, 1 << 60) fails :already_extended
+}
+
+test "a refusal says what was wrong" {
+  var lattice = usual_lattice()
+  var messages = List<Text>()
+  lattice.set_clock(1 << 32) catch refusal { messages.push("{refusal}") }
+  lattice.retire(lattice.start) catch refusal { messages.push("{refusal}") }
+  expect messages == ["a time must be from 0 to 2^32 - 1", "the last candidate can't be retired"]
 }
 
 // ---- Joining routes ----
@@ -174,6 +192,17 @@ test "a link can't close a loop, or join a candidate that's been built on" {
   expect lattice.join(second, first, cap, 0) fails :already_extended
   expect lattice.join(lattice.start, first, cap, 0) fails :already_extended
   expect lattice.link_count() == 2
+}
+
+test "a full pool accepts a join that's beyond the margin, and its source counts as extended" {
+  var lattice = Lattice(max_links: 2, max_candidates: 8, margin: 5)
+  a = lattice.extend(lattice.start, 1, 1)
+  b = lattice.extend(lattice.start, 2, 1)
+  expect lattice.join(b, a, 3, 5) fails :pool_full
+  lattice.join(lattice.start, b, 4, 99)
+  lattice.join(b, a, 3, 6)
+  expect lattice.link_count() == 2
+  expect lattice.join(lattice.start, b, 4, 99) fails :already_extended
 }
 
 // ---- Which links a sweep frees ----

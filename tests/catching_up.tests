@@ -1,6 +1,6 @@
 // Worked examples of catching up to a deadline.
 
-import lattice { Lattice, Word }
+import lattice { Lattice, Link, Word }
 import ./helpers { link_stamps, link_words, retire_each, usual_lattice }
 
 // ---- Which words are due, and which candidates stay ----
@@ -123,6 +123,22 @@ test "a rival is dropped by the time when it began" {
   expect routes.catch_up(55) == [3] and routes.released_times() == [60]
 }
 
+test "a silent rival is dropped by its own stamp, and takes an older word with it" {
+  var routes = usual_lattice()
+  routes.set_clock(10)
+  b = routes.extend(routes.start, 2, 2)
+  routes.set_clock(20)
+  p = routes.extend(b, none, 1)
+  routes.set_clock(30)
+  c = routes.extend(routes.start, none, 0)
+  routes.join(p, c, none, 1)
+  retire_each(edit routes, [routes.start, b, p])
+  expect routes.sweep().is_empty() and routes.link_count() == 3
+  expect routes.catch_up(29).is_empty() and routes.link_count() == 3
+  expect routes.catch_up(30).is_empty() and routes.link_count() == 1
+  expect routes.score(c) == 0
+}
+
 test "with nothing due, a later rival stays even if it's short of the released words" {
   var routes = usual_lattice()
   routes.set_clock(10)
@@ -198,6 +214,55 @@ test "every word is timed by the named candidate, and the times outlast a refusa
   expect routes.catch_up_with(a, 99) fails :retired
   expect routes.catch_up_with(other.start, 99) fails :foreign_candidate
   expect routes.released_times() == [20, 40]
+}
+
+test "with nothing due, a shared word is still timed by the decider" {
+  var routes = usual_lattice()
+  routes.set_clock(10)
+  a = routes.extend(routes.start, 1, 1)
+  routes.set_clock(20)
+  b = routes.extend(routes.start, 1, 4)
+  routes.retire(routes.start)
+  match each(some(b), some(a), none) {
+    some(decider) => {
+      expect routes.catch_up_with(decider, 5) == [1]
+      expect routes.released_times() == [if decider == b { 20 } else { 10 }]
+    }
+    none => expect routes.catch_up(5) == [1] and routes.released_times() == [10]
+  }
+
+  expect routes.has(a) and routes.has(b)
+}
+
+test "a word is due by its stamp, even if its time is that of a later one before it" {
+  var routes = usual_lattice()
+  routes.set_clock(50)
+  a = routes.extend(routes.start, 1, 3, began: 40)
+  routes.retire(routes.start)
+  expect routes.sweep() == [1] and routes.released_times() == [40]
+  expect routes.links() == [Link { from: 0, to: 1, word: none, cost: 3, stamp: 40 }]
+  b = routes.extend(a, 2, 1, began: 10)
+  expect routes.pending_stamps(b) == [10]
+  expect routes.catch_up_with(b, 10) == [2] and routes.released_times() == [40]
+  expect not routes.has(a) and routes.score(b) == 4
+}
+
+test "the named candidate's due words come after a released word that's still on a link" {
+  var routes = usual_lattice()
+  routes.set_clock(10)
+  a = routes.extend(routes.start, none, 0)
+  routes.join(routes.start, a, 7, 1)
+  routes.set_clock(20)
+  b = routes.extend(a, 7, 1)
+  retire_each(edit routes, [routes.start, a])
+  expect routes.sweep() == [7] and routes.released_times() == [20] and routes.repeated_words == 1
+  routes.set_clock(30)
+  c = routes.extend(b, 8, 1)
+  d = routes.extend(b, 9, 2)
+  routes.retire(b)
+  expect routes.catch_up_with(d, 30) == [9] and routes.released_times() == [30]
+  expect not routes.has(c) and routes.score(d) == 3
+  expect routes.link_count() == 1 and routes.repeated_words == 0
 }
 
 test "a later rival is judged by the named candidate's due words" {
