@@ -19,6 +19,8 @@ pub type Slot { serial: Int, pub readonly node: NodeId, pub readonly is_extended
 
 const vacant_serial = 0
 
+fn Slot.is_in_use(self) -> Bool { @serial != vacant_serial }
+
 pub type Candidates {
   pub readonly lattice_id: u32,
   pub readonly slots: List<Slot>,
@@ -78,7 +80,12 @@ pub fn Candidates.add(edit self, node: NodeId) -> Candidate {
 
   @last_serial += 1
   @slots[slot] = Slot { serial: @last_serial, node }
-  Candidate { lattice_id: @lattice_id, slot, serial: @last_serial }
+  @candidate_at(slot)
+}
+
+// The candidate in a slot that's in use.
+fn Candidates.candidate_at(self, index: Int) -> Candidate {
+  Candidate { lattice_id: @lattice_id, slot: u32(index), serial: @slots[index].serial }
 }
 
 pub fn Candidates.mark_extended(edit self, candidate: Candidate) {
@@ -101,33 +108,25 @@ pub fn Candidates.remove_all_but(edit self, kept: Candidate) {
   claim every other: Candidate { other == kept or @get(other) is none }
   claim @count() == 1
 
-  for index in 0..@used {
-    serial = @slots[index].serial
-    if serial != vacant_serial and serial != kept.serial {
-      @remove(Candidate { lattice_id: @lattice_id, slot: u32(index), serial })
-    }
-  }
-
+  @retain(slot => slot.serial == kept.serial)
   proof count_differs_at(@slots, kept.slot, slot => slot.is_current(), _ => false)
 }
 
-// Removes each candidate whose node fails a test.
-pub fn Candidates.retain(edit self, is_kept: fn(NodeId) -> Bool) {
+// Removes each candidate whose slot fails a test.
+pub fn Candidates.retain(edit self, is_kept: fn(Slot) -> Bool) {
   claim @is_part_of(old self)
   claim every index, slot in (old self).slots {
-    @slots[index].is_current() == (slot.is_current() and is_kept(slot.node))
+    @slots[index].is_current() == (slot.is_current() and is_kept(slot))
   }
 
   for index in 0..@used {
     invariant @is_part_of(old self), @used == old @used
     invariant every i, slot in (old self).slots {
-      @slots[i].is_current() == (slot.is_current() and (i >= index or is_kept(slot.node)))
+      @slots[i].is_current() == (slot.is_current() and (i >= index or is_kept(slot)))
     }
 
     slot = @slots[index]
-    if slot.serial != vacant_serial and not is_kept(slot.node) {
-      @remove(Candidate { lattice_id: @lattice_id, slot: u32(index), serial: slot.serial })
-    }
+    if slot.is_in_use() and not is_kept(slot) { @remove(@candidate_at(index)) }
   }
 }
 
@@ -145,10 +144,10 @@ pub fn Candidates.min_by(self, key: fn(NodeId) -> Int) -> Candidate? {
       if @slots[i].is_current() and key(@slots[i].node) == lowest.0 { lowest.1 <= @slots[i].serial }
     }
 
-    if slot.serial == vacant_serial { continue }
+    if not slot.is_in_use() { continue }
     rank = (key(slot.node), slot.serial)
     if best is none or rank < lowest {
-      best = Candidate { lattice_id: @lattice_id, slot: u32(index), serial: slot.serial }
+      best = @candidate_at(index)
       lowest = rank
     }
   }
@@ -158,7 +157,7 @@ pub fn Candidates.min_by(self, key: fn(NodeId) -> Int) -> Candidate? {
 
 pub fn Candidates.each_node(self, visit: fn(NodeId)) {
   for slot in @slots[..@used] {
-    if slot.serial != vacant_serial { visit(slot.node) }
+    if slot.is_in_use() { visit(slot.node) }
   }
 }
 
@@ -166,12 +165,13 @@ pub fn Candidates.renumber_nodes(edit self, new_ids: [NodeId]) {
   claim @is_renumbered(old self, new_ids)
 
   for edit slot in @slots[..@used] {
-    if slot.serial != vacant_serial { slot.node = new_ids[slot.node] }
+    if slot.is_in_use() { slot.node = new_ids[slot.node] }
   }
 }
 
 pub spec fn Candidate.is_older_than(self, other: Candidate) -> Bool { @serial < other.serial }
 
+// The claims' own test, which is kept apart from the code's `is_in_use`.
 pub spec fn Slot.is_current(self) -> Bool { @serial != vacant_serial }
 
 // Whether a candidate's serial number has been used, so that `add` can never return it again.

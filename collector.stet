@@ -155,7 +155,7 @@ pub fn Collector.retire_astray(edit self, graph: Pool, edit ends: Candidates, du
   }
 
   due.find_owed(graph, edit @owed)
-  ends.retain(node => @owed[node] == 0)
+  ends.retain(slot => @owed[slot.node] == 0)
 }
 
 // Then frees the rivals that the deadline doesn't spare. Those beyond the margin go too, as they
