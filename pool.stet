@@ -165,19 +165,37 @@ pub fn Pool.compact(edit self, kept: [LinkId], edit new_ids: [NodeId]) {
   }
 }
 
+// Walks the cheapest route to `node` backward, and yields each link on it.
+type WalkBack { graph: read Pool, node: NodeId }
+  claim @node < @graph.node_count
+
+WalkBack is Iterator {
+  fn next(edit self) -> Link? {
+    if @node == origin { return none }
+    link = @graph.link_slots[@graph.best_link(@node)]
+    @node = link.from
+    link
+  }
+}
+
+// The part of the route that's still to be walked.
+spec fn WalkBack.route(self) -> Route { @graph.best_route(@node) }
+
+// It falls with each step, since the links into a node come before those out of it.
+spec fn WalkBack.distance(self) -> Int {
+  if @node == origin { 0 } else { @graph.best_link(@node) + 1 }
+}
+
 // The words on the cheapest route to a node.
 pub fn Pool.best_words(self, end: NodeId) -> List<Word> {
   proved require end < @node_count
   claim result == @best_route(end).words()
 
-  var words = List<Word>(), node = end
-  while node != origin {
-    invariant node < @node_count
-    invariant @best_route(node).words() + words.reversed() == @best_route(end).words()
+  var words = List<Word>()
+  for link in WalkBack { graph: self, node: end } {
+    invariant _rest.route().words() + words.reversed() == @best_route(end).words()
 
-    link = @link_slots[@best_link(node)]
     if link.word is some(word) { words.push(word) }
-    node = link.from
   }
 
   words.reverse()
@@ -189,14 +207,11 @@ pub fn Pool.best_stamps(self, end: NodeId) -> List<Time> {
   proved require end < @node_count
   claim result == @best_route(end).stamps()
 
-  var stamps = List<Time>(), node = end
-  while node != origin {
-    invariant node < @node_count
-    invariant @best_route(node).stamps() + stamps.reversed() == @best_route(end).stamps()
+  var stamps = List<Time>()
+  for link in WalkBack { graph: self, node: end } {
+    invariant _rest.route().stamps() + stamps.reversed() == @best_route(end).stamps()
 
-    link = @link_slots[@best_link(node)]
     if link.word is not none { stamps.push(link.stamp) }
-    node = link.from
   }
 
   stamps.reverse()
@@ -209,21 +224,18 @@ pub fn Pool.spell_best_route(self, end: NodeId, edit words: [Word], edit stamps:
   claim result <= words.size and words[..result] == @best_route(end).words()
   claim result <= stamps.size and stamps[..result] == @best_route(end).stamps()
 
-  var size = 0, node = end
-  while node != origin {
-    invariant node < @node_count, 0 <= size <= min(words.size, stamps.size)
-    invariant @best_route(node).words() + words[..size].reversed() == @best_route(end).words()
-    invariant @best_route(node).stamps() + stamps[..size].reversed() == @best_route(end).stamps()
-    decreases if node == origin { 0 } else { @best_link(node) + 1 }
+  var size = 0
+  for link in WalkBack { graph: self, node: end } {
+    invariant 0 <= size <= min(words.size, stamps.size)
+    invariant _rest.route().words() + words[..size].reversed() == @best_route(end).words()
+    invariant _rest.route().stamps() + stamps[..size].reversed() == @best_route(end).stamps()
+    decreases _rest.distance()
 
-    link = @link_slots[@best_link(node)]
     if link.word is some(word) {
       words[size] = word
       stamps[size] = link.stamp
       size += 1
     }
-
-    node = link.from
   }
 
   words[..size].reverse()
