@@ -197,7 +197,7 @@ pub fn Collector.drop_overdue(
     }
 
     proof spares_just_those(due, graph, @owed, link)
-    is_close = link.score - graph.score(link.to) <= margin
+    is_close = graph.is_close(link.score, link.to, margin)
     @kept[kept_count] = u32(id)
     kept_count += Int(graph.best_link(link.to) == id or (is_close and due.spares(link, @owed)))
   }

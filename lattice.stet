@@ -252,10 +252,13 @@ pub fn Lattice.join(
 
   proof pool.links_begin_at_origin(@pool)  // So the target isn't the origin.
 
-  // A link that's already beyond the margin would go at the next sweep, so it takes no room.
-  if @pool.is_full() and score - @pool.score(target.node) <= @margin { fail :pool_full }
-  stamp = @stamp_for(began)
-  if not @pool.is_full() {
+  if @pool.is_full() {
+    // A link that's already beyond the margin would go at the next sweep, so it takes no room. Its
+    // time still has to be valid.
+    if @pool.is_close(score, target.node, @margin) { fail :pool_full }
+    _ = @stamp_for(began)
+  } else {
+    stamp = @stamp_for(began)
     @pool.add_link(pool.Link { from: source, to: target.node, word, stamp, score }, @margin)
   }
 

@@ -76,6 +76,11 @@ pub fn Pool.best_link(self, node: NodeId) -> LinkId { @node_slots[node].best_lin
 
 pub fn Pool.is_full(self) -> Bool { @link_count == @link_slots.size }
 
+// Whether a score is at most `margin` worse than that of the best link into a node.
+pub fn Pool.is_close(self, score: Score, node: NodeId, margin: Int) -> Bool {
+  score - @score(node) <= margin
+}
+
 // Adds a link to a new node, and returns that node.
 pub fn Pool.add_node(edit self, from: NodeId, word: Word?, stamp: Time, score: Score) -> NodeId {
   require not @is_full()
@@ -95,8 +100,8 @@ pub fn Pool.add_node(edit self, from: NodeId, word: Word?, stamp: Time, score: S
 
 // Adds another link into a node that no link leaves yet. On a tie, the older link stays the best.
 //
-// A link that's more than `margin` worse than the node's best is left out. Neither that nor which
-// link is best can be predicted, so there's no branch on them.
+// A link that isn't close to the node's best is left out. Neither that nor which link is best can
+// be predicted, so there's no branch on them. So it needs a free slot even for one that's left out.
 pub fn Pool.add_link(edit self, link: Link, margin: Int) {
   require not @is_full()
   proved require link.from < @node_count, origin < link.to < @node_count, link.from != link.to
@@ -117,12 +122,12 @@ pub fn Pool.add_link(edit self, link: Link, margin: Int) {
     }
 
   id = u32(@link_count)
+  is_kept = @is_close(link.score, link.to, margin)
   edit node = @node_slots[link.to]
-  excess = link.score - node.score
-  node.best_link = max(node.best_link, id * u32(excess < 0))
+  node.best_link = max(node.best_link, id * u32(link.score < node.score))
   node.score = min(node.score, link.score)
   @link_slots[id] = link
-  @link_count += Int(excess <= margin)
+  @link_count += Int(is_kept)
 
   // No route to another node goes through this one.
   proof growth_keeps_best_routes(old self, self, link.to)
