@@ -41,6 +41,19 @@ pub fn Collector.new(max_links: Size) -> Collector {
   }
 }
 
+// Which links survive is hard to predict, so the loops that list them don't branch on it. They call
+// one of these two, which write every link's id and move on only if it's kept. If it isn't, the
+// next id takes its place.
+inline fn append_if(is_kept: Bool, id: Int, edit kept: [LinkId], edit end: Int) {
+  kept[end] = LinkId(id)
+  end += Int(is_kept)
+}
+
+inline fn prepend_if(is_kept: Bool, id: Int, edit kept: [LinkId], edit first: Int) {
+  kept[first - 1] = LinkId(id)
+  first -= Int(is_kept)
+}
+
 // Frees every link that isn't listed in kept[first..end]. Returns each node's new id, for proofs.
 fn Collector.keep_only(
   edit self,

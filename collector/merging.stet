@@ -104,8 +104,7 @@ fn bypass_and_list(edit kept: [LinkId], edit graph: Pool, is_needed: [Bool]) -> 
   for id in 0..graph.link_count {
     link = graph.links()[id]
     if not is_needed[link.from] { graph.skip_back(u32(id)) }
-    kept[kept_count] = u32(id)
-    kept_count += Int(is_needed[link.to])
+    append_if(is_needed[link.to], id, edit kept, edit kept_count)
   }
 
   kept_count

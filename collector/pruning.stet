@@ -60,9 +60,7 @@ fn Collector.list_within_margin(edit self, graph: Pool, ends: Candidates, margin
   node_slack.fill(margin + 1)
   ends.each_node(node => { node_slack[node] = 0 })
 
-  // Which links survive is hard to predict, so this loop doesn't branch on it. It writes every
-  // link's id, and moves on only if the link is kept.
-  var first_kept = graph.link_count
+  var first_kept: Int = graph.link_count
   for id, link in reverse graph.links() {
     // Each node's slack is the least over the links done so far, unless it's a candidate's.
     invariant is_slack_earned(graph, ends, node_slack, margin, id)
@@ -73,8 +71,7 @@ fn Collector.list_within_margin(edit self, graph: Pool, ends: Candidates, margin
 
     slack = node_slack[link.to] + (link.score - graph.score(link.to))
     node_slack[link.from] = min(node_slack[link.from], slack)
-    @kept[first_kept - 1] = u32(id)
-    first_kept -= Int(slack <= margin)
+    prepend_if(slack <= margin, id, edit @kept, edit first_kept)
   }
 
   first_kept

@@ -78,8 +78,7 @@ fn erase_and_list(
   for id in 0..graph.link_count {
     link = graph.links()[id]
     if counts[link.from].most < aligned { graph.erase_word(u32(id)) }
-    kept[kept_count] = u32(id)
-    kept_count += Int(is_needed[link.to])
+    append_if(is_needed[link.to], id, edit kept, edit kept_count)
   }
 
   kept_count

@@ -8,28 +8,10 @@ pub fn Collector.drop_rivals(edit self, edit graph: Pool, edit ends: Candidates)
   claim keeps_routes(old graph, old ends, graph, ends, only_the_cheapest, erased: 0)
   claim graph.has_no_rivals(), graph.has_no_later_stamp(old graph)
 
-  var kept_count = 0
-  for id, link in graph.links() {
-    invariant every i in @kept[..kept_count] {
-      i < id and graph.best_link(graph.links()[i].to) == i
-    }
-
-    invariant every i in 0..id {
-      if graph.best_link(graph.links()[i].to) == i { @kept[..kept_count].has(u32(i)) }
-    }
-
-    @kept[kept_count] = u32(id)
-    kept_count += Int(graph.best_link(link.to) == id)
-  }
-
+  kept_count = list_best_and_spared(edit @kept, graph, _ => false)
+  spec kept = @kept[..kept_count]
   new_ids = @keep_only(0, kept_count, edit graph, edit ends)
-  prove every slot in (old ends).slots {
-    if slot.is_current() {
-      graph.keeps_routes(new_ids[slot.node], old graph, slot.node, only_the_cheapest, 0)
-    }
-  } by {
-    settling_keeps_best_route(old graph, graph, @kept[..kept_count], new_ids, slot.node)
-  }
+  proof dropping_rivals_keeps_best_routes(old graph, old ends, graph, ends, kept, new_ids)
 }
 
 // Retires the candidates whose cheapest routes don't say the due words.
@@ -45,8 +27,10 @@ pub fn Collector.retire_astray(edit self, graph: Pool, edit ends: Candidates, du
   ends.retain(slot => @owed[slot.node] == 0)
 }
 
-// Then frees the rivals that the deadline doesn't spare. Those beyond the margin go too, as they
-// would in the sweep that follows, since `compact` can't keep one at any distance.
+// Frees the rivals that a deadline doesn't spare. Those beyond the margin go too, as they would in
+// the sweep that follows, since `compact` can't keep one at any distance.
+//
+// Call `retire_astray` first, which finds what each route owes.
 pub fn Collector.drop_overdue(
   edit self,
   edit graph: Pool,
@@ -65,57 +49,41 @@ pub fn Collector.drop_overdue(
   claim keeps_spared_routes(old graph, old ends, graph, ends, due, margin)
   claim graph.has_no_later_stamp(old graph)
 
-  var kept_count = 0
-  for id, link in graph.links() {
-    invariant is_rising(@kept[..kept_count])
-    invariant every i in @kept[..kept_count] {
-      i < id and graph.excess(graph.links()[i]) <= margin and is_best_or_spared(graph, due, i)
-    }
+  kept_count = list_best_and_spared(edit @kept, graph, rival => {
+    graph.is_close(rival.score, rival.to, margin) and due.spares(rival, @owed)
+  })
 
-    invariant every i in 0..id {
-      if graph.best_link(graph.links()[i].to) == i { @kept[..kept_count].has(u32(i)) }
+  spec kept = @kept[..kept_count]
+  prove lists_spared(kept, graph, due, margin) by {
+    prove every link in graph.links() {
+      due.spares(link, @owed) == due.should_spare(graph, link)
+    } by {
+      spares_just_those(due, graph, @owed, link)
     }
-
-    invariant every i in 0..id {
-      rival = graph.links()[i]
-      if due.should_spare(graph, rival) and graph.excess(rival) <= margin {
-        @kept[..kept_count].has(u32(i))
-      }
-    }
-
-    proof spares_just_those(due, graph, @owed, link)
-    is_close = graph.is_close(link.score, link.to, margin)
-    @kept[kept_count] = u32(id)
-    kept_count += Int(graph.best_link(link.to) == id or (is_close and due.spares(link, @owed)))
   }
 
   new_ids = @keep_only(0, kept_count, edit graph, edit ends)
-  prove every slot in (old ends).slots {
-    if slot.is_current() {
-      graph.keeps_routes(new_ids[slot.node], old graph, slot.node, only_the_cheapest, 0)
-    }
-  } by {
-    settling_keeps_best_route(old graph, graph, @kept[..kept_count], new_ids, slot.node)
+  proof dropping_rivals_keeps_best_routes(old graph, old ends, graph, ends, kept, new_ids)
+  proof deadline_keeps_spared_routes(old graph, old ends, graph, ends, kept, new_ids, due, margin)
+}
+
+// Lists the best link into each node, and the rivals that pass a test. Returns how many there are.
+inline fn list_best_and_spared(
+  edit kept: [LinkId],
+  graph: Pool,
+  is_spared: fn(Link) -> Bool,
+) -> Size {
+  claim result <= kept.size and lists_best_and(is_spared, kept[..result], graph, graph.link_count)
+
+  var kept_count = 0
+  for id, link in graph.links() {
+    invariant 0 <= kept_count <= kept.size
+      and lists_best_and(is_spared, kept[..kept_count], graph, id)
+
+    append_if(graph.best_link(link.to) == id or is_spared(link), id, edit kept, edit kept_count)
   }
 
-  prove every route: Route {
-    if graph.has_route(route) {
-      route == graph.best_route(route.end()) or due.is_said(route.words())
-    }
-  } by {
-    detours_say_due_words(old graph, graph, @kept[..kept_count], new_ids, due, route)
-  }
-
-  prove keeps_spared_routes(old graph, old ends, graph, ends, due, margin) by {
-    prove every route: Route {
-      if (old graph).is_within(route, route.end(), margin) and due.spares_route(old graph, route) {
-        graph.offers(route.words(), new_ids[route.end()], (old graph).detour(route))
-      }
-    } by {
-      deadline_spares_route(old graph, graph, @kept[..kept_count], new_ids, due, margin, route)
-      pool.compaction_keeps_route(old graph, graph, @kept[..kept_count], new_ids, route)
-    }
-  }
+  kept_count
 }
 
 // A margin for claims, which no route is within.

@@ -93,25 +93,6 @@ proof fn pruning_keeps_routes(
   pool.compaction_keeps_routes(was, now, kept, new_ids, end, margin)
 }
 
-proof fn settling_keeps_best_route(
-  was: Pool,
-  now: Pool,
-  kept: [LinkId],
-  new_ids: [NodeId],
-  end: NodeId,
-) {
-  require now.is_compacted(was, kept, new_ids), end < was.node_count
-  require every node in 1..was.node_count { kept.has(was.best_link(u32(node))) }
-  decreases if end == origin { 0 } else { was.best_link(end) + 1 }
-  claim now.best_route(new_ids[end]).words() == was.best_route(end).words()
-  claim now.best_route(new_ids[end]).stamps() == was.best_route(end).stamps()
-  claim now.keeps_routes(new_ids[end], was, end, only_the_cheapest, erased: 0)
-
-  if end != origin {
-    settling_keeps_best_route(was, now, kept, new_ids, was.links()[was.best_link(end)].from)
-  }
-}
-
 // A node's slack is only within the margin if it's a candidate's, or came from a link out of it.
 spec fn is_slack_earned(
   graph: Pool,
