@@ -23,7 +23,7 @@ pub type Collector {
   kept: List<LinkId>,
   node_slack: List<Slack>,
   new_ids: List<NodeId>,
-  is_needed: List<Bool>,
+  node_marks: List<Bool>,  // Reclaiming marks the live nodes here, and merging the anchors.
   has_exit: List<Bool>,
   owed: List<Owed>,
   surveyor: Surveyor,
@@ -34,7 +34,7 @@ pub fn Collector.new(max_links: Size) -> Collector {
     kept: List.filled(max_links, LinkId(0)),
     node_slack: List.filled(max_links + 1, Slack(0)),
     new_ids: List.filled(max_links + 1, origin),
-    is_needed: List.filled(max_links + 1, false),
+    node_marks: List.filled(max_links + 1, false),
     has_exit: List.filled(max_links + 1, false),
     owed: List.filled(max_links + 1, Owed(0)),
     surveyor: Surveyor(max_links),
@@ -81,6 +81,17 @@ fn Collector.keep_only(
   ends.renumber_nodes(@new_ids)
   proof still_fit(old graph, old ends, graph, ends, kept, @new_ids)
   proof_only(@new_ids)
+}
+
+// Of the first `done` links, `kept` has just those into the marked nodes.
+spec fn lists_links_into(kept: [LinkId], graph: Pool, is_marked: [Bool], done: Int) -> Bool {
+  done <= graph.link_count
+    and graph.node_count <= is_marked.size
+    and is_rising(kept)
+    and (every id in kept { id < done and is_marked[graph.links()[id].to] })
+    and every id in 0..done {
+      if is_marked[graph.links()[id].to] { kept.has(u32(id)) }
+    }
 }
 
 // The same candidates are current, and each has the score that it had.

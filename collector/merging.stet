@@ -23,12 +23,12 @@ pub fn Collector.merge_silences(edit self, edit graph: Pool, edit ends: Candidat
   claim if (old graph).has_no_rivals() { graph.has_no_rivals() }
   claim graph.has_no_later_stamp(old graph)
 
-  mark_all_but_mid_silence(edit @is_needed, edit @has_exit, graph, ends)
-  kept_count = bypass_and_list(edit @kept, edit graph, @is_needed)
+  mark_anchors(edit @node_marks, edit @has_exit, graph, ends)
+  kept_count = bypass_and_list(edit @kept, edit graph, @node_marks)
   spec bypass = Bypass {
     was: old graph,
     now: graph,
-    is_needed: @is_needed,
+    is_anchor: @node_marks,
     kept: @kept[..kept_count],
   }
 
@@ -54,26 +54,21 @@ pub fn Collector.merge_silences(edit self, edit graph: Pool, edit ends: Candidat
   proof merging_leaves_no_chain(bypass, old ends, graph, ends, new_ids)
 }
 
-// A node is needed unless it has just one link in and one out, both silent, and isn't a
+// A node is an anchor unless it has just one link in and one out, both silent, and isn't a
 // candidate's.
-fn mark_all_but_mid_silence(
-  edit is_needed: [Bool],
-  edit has_exit: [Bool],
-  graph: Pool,
-  ends: Candidates,
-) {
-  claim only_skips_silence(graph, is_needed, graph.link_count)
+fn mark_anchors(edit is_anchor: [Bool], edit has_exit: [Bool], graph: Pool, ends: Candidates) {
+  claim only_skips_silence(graph, is_anchor, graph.link_count)
   claim every node in 1..graph.node_count {
-    if is_needed[node] { ends.has_node(node) or graph.has_word_or_fork_at(node) }
+    if is_anchor[node] { ends.has_node(node) or graph.has_word_or_fork_at(node) }
   }
 
   claim every slot in ends.slots {
-    if slot.is_current() { slot.node < is_needed.size and is_needed[slot.node] }
+    if slot.is_current() { slot.node < is_anchor.size and is_anchor[slot.node] }
   }
 
-  is_needed[..graph.node_count].fill(false)
+  is_anchor[..graph.node_count].fill(false)
   has_exit[..graph.node_count].fill(false)
-  is_needed[origin] = true
+  is_anchor[origin] = true
 
   // Where routes fork is hard to predict, so this loop doesn't branch on it.
   for id, link in graph.links() {
@@ -85,26 +80,27 @@ fn mark_all_but_mid_silence(
     }
 
     has_word = link.word is not none
-    is_needed[link.from] |= has_word | has_exit[link.from]
-    is_needed[link.to] |= has_word | (graph.best_link(link.to) != id)
+    is_anchor[link.from] |= has_word | has_exit[link.from]
+    is_anchor[link.to] |= has_word | (graph.best_link(link.to) != id)
     has_exit[link.from] = true
   }
 
-  ends.each_node(node => { is_needed[node] = true })
+  ends.each_node(node => { is_anchor[node] = true })
 }
 
-// Makes each link begin at a needed node, lists the links into those, and returns how many there
+// Makes each link begin at an anchor, lists the links into those, and returns how many there
 // are. The link before has had its turn, so one step back is enough.
-fn bypass_and_list(edit kept: [LinkId], edit graph: Pool, is_needed: [Bool]) -> Size {
-  proved require graph.node_count <= is_needed.size, is_needed[origin]
-  claim is_bypassed(old graph, graph, is_needed, graph.link_count)
-  claim result <= kept.size and lists_needed(kept[..result], old graph, is_needed, graph.link_count)
+fn bypass_and_list(edit kept: [LinkId], edit graph: Pool, is_anchor: [Bool]) -> Size {
+  proved require graph.node_count <= is_anchor.size, is_anchor[origin]
+  claim is_bypassed(old graph, graph, is_anchor, graph.link_count)
+  claim result <= kept.size
+    and lists_links_into(kept[..result], old graph, is_anchor, graph.link_count)
 
   var kept_count = 0
   for id in 0..graph.link_count {
     link = graph.links()[id]
-    if not is_needed[link.from] { graph.skip_back(u32(id)) }
-    append_if(is_needed[link.to], id, edit kept, edit kept_count)
+    if not is_anchor[link.from] { graph.skip_back(u32(id)) }
+    append_if(is_anchor[link.to], id, edit kept, edit kept_count)
   }
 
   kept_count

@@ -26,15 +26,15 @@ pub fn Collector.reclaim(edit self, edit graph: Pool, edit ends: Candidates) -> 
 
   agreement = @surveyor.survey(graph, ends)
   counts = @surveyor.counts[..graph.node_count]
-  mark_needed(edit @is_needed, counts, agreement.aligned, ends)
-  kept_count = erase_and_list(edit @kept, edit graph, counts, agreement.aligned, @is_needed)
+  mark_live(edit @node_marks, counts, agreement.aligned, ends)
+  kept_count = erase_and_list(edit @kept, edit graph, counts, agreement.aligned, @node_marks)
 
   spec erasure = Erasure {
     was: old graph,
     now: graph,
     counts,
     aligned: agreement.aligned,
-    is_needed: @is_needed,
+    is_live: @node_marks,
     kept: @kept[..kept_count],
   }
 
@@ -62,42 +62,43 @@ pub fn Collector.reclaim(edit self, edit graph: Pool, edit ends: Candidates) -> 
   agreement
 }
 
-// Erases the aligned words, lists the links into the needed nodes, and returns how many there are.
+// Erases the aligned words, lists the links into the live nodes, and returns how many there are.
 fn erase_and_list(
   edit kept: [LinkId],
   edit graph: Pool,
   counts: [WordCount],
   aligned: Size,
-  is_needed: [Bool],
+  is_live: [Bool],
 ) -> Size {
-  proved require counts.size == graph.node_count <= is_needed.size
+  proved require counts.size == graph.node_count <= is_live.size
   claim is_erased(old graph, graph, counts, aligned, graph.link_count)
-  claim result <= kept.size and lists_needed(kept[..result], old graph, is_needed, graph.link_count)
+  claim result <= kept.size
+    and lists_links_into(kept[..result], old graph, is_live, graph.link_count)
 
   var kept_count = 0
   for id in 0..graph.link_count {
     link = graph.links()[id]
     if counts[link.from].most < aligned { graph.erase_word(u32(id)) }
-    append_if(is_needed[link.to], id, edit kept, edit kept_count)
+    append_if(is_live[link.to], id, edit kept, edit kept_count)
   }
 
   kept_count
 }
 
-// A node is needed if it's a candidate's, or if a route to it has a word that isn't aligned.
-fn mark_needed(edit is_needed: [Bool], counts: [WordCount], aligned: Size, ends: Candidates) {
-  claim counts.size <= is_needed.size
-  claim every node, count in counts { is_needed[node] or count.most <= aligned }
+// A node is live if it's a candidate's, or if a route to it has a word that isn't aligned.
+fn mark_live(edit is_live: [Bool], counts: [WordCount], aligned: Size, ends: Candidates) {
+  claim counts.size <= is_live.size
+  claim every node, count in counts { is_live[node] or count.most <= aligned }
   claim every node, count in counts {
-    if is_needed[node] { count.most > aligned or ends.has_node(node) }
+    if is_live[node] { count.most > aligned or ends.has_node(node) }
   }
 
   claim every slot in ends.slots {
-    if slot.is_current() { slot.node < is_needed.size and is_needed[slot.node] }
+    if slot.is_current() { slot.node < is_live.size and is_live[slot.node] }
   }
 
-  for node, count in counts { is_needed[node] = count.most > aligned }
-  ends.each_node(node => { is_needed[node] = true })
+  for node, count in counts { is_live[node] = count.most > aligned }
+  ends.each_node(node => { is_live[node] = true })
 }
 
 // Begins with the shared words that the last `reclaim` found.

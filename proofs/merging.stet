@@ -2,53 +2,54 @@
 
 part of collector
 
-// The last needed node on the cheapest route to a node, which may be that node itself.
-spec fn anchor(graph: Pool, is_needed: [Bool], node: NodeId) -> NodeId {
+// The last anchor on the cheapest route to a node, which may be that node itself.
+spec fn anchor(graph: Pool, is_anchor: [Bool], node: NodeId) -> NodeId {
   decreases if origin < node < graph.node_count { graph.best_link(node) + 1 } else { 0 }
   claim result == node or not graph.is_leaf(result)
 
-  if node == origin or node >= graph.node_count or is_needed.get(node) != false { return node }
-  anchor(graph, is_needed, graph.links()[graph.best_link(node)].from)
+  if node == origin or node >= graph.node_count or is_anchor.get(node) != false { return node }
+  anchor(graph, is_anchor, graph.links()[graph.best_link(node)].from)
 }
 
-spec fn bypassed_link(link: Link, graph: Pool, is_needed: [Bool]) -> Link {
-  Link { ..link, from: anchor(graph, is_needed, link.from) }
+spec fn bypassed_link(link: Link, graph: Pool, is_anchor: [Bool]) -> Link {
+  Link { ..link, from: anchor(graph, is_anchor, link.from) }
 }
 
-spec fn is_bypassed(was: Pool, now: Pool, is_needed: [Bool], done: Int) -> Bool {
+spec fn is_bypassed(was: Pool, now: Pool, is_anchor: [Bool], done: Int) -> Bool {
   now.has_same_nodes(was) and every id, link in was.links() {
-    now.links()[id] == if id < done { bypassed_link(link, was, is_needed) } else { link }
+    now.links()[id] == if id < done { bypassed_link(link, was, is_anchor) } else { link }
   }
 }
 
-// Of the first `done` links, one into a node that isn't needed is silent, and is that node's best.
-spec fn only_skips_silence(graph: Pool, is_needed: [Bool], done: Int) -> Bool {
+// Of the first `done` links, one into a node that isn't an anchor is silent, and is that node's
+// best.
+spec fn only_skips_silence(graph: Pool, is_anchor: [Bool], done: Int) -> Bool {
   done <= graph.link_count
-    and graph.node_count <= is_needed.size
-    and is_needed[origin]
+    and graph.node_count <= is_anchor.size
+    and is_anchor[origin]
     and every id in 0..done {
       link = graph.links()[id]
-      is_needed[link.to] or (link.word is none and graph.best_link(link.to) == id)
+      is_anchor[link.to] or (link.word is none and graph.best_link(link.to) == id)
     }
 }
 
 // What `merge_silences` has done by the time that it compacts the pool.
-spec data Bypass { was: Pool, now: Pool, is_needed: List<Bool>, kept: List<LinkId> }
+spec data Bypass { was: Pool, now: Pool, is_anchor: List<Bool>, kept: List<LinkId> }
 
 spec fn Bypass.is_valid(self) -> Bool {
-  only_skips_silence(@was, @is_needed, @was.link_count)
-    and is_bypassed(@was, @now, @is_needed, @was.link_count)
-    and lists_needed(@kept, @was, @is_needed, @was.link_count)
+  only_skips_silence(@was, @is_anchor, @was.link_count)
+    and is_bypassed(@was, @now, @is_anchor, @was.link_count)
+    and lists_links_into(@kept, @was, @is_anchor, @was.link_count)
 }
 
 spec fn Bypass.apply(self, route: Route) -> Route {
   :step(before, link) = route else return :empty
-  if @is_needed.get(link.to) == false { return @apply(before) }
-  :step(@apply(before), bypassed_link(link, @was, @is_needed))
+  if @is_anchor.get(link.to) == false { return @apply(before) }
+  :step(@apply(before), bypassed_link(link, @was, @is_anchor))
 }
 
 proof fn bypassing_keeps_route(bypass: Bypass, route: Route) {
-  end = anchor(bypass.was, bypass.is_needed, route.end())
+  end = anchor(bypass.was, bypass.is_anchor, route.end())
 
   require bypass.is_valid(), bypass.was.has_route(route)
 
@@ -61,7 +62,7 @@ proof fn bypassing_keeps_route(bypass: Bypass, route: Route) {
 proof fn bypassing_keeps_best_route(bypass: Bypass, end: NodeId) {
   require bypass.is_valid(), end < bypass.was.node_count
   decreases if end == origin { 0 } else { bypass.was.best_link(end) + 1 }
-  claim bypass.now.best_route(anchor(bypass.was, bypass.is_needed, end))
+  claim bypass.now.best_route(anchor(bypass.was, bypass.is_anchor, end))
     == bypass.apply(bypass.was.best_route(end))
 
   if end != origin {
@@ -74,10 +75,10 @@ proof fn merging_spares_route(bypass: Bypass, now: Pool, new_ids: [NodeId], rout
   require bypass.was.has_route(route)
   claim bypass.now.is_spared(bypass.apply(route), bypass.kept, new_ids)
   claim every link: Link {
-    if route.has(link) and bypass.is_needed.get(link.to) == true {
+    if route.has(link) and bypass.is_anchor.get(link.to) == true {
       bypass.apply(route)
         .renumbered(new_ids)
-        .has(bypassed_link(link, bypass.was, bypass.is_needed).renumbered(new_ids))
+        .has(bypassed_link(link, bypass.was, bypass.is_anchor).renumbered(new_ids))
     }
   }
 
@@ -88,7 +89,7 @@ proof fn merging_keeps_route(bypass: Bypass, now: Pool, new_ids: [NodeId], route
   after = bypass.apply(route).renumbered(new_ids)
 
   require bypass.is_valid(), now.is_compacted(bypass.now, bypass.kept, new_ids)
-  require bypass.was.has_route(route), bypass.is_needed[route.end()]
+  require bypass.was.has_route(route), bypass.is_anchor[route.end()]
 
   claim now.is_within(after, new_ids[route.end()], bypass.was.detour(route))
   claim after.words() == route.words(), after.stamps() == route.stamps()
@@ -106,7 +107,7 @@ proof fn merging_keeps_node(
   margin: Int,
 ) {
   require bypass.is_valid(), now.is_compacted(bypass.now, bypass.kept, new_ids)
-  require end < bypass.was.node_count, bypass.is_needed[end]
+  require end < bypass.was.node_count, bypass.is_anchor[end]
   claim now.keeps_routes(new_ids[end], bypass.was, end, margin, erased: 0)
 
   was = bypass.was
@@ -140,7 +141,7 @@ spec fn Bypass.leads_to(
     and old_ends.fit(@was)
     and ends.fit(now)
     and every slot in old_ends.slots {
-      if slot.is_current() { @is_needed[slot.node] }
+      if slot.is_current() { @is_anchor[slot.node] }
     }
 }
 
@@ -218,7 +219,7 @@ spec fn Bypass.chain_start(self, id: Int) -> Int {
   decreases max(id, 0)
 
   link = @was.links().get(id) else return id
-  if link.from == origin or @is_needed.get(link.from) != false { return id }
+  if link.from == origin or @is_anchor.get(link.from) != false { return id }
   @chain_start(@was.best_link(link.from))
 }
 
@@ -248,17 +249,17 @@ proof fn chain_has_last_link(
     now,
     new_ids,
     bypass.chain_start(id),
-    anchor(was, bypass.is_needed, link.from),
+    anchor(was, bypass.is_anchor, link.from),
   )
 
-  if bypass.is_needed[link.to] { return }
+  if bypass.is_anchor[link.to] { return }
   prove every next in id + 1..was.link_count {
     if was.links()[next].from == link.to {
       bypass.keeps_chain(
         now,
         new_ids,
         bypass.chain_start(id),
-        anchor(was, bypass.is_needed, link.from),
+        anchor(was, bypass.is_anchor, link.from),
       )
     }
   } by {
@@ -277,7 +278,7 @@ proof fn merging_keeps_word_or_fork(
   was = bypass.was
 
   require bypass.leads_to(old_ends, now, ends, new_ids), is_pruned(was, old_ends)
-  require node < was.node_count, bypass.is_needed[node], was.has_word_or_fork_at(node)
+  require node < was.node_count, bypass.is_anchor[node], was.has_word_or_fork_at(node)
 
   claim now.has_word_or_fork_at(new_ids[node])
 
@@ -309,7 +310,7 @@ proof fn merging_leaves_no_chain(
 ) {
   require bypass.leads_to(old_ends, now, ends, new_ids), is_pruned(bypass.was, old_ends)
   require every node in 1..bypass.was.node_count {
-    if bypass.is_needed[node] {
+    if bypass.is_anchor[node] {
       old_ends.has_node(node) or bypass.was.has_word_or_fork_at(node)
     }
   }

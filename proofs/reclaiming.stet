@@ -16,24 +16,13 @@ spec fn is_erased(was: Pool, now: Pool, counts: [WordCount], aligned: Int, done:
   }
 }
 
-// Of the first `done` links, `kept` has just those into the needed nodes.
-spec fn lists_needed(kept: [LinkId], graph: Pool, is_needed: [Bool], done: Int) -> Bool {
-  done <= graph.link_count
-    and graph.node_count <= is_needed.size
-    and is_rising(kept)
-    and (every id in kept { id < done and is_needed[graph.links()[id].to] })
-    and every id in 0..done {
-      if is_needed[graph.links()[id].to] { kept.has(u32(id)) }
-    }
-}
-
 // What `reclaim` has done by the time that it compacts the pool.
 spec data Erasure {
   was: Pool,
   now: Pool,
   counts: List<WordCount>,
   aligned: Size,
-  is_needed: List<Bool>,
+  is_live: List<Bool>,
   kept: List<LinkId>,
 }
 
@@ -41,8 +30,8 @@ spec fn Erasure.is_valid(self) -> Bool {
   are_counted(@was, @counts, @was.link_count)
     and are_aligned(@was, @counts, @aligned, @was.link_count)
     and is_erased(@was, @now, @counts, @aligned, @was.link_count)
-    and lists_needed(@kept, @was, @is_needed, @was.link_count)
-    and every node in 0..@was.node_count { @is_needed[node] or @counts[node].most <= @aligned }
+    and lists_links_into(@kept, @was, @is_live, @was.link_count)
+    and every node in 0..@was.node_count { @is_live[node] or @counts[node].most <= @aligned }
 }
 
 spec fn Erasure.apply(self, route: Route) -> Route {
@@ -191,7 +180,7 @@ proof fn reclaiming_keeps_links_needed(
   require erasure.is_valid(), now.is_compacted(erasure.now, erasure.kept, new_ids)
   require ends.is_renumbered(old_ends, new_ids), old_ends.need_every_link(erasure.was, margin)
   require every node in 0..erasure.was.node_count {
-    if erasure.is_needed[node] {
+    if erasure.is_live[node] {
       erasure.counts[node].most > erasure.aligned or old_ends.has_node(node)
     }
   }
