@@ -7,7 +7,7 @@ pub module
 part terms, proofs/lattice
 
 import ./agreement { all_begin_with, all_go_on_with, needed_links_lead_on, share_at_most }
-import ./candidates { Candidates }
+import ./candidates { Candidates, Slot }
 import ./collector { Collector, keeps_routes }
 import ./due { Due }
 import ./pool { NodeId, Pool, Route, as_stamps, as_words, without_first }
@@ -171,14 +171,14 @@ pub fn Lattice.extend(
   claim if succeeds { @gains_link(old self, from, result, word, cost, began) }
   claim if succeeds { @has_just_extended(old self, from) }
 
-  node = @node(from)
-  score = add_cost(@pool.score(node), cost)
+  source = @look_up(from).node
+  score = add_cost(@pool.score(source), cost)
   if @pool.is_full() { fail :pool_full }
   if @candidates.is_full() { fail :too_many_candidates }
   stamp = @stamp_for(began)
 
   @candidates.mark_extended(from)
-  @candidates.add(@pool.add_node(node, word, stamp, score))
+  @candidates.add(@pool.add_node(source, word, stamp, score))
 }
 
 // Adds a link between two candidates, so that routes rejoin. Make all the links into a candidate
@@ -243,8 +243,8 @@ pub fn Lattice.join(
 
   // A foreign `to` is refused as such, even if `from` is retired.
   @refuse_if_foreign(to)
-  source = @node(from)
-  target = @candidates.get(to) else fail :retired
+  source = @look_up(from).node
+  target = @look_up(to)
 
   // A late link could close a loop, or leave the scores that were built on `to` too high.
   if target.is_extended or from == to { fail :already_extended }
@@ -273,7 +273,7 @@ pub fn Lattice.retire(edit self, candidate: Candidate) fails Refusal {
   claim @leaves_others_alone(old self, except: candidate)
   claim identical(@pool, old @pool)
 
-  @refuse_unless_current(candidate)
+  _ = @look_up(candidate)
 
   // With no candidate there would be nothing to extend, and the waiting words would be lost.
   if @candidates.count() == 1 { fail :last_candidate }
@@ -319,7 +319,7 @@ fn Lattice.collect(edit self, source: Candidate) -> (Size, Size) {
   }
 
   // This comes first, since a released word's link may be freed, and its stamp with it.
-  @transcript.follow(@pool, @current_node(source))
+  @transcribe(source)
   @collector.prune(edit @pool, edit @candidates, @margin)
   spec (pruned, pruned_ends) = (@pool, @candidates)
   agreement = @collector.reclaim(edit @pool, edit @candidates)
@@ -378,7 +378,7 @@ pub fn Lattice.catch_up(edit self, deadline: Int) -> edit [Word] { @decide(@best
 // Name the cheapest of the candidates that have heard the most.
 pub fn Lattice.catch_up_with(edit self, decider: Candidate, deadline: Int) -> edit [Word]
     fails Refusal {
-  @refuse_unless_current(decider)
+  _ = @look_up(decider)
   @decide(decider, deadline)
 }
 
@@ -395,10 +395,9 @@ fn Lattice.enforce_deadline(edit self, decider: Candidate, deadline: Int) {
   claim @keeps_just_those_with(due_words, old self), @agrees_on(due_words)
   claim @keeps_newer_routes(old self, deadline, due_words, released: [])
 
-  end = @current_node(decider)
-  @transcript.follow(@pool, end)
+  @transcribe(decider)
   due = @transcript.due_by(deadline, @repeated_words)
-  prove due.is_said(@pool.best_route(end).words())
+  prove due.is_said(@best_route(decider).words())
   prove due.words == due_words
 
   @collector.retire_astray(@pool, edit @candidates, due)
@@ -414,6 +413,16 @@ fn Lattice.enforce_deadline(edit self, decider: Candidate, deadline: Int) {
   prove if (old self).is_best(decider) { @has_same_best(old self) } by {
     best_stays_best(old self, self, decider)
   }
+}
+
+// Copies the words and stamps on the decider's cheapest route into the transcript.
+fn Lattice.transcribe(edit self, decider: Candidate) {
+  claim identical(self, Lattice { ..old self, transcript: @transcript })
+  claim @has(decider), @transcript.follows(@best_route(decider))
+  claim @last_time() == (old self).last_time()
+
+  slot = @look_up(decider) catch _ { panic("the decider is known to be current") }
+  @transcript.follow(@pool, slot.node)
 }
 
 // Keeps only the cheapest route to each candidate, whatever the margin, and then sweeps.
@@ -456,7 +465,7 @@ fn Lattice.retire_all_but(edit self, candidate: Candidate) fails Refusal {
       and @keeps_words_of(candidate, old self, released: [])
   }
 
-  @refuse_unless_current(candidate)
+  _ = @look_up(candidate)
   @candidates.remove_all_but(candidate)
 }
 
@@ -471,7 +480,7 @@ pub fn Lattice.has(self, candidate: Candidate) -> Bool { @candidates.get(candida
 
 // The score of the cheapest route to a candidate, counted from the start of the stream.
 pub fn Lattice.score(self, candidate: Candidate) -> Score fails Refusal {
-  @pool.score(@node(candidate))
+  @pool.score(@look_up(candidate).node)
 }
 
 // The words on the cheapest route to a candidate that haven't been released. They may yet change.
@@ -479,7 +488,7 @@ pub fn Lattice.pending_words(self, candidate: Candidate) -> List<Word> fails Ref
   claim succeeds == @has(candidate)
   claim if succeeds { result == @pending(candidate) }
 
-  var words = @pool.best_words(@node(candidate))
+  var words = @pool.best_words(@look_up(candidate).node)
   words.remove_range(0, @repeated_words)
   words
 }
@@ -493,7 +502,7 @@ pub fn Lattice.pending_stamps(self, candidate: Candidate) -> List<Time> fails Re
 
   claim if succeeds { are_no_later(result, @clock) }
 
-  var stamps = @pool.best_stamps(@node(candidate))
+  var stamps = @pool.best_stamps(@look_up(candidate).node)
   stamps.remove_range(0, @repeated_words)
   stamps
 }
@@ -529,24 +538,16 @@ pub fn Lattice.links(self) -> List<Link> {
 // The number lasts until the next accepted `sweep`, `catch_up`, `catch_up_with`, `settle` or
 // `commit`, even one that releases nothing. It may then mean another node, so ask again for both
 // the number and the links.
-pub fn Lattice.node_of(self, candidate: Candidate) -> Int fails Refusal { @node(candidate) }
+pub fn Lattice.node_of(self, candidate: Candidate) -> Int fails Refusal { @look_up(candidate).node }
 
 pub fn Lattice.link_count(self) -> Int { @pool.link_count }
 
 pub fn Lattice.candidate_count(self) -> Int { @candidates.count() }
 
-fn Lattice.node(self, candidate: Candidate) -> NodeId fails Refusal {
+// Finds a candidate, and refuses one that isn't current.
+fn Lattice.look_up(self, candidate: Candidate) -> Slot fails Refusal {
   @refuse_if_foreign(candidate)
-  @candidates.get(candidate)?.node else fail :retired
-}
-
-fn Lattice.current_node(self, candidate: Candidate) -> NodeId {
-  @candidates.get(candidate)?.node else panic("the candidate is known to be current")
-}
-
-fn Lattice.refuse_unless_current(self, candidate: Candidate) fails Refusal {
-  @refuse_if_foreign(candidate)
-  if not @has(candidate) { fail :retired }
+  @candidates.get(candidate) else fail :retired
 }
 
 fn Lattice.refuse_if_foreign(self, candidate: Candidate) fails Refusal {

@@ -48,6 +48,11 @@ spec fn Lattice.is_future(self, began: Int?) -> Bool { began is some(time) and t
 
 spec fn is_negative(began: Int?) -> Bool { began is some(time) and time < 0 }
 
+spec fn Lattice.best_route(self, candidate: Candidate) -> Route {
+  slot = @candidates.get(candidate) else return :empty
+  @pool.best_route(slot.node)
+}
+
 // The words of a route that haven't been released.
 spec fn Lattice.unreleased(self, route: Route) -> [Word] {
   without_first(route.words(), @repeated_words)
