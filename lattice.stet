@@ -4,7 +4,7 @@
 
 pub module
 
-part terms, proofs/lattice
+part releasing, terms, proofs/lattice
 
 import ./agreement { all_begin_with, all_go_on_with, needed_links_lead_on, share_at_most }
 import ./candidates { Candidates, Slot }
@@ -280,85 +280,20 @@ pub fn Lattice.retire(edit self, candidate: Candidate) fails Refusal {
   @candidates.remove(candidate)
 }
 
+// The next five calls release words, and lend the caller the buffer that holds them. A call that
+// returns a place like that can't have claims, so theirs are in proved.stet. It's also expanded in
+// its caller, who would have to prove Lattice's claims if it edited a field. So each just lists its
+// steps, which are in releasing.stet and do all the editing.
+
 // Frees each link that has no route within the margin of the best route to the same candidate.
 // Then releases the opening words that all the remaining routes share, and frees their links too.
 // Each word is returned once, in a buffer that the next call reuses.
 //
 // Two silent links in a row also become one, unless the node between them has another link or is a
 // candidate's.
-pub fn Lattice.sweep(edit self) -> edit [Word] { @sweep_timed_by(@best()) }
-
-// The released words take their times from the cheapest route to `source`.
-fn Lattice.sweep_timed_by(edit self, source: Candidate) -> edit [Word] {
-  (first, end) = @collect(source)
-  @collector.words()[first..end]
-}
-
-// A call that returns a place is expanded in its caller, who would have to prove Lattice's claims
-// if it edited a field. So each leaves its edits to a helper like this one, which returns where the
-// newly released words are.
-fn Lattice.collect(edit self, source: Candidate) -> (Size, Size) {
-  claim result.1 <= @collector.words().size, @has_same_candidates(old self)
-  claim @has_same_best(old self)
-  claim @needs_every_link(), @has_nothing_to_release(), @has_merged_silences()
-  claim if (old self).has_no_rivals() {
-    @has_no_rivals() and @has_few_silent_links() and @repeated_words == 0
-  }
-
-  claim if result.0 <= result.1 {
-    released = @collector.words()[result.0..result.1]
-    @keeps_cheapest_words(old self, released)
-      and @keeps_close_routes(old self, released)
-      and @has_timed(released, old self, source)
-  }
-
-  claim every words: List<Word> {
-    if result.0 <= result.1 and (old self).agrees_on(words) {
-      words.is_prefix_of(@collector.words()[result.0..result.1])
-    }
-  }
-
-  // This comes first, since a released word's link may be freed, and its stamp with it.
-  @transcribe(source)
-  @collector.prune(edit @pool, edit @candidates, @margin)
-  spec (pruned, pruned_ends) = (@pool, @candidates)
-  agreement = @collector.reclaim(edit @pool, edit @candidates)
-  spec (reclaimed, reclaimed_ends) = (@pool, @candidates)
-  proof needed_links_lead_on(@pool, @candidates, @margin)
-  @collector.merge_silences(edit @pool, edit @candidates)
-  proof collector.routes_stay_kept(
-    pruned, pruned_ends, reclaimed, reclaimed_ends, @pool, @candidates, @margin, agreement.aligned,
-  )
-  first_new = @repeated_words
-  @repeated_words = agreement.shared - agreement.aligned
-  spec shared = @collector.words()[..agreement.shared]
-  proof repeated_words_remain(
-    pruned, pruned_ends, @pool, @candidates, @margin, shared, agreement.aligned,
-  )
-  proof sweep_keeps_routes(old self, pruned, pruned_ends, self, shared, agreement.aligned)
-  prove every words: List<Word> {
-    if first_new <= shared.size and (old self).agrees_on(words) {
-      words.is_prefix_of(shared[first_new..])
-    }
-  } by {
-    collector.shared_words_include(
-      old @pool,
-      old @candidates,
-      pruned,
-      pruned_ends,
-      shared,
-      first_new,
-      words,
-    )
-  }
-
-  prove if @has_no_rivals() { @has_few_silent_links() } by {
-    needed_links_lead_on(@pool, @candidates, @margin)
-    candidates.tree_has_few_silences(@candidates, @pool)
-  }
-
-  @transcript.release(first_new, agreement.shared)
-  (first_new, agreement.shared)
+pub fn Lattice.sweep(edit self) -> edit [Word] {
+  @collect(decider: @best())
+  @released_words()
 }
 
 // Decides the disputes that are as old as a deadline, such as the clock less two seconds, and then
@@ -370,7 +305,12 @@ fn Lattice.collect(edit self, source: Candidate) -> (Size, Size) {
 // route that ends with it has all the due words. The other candidates keep their scores and words.
 //
 // If some candidates have heard less of the speech than others, use `catch_up_with`.
-pub fn Lattice.catch_up(edit self, deadline: Int) -> edit [Word] { @decide(@best(), deadline) }
+pub fn Lattice.catch_up(edit self, deadline: Int) -> edit [Word] {
+  decider = @best()
+  @enforce_deadline(decider, deadline)
+  @collect(decider)
+  @released_words()
+}
 
 // Catches up with `decider` in the best candidate's place. The due words are its own, and every
 // released word is timed from its cheapest route. The best is kept or retired like any other.
@@ -379,50 +319,9 @@ pub fn Lattice.catch_up(edit self, deadline: Int) -> edit [Word] { @decide(@best
 pub fn Lattice.catch_up_with(edit self, decider: Candidate, deadline: Int) -> edit [Word]
     fails Refusal {
   _ = @look_up(decider)
-  @decide(decider, deadline)
-}
-
-fn Lattice.decide(edit self, decider: Candidate, deadline: Int) -> edit [Word] {
   @enforce_deadline(decider, deadline)
-  @sweep_timed_by(decider)
-}
-
-fn Lattice.enforce_deadline(edit self, decider: Candidate, deadline: Int) {
-  spec due_words = (old self).due_words(decider, deadline)
-
-  claim @has(decider), @keeps_the_rest_intact(old self, released: [])
-  claim if (old self).is_best(decider) { @has_same_best(old self) }
-  claim @keeps_just_those_with(due_words, old self), @agrees_on(due_words)
-  claim @keeps_newer_routes(old self, deadline, due_words, released: [])
-
-  @transcribe(decider)
-  due = @transcript.due_by(deadline, @repeated_words)
-  prove due.is_said(@best_route(decider).words())
-  prove due.words == due_words
-
-  @collector.retire_astray(@pool, edit @candidates, due)
-  @collector.drop_overdue(edit @pool, edit @candidates, due, @margin)
-  prove @keeps_newer_routes(old self, deadline, due.words, released: []) by {
-    prove every route: Route {
-      if (old self).spares(route, deadline, due.words) { due.spares_route(old @pool, route) }
-    } by {
-      sparing_is_the_same(old self, due, route)
-    }
-  }
-
-  prove if (old self).is_best(decider) { @has_same_best(old self) } by {
-    best_stays_best(old self, self, decider)
-  }
-}
-
-// Copies the words and stamps on the decider's cheapest route into the transcript.
-fn Lattice.transcribe(edit self, decider: Candidate) {
-  claim identical(self, Lattice { ..old self, transcript: @transcript })
-  claim @has(decider), @transcript.follows(@best_route(decider))
-  claim @last_time() == (old self).last_time()
-
-  slot = @look_up(decider) catch _ { panic("the decider is known to be current") }
-  @transcript.follow(@pool, slot.node)
+  @collect(decider)
+  @released_words()
 }
 
 // Keeps only the cheapest route to each candidate, whatever the margin, and then sweeps.
@@ -436,37 +335,11 @@ pub fn Lattice.settle(edit self) -> edit [Word] {
   @sweep()
 }
 
-fn Lattice.drop_rivals(edit self) {
-  claim @has_same_candidates(old self),
-    @keeps_cheapest_words(old self, released: []),
-    @has_no_rivals()
-  claim @has_same_best(old self)
-
-  @collector.drop_rivals(edit @pool, edit @candidates)
-}
-
 // Retires every other candidate, and releases all the pending words of this one, as at the end of
 // a speech. The search can go on from it, with at most one link of the pool in use.
 pub fn Lattice.commit(edit self, candidate: Candidate) -> edit [Word] fails Refusal {
   @retire_all_but(candidate)
   @settle()
-}
-
-fn Lattice.retire_all_but(edit self, candidate: Candidate) fails Refusal {
-  claim fails == not (old self).has(candidate)
-  claim if fails {
-    identical(self, old self)
-  } else {
-    @candidate_count() == 1 and every other: Candidate { @has(other) == (other == candidate) }
-  }
-
-  claim if succeeds {
-    @score(candidate) == (old self).score(candidate)
-      and @keeps_words_of(candidate, old self, released: [])
-  }
-
-  _ = @look_up(candidate)
-  @candidates.remove_all_but(candidate)
 }
 
 // A time for each word that the last accepted sweep, catch-up, settle or commit returned. It's the

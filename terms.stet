@@ -255,11 +255,11 @@ pub spec fn Lattice.keeps_the_rest_intact(self, before: Lattice, released: [Word
 // The time of the last word that was ever released, or 0.
 pub spec fn Lattice.last_time(self) -> Time { @transcript.last_time }
 
-// Each released word has a time, which goes by its stamp on this candidate's cheapest route.
-pub spec fn Lattice.has_timed(self, released: [Word], before: Lattice, source: Candidate) -> Bool {
+// Each released word has a time, which goes by its stamp on the decider's cheapest route.
+pub spec fn Lattice.has_timed(self, released: [Word], before: Lattice, decider: Candidate) -> Bool {
   times = @released_times()
   times.size == released.size
-    and are_timed(times, before.stamps(source), after: before.last_time())
+    and are_timed(times, before.stamps(decider), after: before.last_time())
     and @last_time() == (times.last() else before.last_time())
     and rise_between(before.last_time(), times, @last_time())
 }

@@ -7,8 +7,8 @@ pub type Transcript {
   words: List<Word>,
   times: List<Time>,  // Each is its word's stamp, until the word is released.
   size: Size = 0,
-  first_released: Size = 0,
-  end_released: Size = 0,
+  pub readonly first_released: Size = 0,
+  pub readonly end_released: Size = 0,
   pub readonly last_time: Time = 0,  // That of the last word ever released.
 }
   claim @first_released <= @end_released <= @size <= min(@words.size, @times.size)
@@ -47,7 +47,7 @@ pub fn Transcript.due_by(self, deadline: Int, released: Size) -> Due {
 // Gives each of the words in first..end its time.
 pub fn Transcript.release(edit self, first: Size, end: Size) {
   require first <= end <= @size
-  claim @released_times().size == end - first
+  claim @first_released == first, @end_released == end, @released_times().size == end - first
   claim are_timed(@released_times(), (old @times)[first..], after: old @last_time)
   claim @last_time == (@released_times().last() else old @last_time)
   claim rise_between(old @last_time, @released_times(), @last_time)

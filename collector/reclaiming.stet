@@ -14,7 +14,9 @@ pub fn Collector.reclaim(edit self, edit graph: Pool, edit ends: Candidates) -> 
   }
 
   claim every margin: Margin {
-    if (old ends).need_every_link(old graph, margin) { ends.need_every_link(graph, margin) }
+    if (old ends).need_every_link(old graph, margin) {
+      ends.need_every_link(graph, margin) and is_pruned(graph, ends)
+    }
   }
 
   claim every link in graph.links() { graph.excess(link) <= max_score }
@@ -46,9 +48,12 @@ pub fn Collector.reclaim(edit self, edit graph: Pool, edit ends: Candidates) -> 
   }
 
   prove every margin: Margin {
-    if (old ends).need_every_link(old graph, margin) { ends.need_every_link(graph, margin) }
+    if (old ends).need_every_link(old graph, margin) {
+      ends.need_every_link(graph, margin) and is_pruned(graph, ends)
+    }
   } by {
     reclaiming_keeps_links_needed(erasure, old ends, graph, ends, new_ids, margin)
+    needed_links_lead_on(graph, ends, margin)
   }
 
   proof reclaiming_leaves_no_word(

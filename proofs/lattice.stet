@@ -1,38 +1,50 @@
-// Puts the steps of a sweep together. `pruned` and `ends` are the state after the first.
+// Puts the steps of a sweep or a catch-up together.
 
 part of lattice
 
+// The links and the candidates between two steps of a sweep.
+spec data Stage { graph: Pool, ends: Candidates }
+
 proof fn repeated_words_remain(
-  pruned: Pool,
-  ends: Candidates,
+  pruned: Stage,
+  reclaimed: Stage,
   now: Pool,
-  new_ends: Candidates,
+  ends: Candidates,
   margin: Int,
   shared: [Word],
   aligned: Size,
 ) {
-  require keeps_routes(pruned, ends, now, new_ends, margin, aligned),
-    all_begin_with(pruned, ends, shared)
-  claim every index, slot in new_ends.slots {
+  require keeps_routes(pruned.graph, pruned.ends, reclaimed.graph, reclaimed.ends, margin, aligned)
+  require keeps_routes(reclaimed.graph, reclaimed.ends, now, ends, margin, erased: 0)
+  require all_begin_with(pruned.graph, pruned.ends, shared)
+  claim keeps_routes(pruned.graph, pruned.ends, now, ends, margin, aligned)
+  claim every index, slot in ends.slots {
     if slot.is_current() {
       now.best_route(slot.node).words().size >= shared.size - aligned
     }
   } by {
-    prove ends.has_route(pruned, pruned.best_route(ends.slots[index].node))
+    prove pruned.ends.has_route(
+      pruned.graph,
+      pruned.graph.best_route(pruned.ends.slots[index].node),
+    )
   }
+
+  collector.routes_stay_kept(
+    pruned.graph, pruned.ends, reclaimed.graph, reclaimed.ends, now, ends, margin, aligned,
+  )
 }
 
-spec fn is_sweep(
-  was: Lattice,
-  pruned: Pool,
-  ends: Candidates,
-  now: Lattice,
-  shared: [Word],
-  aligned: Size,
-) -> Bool {
-  keeps_routes(was.pool, was.candidates, pruned, ends, was.margin, erased: 0)
-    and keeps_routes(pruned, ends, now.pool, now.candidates, was.margin, erased: aligned)
-    and all_begin_with(pruned, ends, shared)
+spec fn is_sweep(was: Lattice, pruned: Stage, now: Lattice, shared: [Word], aligned: Size) -> Bool {
+  keeps_routes(was.pool, was.candidates, pruned.graph, pruned.ends, was.margin, erased: 0)
+    and keeps_routes(
+      pruned.graph,
+      pruned.ends,
+      now.pool,
+      now.candidates,
+      was.margin,
+      erased: aligned,
+    )
+    and all_begin_with(pruned.graph, pruned.ends, shared)
     and now.repeated_words == shared.size - aligned
 }
 
@@ -50,15 +62,14 @@ proof fn shared_words_split_off(
 
 proof fn sweep_keeps_route(
   was: Lattice,
-  pruned: Pool,
-  ends: Candidates,
+  pruned: Stage,
   now: Lattice,
   shared: [Word],
   aligned: Size,
   candidate: Candidate,
   route: Route,
 ) {
-  require is_sweep(was, pruned, ends, now, shared, aligned), was.repeated_words <= shared.size
+  require is_sweep(was, pruned, now, shared, aligned), was.repeated_words <= shared.size
   require was.has_route(route, candidate), was.pool.detour(route) <= was.margin
   claim now.offers(
     candidate,
@@ -67,31 +78,43 @@ proof fn sweep_keeps_route(
     was.pool.cost(route),
   )
 
-  middle = ends.get(candidate)?.node else never
+  middle = pruned.ends.get(candidate)?.node else never
   end = now.candidates.get(candidate)?.node else never
   (words, detour) = (route.words(), was.pool.detour(route))
-  pool.offer_is_kept(was.pool, route.end(), pruned, middle, was.margin, 0, words, detour)
+  pool.offer_is_kept(was.pool, route.end(), pruned.graph, middle, was.margin, 0, words, detour)
   shared_words_split_off(words, shared, was.repeated_words, aligned, now.repeated_words)
-  pool.offer_is_kept(pruned, middle, now.pool, end, was.margin, aligned, words, detour)
+  pool.offer_is_kept(pruned.graph, middle, now.pool, end, was.margin, aligned, words, detour)
 }
 
-proof fn sweep_keeps_routes(
+proof fn steps_make_a_sweep(
   was: Lattice,
-  pruned: Pool,
-  ends: Candidates,
+  pruned: Stage,
   now: Lattice,
   shared: [Word],
   aligned: Size,
 ) {
-  require is_sweep(was, pruned, ends, now, shared, aligned)
-  claim now.has_same_candidates(was)
-  claim if was.repeated_words <= shared.size {
-    now.keeps_cheapest_words(was, shared[was.repeated_words..])
-      and now.keeps_close_routes(was, shared[was.repeated_words..])
+  released = shared[was.repeated_words..]
+
+  require is_sweep(was, pruned, now, shared, aligned), was.repeated_words <= shared.size
+  require collector.makes_up_no_route(was.pool, was.candidates, pruned.graph, pruned.ends)
+  require agreement.are_the_shared_words(pruned.graph, pruned.ends, shared),
+    shared.size <= pruned.graph.link_count
+  require now.needs_every_link(), now.has_merged_silences()
+
+  claim now.has_same_candidates(was), now.keeps_cheapest_words(was, released)
+  claim now.keeps_close_routes(was, released)
+  claim every words: List<Word> {
+    if was.agrees_on(words) { words.is_prefix_of(released) }
+  } by {
+    collector.shared_words_include(
+      was.pool, was.candidates, pruned.graph, pruned.ends, shared, was.repeated_words, words,
+    )
   }
 
-  if was.repeated_words > shared.size { return }
-  released = shared[was.repeated_words..]
+  claim if now.has_no_rivals() { now.has_few_silent_links() } by {
+    needed_links_lead_on(now.pool, now.candidates, now.margin)
+    candidates.tree_has_few_silences(now.candidates, now.pool)
+  }
 
   prove every candidate: Candidate {
     every route: Route {
@@ -100,7 +123,7 @@ proof fn sweep_keeps_routes(
       }
     }
   } by {
-    sweep_keeps_route(was, pruned, ends, now, shared, aligned, candidate, route)
+    sweep_keeps_route(was, pruned, now, shared, aligned, candidate, route)
   }
 }
 
@@ -134,12 +157,12 @@ pub proof fn one_route_takes_one_link(lattice: Lattice, candidate: Candidate) {
 }
 
 proof fn best_stays_best(was: Lattice, now: Lattice, best: Candidate) {
-  require was.is_best(best), now.has(best)
+  require now.has(best)
   require every candidate: Candidate {
     if now.has(candidate) { now.has_same_score(was, candidate) }
   }
 
-  claim now.has_same_best(was)
+  claim if was.is_best(best) { now.has_same_best(was) }
 }
 
 proof fn sparing_is_the_same(lattice: Lattice, due: Due, route: Route) {
@@ -147,4 +170,18 @@ proof fn sparing_is_the_same(lattice: Lattice, due: Due, route: Route) {
   claim due.spares_route(lattice.pool, route)
 
   if route is :step(before, _) { sparing_is_the_same(lattice, due, before) }
+}
+
+// `ends` has the candidates that were left once those without the due words had been retired.
+proof fn deadline_keeps_newer_routes(was: Lattice, ends: Candidates, now: Lattice, due: Due) {
+  require ends.is_part_of(was.candidates), due.released == was.repeated_words == now.repeated_words
+  require collector.keeps_scores(was.pool, ends, now.pool, now.candidates)
+  require collector.keeps_spared_routes(was.pool, ends, now.pool, now.candidates, due, was.margin)
+  claim now.keeps_newer_routes(was, due.deadline, due.words, released: [])
+
+  prove every route: Route {
+    if was.spares(route, due.deadline, due.words) { due.spares_route(was.pool, route) }
+  } by {
+    sparing_is_the_same(was, due, route)
+  }
 }
