@@ -18,7 +18,7 @@ pub fn sweep(edit lattice: Lattice) -> Released {
   claim lattice.keeps_cheapest_words(old lattice, released: result)
   claim lattice.keeps_close_routes(old lattice, released: result)
   claim lattice.has_timed_by_best(result, old lattice)
-  claim lattice.needs_every_link(), lattice.has_nothing_to_release(), lattice.has_merged_silences()
+  claim lattice.is_swept()
 
   words = lattice.sweep()
   proof_only(words)
@@ -26,49 +26,24 @@ pub fn sweep(edit lattice: Lattice) -> Released {
 
 pub fn catch_up(edit lattice: Lattice, deadline: Int) -> Released {
   spec best = (old lattice).best()
-  spec due = (old lattice).due_words(best, deadline)
 
   claim never allocates
   claim terminates
   claim succeeds
-  claim due.is_prefix_of(result), every stamp in lattice.stamps(best) { stamp > deadline }
-  claim lattice.is_best(best), lattice.keeps_just_those_with(due, old lattice)
-  claim lattice.keeps_the_rest_intact(old lattice, released: result)
-  claim lattice.keeps_newer_routes(old lattice, deadline, due, released: result)
-  claim lattice.has_timed(result, old lattice, best)
-  claim lattice.needs_every_link(), lattice.has_nothing_to_release(), lattice.has_merged_silences()
+  claim lattice.has_caught_up(old lattice, best, deadline, released: result)
+  claim lattice.is_best(best)
 
   words = lattice.catch_up(deadline)
   proof_only(words)
 }
 
 pub fn catch_up_with(edit lattice: Lattice, decider: Candidate, deadline: Int) -> Released {
-  spec due = (old lattice).due_words(decider, deadline)
-
   claim never allocates
   claim terminates
   claim fails == not (old lattice).has(decider)
   claim if fails { identical(lattice, old lattice) }
   claim if succeeds {
-    lattice.has(decider)
-      and lattice.score(decider) == (old lattice).score(decider)
-      and every stamp in lattice.stamps(decider) { stamp > deadline }
-  }
-
-  claim if succeeds {
-    due.is_prefix_of(result) and lattice.keeps_just_those_with(due, old lattice)
-  }
-
-  claim if succeeds { lattice.keeps_the_rest_intact(old lattice, released: result) }
-  claim if succeeds {
-    lattice.keeps_newer_routes(old lattice, deadline, due, released: result)
-  }
-
-  claim if succeeds { lattice.has_timed(result, old lattice, decider) }
-  claim if succeeds {
-    lattice.needs_every_link()
-      and lattice.has_nothing_to_release()
-      and lattice.has_merged_silences()
+    lattice.has_caught_up(old lattice, decider, deadline, released: result)
   }
 
   words = lattice.catch_up_with(decider, deadline)
@@ -80,7 +55,7 @@ pub fn settle(edit lattice: Lattice) -> Released {
   claim terminates
   claim lattice.has_same_candidates(old lattice)
   claim lattice.keeps_cheapest_words(old lattice, released: result)
-  claim lattice.needs_every_link(), lattice.has_nothing_to_release(), lattice.has_merged_silences()
+  claim lattice.is_swept()
   claim lattice.has_no_rivals(), lattice.has_few_silent_links()
   claim lattice.has_timed_by_best(result, old lattice)
 
@@ -103,12 +78,7 @@ pub fn commit(edit lattice: Lattice, candidate: Candidate) -> Released {
       and lattice.has_timed(result, old lattice, candidate)
   }
 
-  claim if succeeds {
-    lattice.needs_every_link()
-      and lattice.has_nothing_to_release()
-      and lattice.has_merged_silences()
-  }
-
+  claim if succeeds { lattice.is_swept() }
   claim if succeeds {
     lattice.pending(candidate).is_empty()
       and lattice.link_count() <= 1

@@ -11,7 +11,7 @@ part of lattice
 fn Lattice.collect(edit self, decider: Candidate) {
   claim @transcript.end_released <= @collector.words().size
   claim @has_same_candidates(old self), @has_same_best(old self)
-  claim @needs_every_link(), @has_nothing_to_release(), @has_merged_silences()
+  claim @is_swept()
   claim if (old self).has_no_rivals() {
     @has_no_rivals() and @has_few_silent_links() and @repeated_words == 0
   }

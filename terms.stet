@@ -252,6 +252,26 @@ pub spec fn Lattice.keeps_the_rest_intact(self, before: Lattice, released: [Word
   }
 }
 
+// All that a catch-up promises, whichever candidate decides it.
+pub spec fn Lattice.has_caught_up(
+  self,
+  before: Lattice,
+  decider: Candidate,
+  deadline: Int,
+  released: [Word],
+) -> Bool {
+  due = before.due_words(decider, deadline)
+  due.is_prefix_of(released)
+    and @has(decider)
+    and @has_same_score(before, decider)
+    and (every stamp in @stamps(decider) { stamp > deadline })
+    and @keeps_just_those_with(due, before)
+    and @keeps_the_rest_intact(before, released)
+    and @keeps_newer_routes(before, deadline, due, released)
+    and @has_timed(released, before, decider)
+    and @is_swept()
+}
+
 // The time of the last word that was ever released, or 0.
 pub spec fn Lattice.last_time(self) -> Time { @transcript.last_time }
 
@@ -266,6 +286,12 @@ pub spec fn Lattice.has_timed(self, released: [Word], before: Lattice, decider: 
 
 pub spec fn Lattice.has_timed_by_best(self, released: [Word], before: Lattice) -> Bool {
   any best: Candidate { before.is_best(best) and @has_timed(released, before, best) }
+}
+
+// What every call that releases words leaves behind. There's nothing for another sweep to drop,
+// release or merge.
+pub spec fn Lattice.is_swept(self) -> Bool {
+  @needs_every_link() and @has_nothing_to_release() and @has_merged_silences()
 }
 
 // Every link is on a route that's within the margin of the best route to the same candidate.

@@ -99,7 +99,7 @@ proof fn steps_make_a_sweep(
   require collector.makes_up_no_route(was.pool, was.candidates, pruned.graph, pruned.ends)
   require agreement.are_the_shared_words(pruned.graph, pruned.ends, shared),
     shared.size <= pruned.graph.link_count
-  require now.needs_every_link(), now.has_merged_silences()
+  require now.is_swept()
 
   claim now.has_same_candidates(was), now.keeps_cheapest_words(was, released)
   claim now.keeps_close_routes(was, released)
@@ -131,7 +131,7 @@ proof fn steps_make_a_sweep(
 pub proof fn one_route_takes_one_link(lattice: Lattice, candidate: Candidate) {
   require lattice.has(candidate), lattice.candidate_count() == 1, lattice.repeated_words == 0
   require lattice.has_no_rivals(), lattice.has_few_silent_links()
-  require lattice.needs_every_link(), lattice.has_nothing_to_release()
+  require lattice.is_swept()
   claim lattice.pending(candidate).is_empty(), lattice.link_count() <= 1
 
   (graph, ends) = (lattice.pool, lattice.candidates)
