@@ -149,11 +149,13 @@ pub fn Lattice.extend(
   cost: Int,
   began: Int? = none,
 ) -> Candidate fails Refusal {
+  spec is_possible = (old self).can_extend(from, cost)
+
   claim never allocates
   claim if fails { identical(self, old self) }
-  claim succeeds == ((old self).can_extend(from, cost) and 0 <= (began else 0) <= @clock)
-  claim (fails :future_time) == ((old self).can_extend(from, cost) and @is_future(began))
-  claim (fails :time_out_of_range) == ((old self).can_extend(from, cost) and is_negative(began))
+  claim succeeds == (is_possible and @time_refusal(began) is none)
+  claim (fails :future_time) == (is_possible and @time_refusal(began) == :future_time)
+  claim (fails :time_out_of_range) == (is_possible and @time_refusal(began) == :time_out_of_range)
   claim if succeeds {
     @has(result) and @score(result) == (old self).score(from) + cost
   }
@@ -191,20 +193,13 @@ pub fn Lattice.join(
   cost: Int,
   began: Int? = none,
 ) fails Refusal {
+  spec is_possible = (old self).can_join(from, to, cost)
+
   claim never allocates
   claim if fails { identical(self, old self) }
-  claim if (old self).can_join(from, to, cost) {
-    if @is_future(began) {
-      fails :future_time
-    } else if is_negative(began) {
-      fails :time_out_of_range
-    } else {
-      succeeds
-    }
-  }
-
-  claim if @is_future(began) { fails } else { never fails :future_time }
-  claim if is_negative(began) { fails } else { never fails :time_out_of_range }
+  claim succeeds == (is_possible and @time_refusal(began) is none)
+  claim (fails :future_time) == (is_possible and @time_refusal(began) == :future_time)
+  claim (fails :time_out_of_range) == (is_possible and @time_refusal(began) == :time_out_of_range)
   claim if succeeds {
     not (old self).is_extended(to) and @has_just_extended(old self, from)
   }

@@ -102,7 +102,7 @@ pub fn goes_on_after_commit(
   claim succeeds
     == ((old lattice).score(candidate) returns score
       and -(1 << 60) <= score + cost <= 1 << 60
-      and 0 <= (began else 0) <= (old lattice).clock)
+      and (old lattice).time_refusal(began) is none)
 
   _ = commit(edit lattice, candidate)
   _ = lattice.extend(candidate, word, cost, began)

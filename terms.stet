@@ -30,23 +30,37 @@ spec fn Lattice.has_just_extended(self, before: Lattice, from: Candidate) -> Boo
   }
 }
 
+spec fn Lattice.has_room(self) -> Bool { @link_count() < @pool.capacity() }
+
+// The candidate is current, and a link from it with this cost has a score in range.
 spec fn Lattice.can_link_from(self, from: Candidate, cost: Int) -> Bool {
-  @link_count() < @pool.capacity()
-    and @candidates.get(from) is some(slot)
-    and -(1 << 60) <= @pool.score(slot.node) + cost <= 1 << 60
+  @candidates.get(from) is some(slot) and -(1 << 60) <= @pool.score(slot.node) + cost <= 1 << 60
 }
 
+// Nothing is wrong with an `extend`, unless it's the time.
 spec fn Lattice.can_extend(self, from: Candidate, cost: Int) -> Bool {
-  @can_link_from(from, cost) and @candidates.slots.any(slot => not slot.is_current())
+  @can_link_from(from, cost)
+    and @has_room()
+    and @candidates.slots.any(slot => not slot.is_current())
 }
 
+// Nothing is wrong with a `join`, unless it's the time. One that's beyond the margin needs no room.
 spec fn Lattice.can_join(self, from: Candidate, to: Candidate, cost: Int) -> Bool {
-  @can_link_from(from, cost) and from != to and @has(to) and not @is_extended(to)
+  source = @candidates.get(from) else return false
+  target = @candidates.get(to) else return false
+  is_beyond_margin = @pool.score(source.node) + cost > @pool.score(target.node) + @margin
+  @can_link_from(from, cost)
+    and from != to
+    and not @is_extended(to)
+    and (@has_room() or is_beyond_margin)
 }
 
-spec fn Lattice.is_future(self, began: Int?) -> Bool { began is some(time) and time > @clock }
-
-spec fn is_negative(began: Int?) -> Bool { began is some(time) and time < 0 }
+// What's wrong with a link's time, if anything. It's valid from 0 to the clock, or if it's left
+// out.
+pub spec fn Lattice.time_refusal(self, began: Int?) -> Refusal? {
+  time = try began
+  if time > @clock { :future_time } else if time < 0 { :time_out_of_range } else { none }
+}
 
 spec fn Lattice.best_route(self, candidate: Candidate) -> Route {
   slot = @candidates.get(candidate) else return :empty
