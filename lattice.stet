@@ -86,9 +86,6 @@ pub type Lattice {
   claim every slot in @candidates.slots {
     if slot.is_current() { @pool.best_route(slot.node).words().size >= @repeated_words }
   }
-  claim every slot in @candidates.slots {
-    if slot.is_current() { are_no_later(@pool.best_route(slot.node).stamps(), @clock) }
-  }
 
 // Allocates all the memory that the lattice will use. If you have several lattices, give each its
 // own id, since those with the same id may take each other's candidates for their own.
@@ -370,6 +367,7 @@ pub fn Lattice.pending_stamps(self, candidate: Candidate) -> List<Time> fails Re
 
   claim if succeeds { are_no_later(result, @clock) }
 
+  proof route_has_no_later_stamp(@pool, @best_route(candidate), @clock)
   var stamps = @pool.best_stamps(@look_up(candidate).node)
   stamps.remove_range(0, @repeated_words)
   stamps

@@ -153,14 +153,19 @@ pub spec fn Lattice.keeps_words_of(
     and before.stamps(candidate)[released.size..] == @stamps(candidate)
 }
 
-// Each route that was within the margin of its candidate's score began with the released words. A
-// route to that candidate still says all the rest, and costs no more.
+// The route ends at this candidate, and costs at most the margin more than its score.
+spec fn Lattice.is_within_margin(self, route: Route, candidate: Candidate) -> Bool {
+  @has_route(route, candidate)
+    and @score(candidate) returns score
+    and @pool.cost(route) <= score + @margin
+}
+
+// Each route that was within the margin began with the released words. A route to the same
+// candidate still says all the rest, and costs no more.
 pub spec fn Lattice.keeps_close_routes(self, before: Lattice, released: [Word]) -> Bool {
   every candidate: Candidate {
     every route: Route {
-      if before.has_route(route, candidate)
-          and before.score(candidate) returns score
-          and before.pool.cost(route) <= score + before.margin {
+      if before.is_within_margin(route, candidate) {
         @offers(candidate, released, before.unreleased(route), before.pool.cost(route))
       }
     }
@@ -179,8 +184,7 @@ pub spec fn Lattice.keeps_newer_routes(
   every candidate: Candidate {
     every route: Route {
       if @has(candidate)
-          and before.has_route(route, candidate)
-          and before.pool.detour(route) <= before.margin
+          and before.is_within_margin(route, candidate)
           and before.spares(route, deadline, due) {
         @offers(candidate, released, before.unreleased(route), before.pool.cost(route))
       }
@@ -318,7 +322,7 @@ pub spec fn Lattice.has_nothing_to_release(self) -> Bool {
 
 // Every route to every candidate says these words next.
 pub spec fn Lattice.agrees_on(self, words: [Word]) -> Bool {
-  words.size < 1 << 32 and all_go_on_with(@pool, @candidates, @repeated_words, words)
+  all_go_on_with(@pool, @candidates, @repeated_words, words)
 }
 
 // No two silent links in a row are left to merge.

@@ -70,7 +70,7 @@ proof fn sweep_keeps_route(
   route: Route,
 ) {
   require is_sweep(was, pruned, now, shared, aligned), was.repeated_words <= shared.size
-  require was.has_route(route, candidate), was.pool.detour(route) <= was.margin
+  require was.is_within_margin(route, candidate)
   claim now.offers(
     candidate,
     shared[was.repeated_words..],
@@ -118,7 +118,7 @@ proof fn steps_make_a_sweep(
 
   prove every candidate: Candidate {
     every route: Route {
-      if was.has_route(route, candidate) and was.pool.detour(route) <= was.margin {
+      if was.is_within_margin(route, candidate) {
         now.offers(candidate, released, was.unreleased(route), was.pool.cost(route))
       }
     }
@@ -184,4 +184,11 @@ proof fn deadline_keeps_newer_routes(was: Lattice, ends: Candidates, now: Lattic
   } by {
     sparing_is_the_same(was, due, route)
   }
+}
+
+proof fn route_has_no_later_stamp(graph: Pool, route: Route, clock: Time) {
+  require graph.has_route(route), graph.is_stamped_by(clock)
+  claim are_no_later(route.stamps(), clock)
+
+  if route is :step(before, _) { route_has_no_later_stamp(graph, before, clock) }
 }

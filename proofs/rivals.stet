@@ -168,10 +168,12 @@ pub proof fn shared_words_include(
 ) {
   require all_go_on_with(was, old_ends, skipped, words), makes_up_no_route(was, old_ends, now, ends)
   require are_the_shared_words(now, ends, shared), skipped <= shared.size
-  require shared.size <= now.link_count, words.size < 1 << 32
+  require shared.size <= now.link_count
   claim words.is_prefix_of(shared[skipped..])
 
-  opening = shared[..skipped] + words
+  // One word past the shared ones is enough to show that there's none, and keeps this a List's
+  // size.
+  opening = shared[..skipped] + words[..min(words.size, shared.size - skipped + 1)]
   prove every route: Route {
     if ends.has_route(now, route) { opening.is_prefix_of(route.words()) }
   } by {
