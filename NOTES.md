@@ -28,8 +28,6 @@ None.
 - A route remains if each of its links does, even if its detours add up to more than the margin.
 - Of equally cheap links into a node, the first that was added is the best. A merged silence takes the
   place of its last link, in such a tie, in `links` and against a deadline.
-- The package never sweeps, settles or catches up by itself, so a full pool refuses a link even if a
-  sweep would make room.
 - A released word stays in the pool while its link is also a later word of another route.
   `repeated_words` counts those, and `settle` frees them. If no word is due, a catch-up spares every rival
   that's stamped after the deadline, even one whose route is still short of them.
