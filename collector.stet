@@ -13,7 +13,8 @@ import ./agreement {
 import ./candidates { Candidates }
 import ./due { Due, Owed, spares_just_those }
 import ./pool {
-  Link, LinkId, NodeId, Pool, Route, Word, is_rising, max_score, as_words, origin, without_first,
+  Link, LinkId, NodeId, Pool, Route, Word, is_close, is_rising, max_score, as_words, origin,
+  without_first,
 }
 
 pub type Margin = Int where 0 <= it <= max_score

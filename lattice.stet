@@ -10,7 +10,7 @@ import ./agreement { all_begin_with, all_go_on_with, needed_links_lead_on, share
 import ./candidates { Candidates, Slot }
 import ./collector { Collector, keeps_routes }
 import ./due { Due }
-import ./pool { NodeId, Pool, Route, as_stamps, as_words, without_first }
+import ./pool { NodeId, Pool, Route, as_stamps, as_words, is_close, without_first }
 import ./transcript { Transcript, are_timed, rise_between }
 
 pub type Candidate = candidates.Candidate
@@ -244,13 +244,12 @@ pub fn Lattice.join(
 
   proof pool.links_begin_at_origin(@pool)  // So the target isn't the origin.
 
-  if @pool.is_full() {
-    // A link that's already beyond the margin would go at the next sweep, so it takes no room. Its
-    // time still has to be valid.
-    if @pool.is_close(score, target.node, @margin) { fail :pool_full }
-    _ = @stamp_for(began)
-  } else {
-    stamp = @stamp_for(began)
+  // A link that's already beyond the margin would go at the next sweep, so it needs no room. But
+  // its time still has to be valid, and a full pool has no slot for `add_link` to write it in.
+  is_full = @pool.is_full()
+  if is_full and is_close(score, @pool.score(target.node), @margin) { fail :pool_full }
+  stamp = @stamp_for(began)
+  if not is_full {
     @pool.add_link(pool.Link { from: source, to: target.node, word, stamp, score }, @margin)
   }
 

@@ -76,10 +76,8 @@ pub fn Pool.best_link(self, node: NodeId) -> LinkId { @node_slots[node].best_lin
 
 pub fn Pool.is_full(self) -> Bool { @link_count == @link_slots.size }
 
-// Whether a score is at most `margin` worse than that of the best link into a node.
-pub fn Pool.is_close(self, score: Score, node: NodeId, margin: Int) -> Bool {
-  score - @score(node) <= margin
-}
+// Whether a link's score is at most `margin` worse than the best at the same node.
+pub fn is_close(score: Score, best: Score, margin: Int) -> Bool { score - best <= margin }
 
 // Adds a link to a new node, and returns that node.
 pub fn Pool.add_node(edit self, from: NodeId, word: Word?, stamp: Time, score: Score) -> NodeId {
@@ -101,7 +99,8 @@ pub fn Pool.add_node(edit self, from: NodeId, word: Word?, stamp: Time, score: S
 // Adds another link into a node that no link leaves yet. On a tie, the older link stays the best.
 //
 // A link that isn't close to the node's best is left out. Neither that nor which link is best can
-// be predicted, so there's no branch on them. So it needs a free slot even for one that's left out.
+// be predicted, so there's no branch on them. Every link is written to the next slot, which has to
+// be free, and only one that's kept is counted.
 pub fn Pool.add_link(edit self, link: Link, margin: Int) {
   require not @is_full()
   proved require link.from < @node_count, origin < link.to < @node_count, link.from != link.to
@@ -122,12 +121,11 @@ pub fn Pool.add_link(edit self, link: Link, margin: Int) {
     }
 
   id = u32(@link_count)
-  is_kept = @is_close(link.score, link.to, margin)
   edit node = @node_slots[link.to]
   node.best_link = max(node.best_link, id * u32(link.score < node.score))
   node.score = min(node.score, link.score)
   @link_slots[id] = link
-  @link_count += Int(is_kept)
+  @link_count += Int(is_close(link.score, node.score, margin))
 
   // No route to another node goes through this one.
   proof growth_keeps_best_routes(old self, self, link.to)
