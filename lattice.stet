@@ -247,7 +247,7 @@ pub fn Lattice.join(
   // A link that's already beyond the margin would go at the next sweep, so it needs no room. But
   // its time still has to be valid, and a full pool has no slot for `add_link` to write it in.
   is_full = @pool.is_full()
-  if is_full and is_close(score, @pool.score(target.node), @margin) { fail :pool_full }
+  if is_full and is_close(score - @pool.score(target.node), @margin) { fail :pool_full }
   stamp = @stamp_for(began)
   if not is_full {
     @pool.add_link(pool.Link { from: source, to: target.node, word, stamp, score }, @margin)

@@ -76,8 +76,8 @@ pub fn Pool.best_link(self, node: NodeId) -> LinkId { @node_slots[node].best_lin
 
 pub fn Pool.is_full(self) -> Bool { @link_count == @link_slots.size }
 
-// Whether a link's score is at most `margin` worse than the best at the same node.
-pub fn is_close(score: Score, best: Score, margin: Int) -> Bool { score - best <= margin }
+// Whether a link is worth storing, given how much worse it is than the best into the same node.
+pub fn is_close(excess: Int, margin: Int) -> Bool { excess <= margin }
 
 // Adds a link to a new node, and returns that node.
 pub fn Pool.add_node(edit self, from: NodeId, word: Word?, stamp: Time, score: Score) -> NodeId {
@@ -122,10 +122,11 @@ pub fn Pool.add_link(edit self, link: Link, margin: Int) {
 
   id = u32(@link_count)
   edit node = @node_slots[link.to]
-  node.best_link = max(node.best_link, id * u32(link.score < node.score))
+  excess = link.score - node.score
+  node.best_link = max(node.best_link, id * u32(excess < 0))
   node.score = min(node.score, link.score)
   @link_slots[id] = link
-  @link_count += Int(is_close(link.score, node.score, margin))
+  @link_count += Int(is_close(excess, margin))
 
   // No route to another node goes through this one.
   proof growth_keeps_best_routes(old self, self, link.to)

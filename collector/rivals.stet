@@ -50,7 +50,7 @@ pub fn Collector.drop_overdue(
   claim graph.has_no_later_stamp(old graph)
 
   kept_count = list_best_and_spared(edit @kept, graph, rival => {
-    is_close(rival.score, graph.score(rival.to), margin) and due.spares(rival, @owed)
+    is_close(rival.score - graph.score(rival.to), margin) and due.spares(rival, @owed)
   })
 
   spec kept = @kept[..kept_count]
