@@ -109,7 +109,6 @@ pub fn Candidates.remove_all_but(edit self, kept: Candidate) {
   claim @count() == 1
 
   @retain(slot => slot.serial == kept.serial)
-  proof count_differs_at(@slots, kept.slot, slot => slot.is_current(), _ => false)
 }
 
 // Removes each candidate whose slot fails a test.

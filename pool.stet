@@ -230,7 +230,6 @@ pub fn Pool.spell_best_route(self, end: NodeId, edit words: [Word], edit stamps:
 
   var size = 0
   for link in WalkBack { graph: self, node: end } {
-    invariant 0 <= size <= min(words.size, stamps.size)
     invariant _rest.route().words() + words[..size].reversed() == @best_route(end).words()
     invariant _rest.route().stamps() + stamps[..size].reversed() == @best_route(end).stamps()
     decreases _rest.distance()

@@ -54,6 +54,8 @@ pub fn Collector.drop_overdue(
   })
 
   spec kept = @kept[..kept_count]
+
+  // The code goes by what each route owes, and the claims by its words. They spare the same rivals.
   prove lists_spared(kept, graph, due, margin) by {
     prove every link in graph.links() {
       due.spares(link, @owed) == due.should_spare(graph, link)
