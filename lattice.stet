@@ -10,7 +10,7 @@ import ./agreement { all_begin_with, all_go_on_with, needed_links_lead_on, share
 import ./candidates { Candidates, Slot }
 import ./collector { Collector, keeps_routes }
 import ./due { Due }
-import ./pool { NodeId, Pool, Route, as_stamps, as_words, is_close, without_first }
+import ./pool { Pool, Route, as_stamps, as_words, is_close, without_first }
 import ./transcript { Transcript, are_timed, rise_between }
 
 pub type Candidate = candidates.Candidate
@@ -264,7 +264,7 @@ pub fn Lattice.retire(edit self, candidate: Candidate) fails Refusal {
   claim @leaves_others_alone(old self, except: candidate)
   claim identical(@pool, old @pool)
 
-  _ = @look_up(candidate)
+  _ = @look_up(candidate)  // Refuses one that isn't current.
 
   // With no candidate there would be nothing to extend, and the waiting words would be lost.
   if @candidates.count() == 1 { fail :last_candidate }
@@ -309,7 +309,7 @@ pub fn Lattice.catch_up(edit self, deadline: Int) -> edit [Word] {
 // Name the cheapest of the candidates that have heard the most.
 pub fn Lattice.catch_up_with(edit self, decider: Candidate, deadline: Int) -> edit [Word]
     fails Refusal {
-  _ = @look_up(decider)
+  _ = @look_up(decider)  // Refuses one that isn't current.
   @enforce_deadline(decider, deadline)
   @collect(decider)
   @released_words()

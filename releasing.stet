@@ -89,7 +89,7 @@ fn Lattice.retire_all_but(edit self, candidate: Candidate) fails Refusal {
       and @keeps_words_of(candidate, old self, released: [])
   }
 
-  _ = @look_up(candidate)
+  _ = @look_up(candidate)  // Refuses one that isn't current.
   @candidates.remove_all_but(candidate)
 }
 

@@ -171,8 +171,8 @@ pub proof fn shared_words_include(
   require shared.size <= now.link_count
   claim words.is_prefix_of(shared[skipped..])
 
-  // One word past the shared ones is enough to show that there's none, and keeps this a List's
-  // size.
+  // All the words might be too many for a List. One more than are shared is enough to show that
+  // there can't be that many.
   opening = shared[..skipped] + words[..min(words.size, shared.size - skipped + 1)]
   prove every route: Route {
     if ends.has_route(now, route) { opening.is_prefix_of(route.words()) }
